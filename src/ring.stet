@@ -1,0 +1,54 @@
+// The items that are waiting in one channel.
+
+// A first-in, first-out queue that moves items a block at a time. It has no limit of its own, and
+// takes memory only as it fills. The items start at `head`, and wrap around the end of `slots`.
+pub type Ring<T: Copy + Owned> { slots: List<T>, head: Size, pub readonly size: Size }
+  where head <= slots.size and size <= slots.size
+
+pub fn Ring.new() -> Ring<T> { Ring { slots: [], head: 0, size: 0 } }
+
+pub fn Ring.push_all(edit self, items: [T]) {
+  if items.size > @slots.size - @size { @enlarge(@size + items.size, items[0]) }
+
+  tail = @slot_after(@size)
+  before_wrap = min(items.size, @slots.size - tail)
+  overwrite(edit @slots[tail..tail + before_wrap], items[..before_wrap])
+  overwrite(edit @slots[..items.size - before_wrap], items[before_wrap..])
+  @size += items.size
+}
+
+// Moves the `count` oldest items to the end of `into`.
+pub fn Ring.pop_into(edit self, edit into: List<T>, count: Size) {
+  require count <= @size
+
+  before_wrap = min(count, @slots.size - @head)
+  into.extend(@slots[@head..@head + before_wrap])
+  into.extend(@slots[..count - before_wrap])
+  @head = @slot_after(count)
+  @size -= count
+}
+
+fn Ring.slot_after(self, count: Size) -> Size {
+  require count <= @slots.size
+
+  at = @head + count
+  if at < @slots.size { at } else { at - @slots.size }
+}
+
+// The spare eighth keeps a ring that grows by one item at a time from taking quadratic time.
+// Doubling would do that too, but could take twice the memory that the cap has counted.
+fn Ring.enlarge(edit self, needed: Size, filler: T) {
+  require needed > @slots.size
+
+  slot_count = needed + needed / 8
+  @slots.rotate_left(@head)
+  @head = 0
+  @slots.reserve_exact(slot_count - @slots.size)
+  @slots.grow_to(slot_count, filler)
+}
+
+fn overwrite<T: Copy + Owned>(edit slots: [T], items: [T]) {
+  require slots.size == items.size
+
+  for i in 0..slots.size { slots[i] = items[i] }
+}
