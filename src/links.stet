@@ -1,0 +1,16 @@
+// How a channel was declared. Stages and channels are numbered in the order of their declarations.
+
+pub type Positive = Int where it >= 1
+
+pub data Link { name: Text, writer: Size, reader: Size, item_bytes: Positive, size: Positive }
+
+// Returns the bytes of `memory_cap` that these channels leave, or none if they don't fit in it.
+pub fn bytes_left(links: [Link], memory_cap: Size) -> Size? {
+  var left = memory_cap
+  for link in links {
+    if link.size > left / link.item_bytes { return none }
+    left -= link.size * link.item_bytes
+  }
+
+  left
+}
