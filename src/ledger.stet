@@ -3,6 +3,7 @@
 // Items never pass through the ledger. A stage only tells it how many it has written and taken
 // when it's about to block or end. So a running stage's counts may be behind, but a blocked
 // stage's are exact, and those are the only ones that a circular wait depends on.
+import ./circles { circle_from }
 import ./links { Link, Positive, bytes_left }
 
 // `pending` is how many items of the blocked write are left.
@@ -15,6 +16,13 @@ pub type Status = running | blocked(Wait) | ended | stopped(Stopped)
 
 // What a stage that found its channel empty or full should do.
 pub type Answer = try_again | sleep | peer_has_left | stop(Stopped)
+
+// What came of a stage's blocking. A `circle` lists what each of its stages waited for.
+pub type Resolution =
+  | no_circle
+  | grew(channel: Size)
+  | deadlock(circle: List<Wait>)
+  | out_of_memory(circle: List<Wait>, channel: Size)
 
 pub type Ledger {
   pub readonly memory_cap: Size,
@@ -83,12 +91,61 @@ pub fn Ledger.answer(self, wait: Wait) -> Answer {
   }
 }
 
-// Records that a stage is blocked.
-pub fn Ledger.block(edit self, wait: Wait) {
+// Records that a stage is blocked. If that closes a circle, this breaks it, by enlarging its
+// smallest full channel or else by stopping its stages.
+pub fn Ledger.block(edit self, wait: Wait) -> Resolution {
   require @answer(wait) == :sleep
 
-  @stages[wait.waiter(@links)] = :blocked(wait)
+  stage = wait.waiter(@links)
+  @stages[stage] = :blocked(wait)
+  circle = circle_from(@stages.map(status => status.awaited(@links)), stage) else return :no_circle
+  waits = circle.map(member => @stages[member].wait() else panic("a circle's stages are blocked"))
+  (channel, pending) = smallest_full(waits, @links) else {
+    for member in circle { @stages[member] = :stopped(:deadlocked) }
+    return :deadlock(waits)
+  }
+
+  left = bytes_left(@links, @memory_cap) else panic("the channels fit in the cap")
+  step = growth_step(@links[channel], pending, left)
+  if step == 0 {
+    for member in circle { @stages[member] = :stopped(:out_of_memory) }
+    return :out_of_memory(waits, channel)
+  }
+
+  @links[channel].size += step
+  @stages[@links[channel].writer] = :running
+  :grew(channel)
 }
+
+// Returns the smallest channel that one of these waits for room in, and how many items are pending
+// there. A tie goes by the channels' numbers, since the order of `waits` depends on timing.
+fn smallest_full(waits: [Wait], links: [Link]) -> (Size, Positive)? {
+  var smallest: (Size, Positive)? = none
+  for wait in waits {
+    :for_room(channel, pending) = wait else continue
+    if smallest is some((best, _)) and (links[best].size, best) < (links[channel].size, channel) {
+      continue
+    }
+
+    smallest = (channel, pending)
+  }
+
+  smallest
+}
+
+// A circle lasts until one of its blocked writes is finished, so there's no use for more room than
+// is `pending`. Nor does a channel more than double, since a shorter write elsewhere in the circle
+// might break it with far less.
+fn growth_step(link: Link, pending: Positive, free_bytes: Size) -> Size {
+  min(min(pending, link.size), free_bytes / link.item_bytes)
+}
+
+pub fn Status.wait(self) -> Wait? {
+  if self is :blocked(wait) { wait } else { none }
+}
+
+// The stage that a stage with this status waits for.
+pub fn Status.awaited(self, links: [Link]) -> Size? { (try @wait()).peer(links) }
 
 // The stage that waits.
 pub fn Wait.waiter(self, links: [Link]) -> Size {

@@ -7,11 +7,11 @@ fn ledger_of(channels: [(Size, Size, Positive)], memory_cap: Size = 8000) -> Led
 
 test "a wait ends when the other stage's count catches up" {
   var ledger = ledger_of([(0, 1, 2)])
-  ledger.block(:for_items(0))
+  expect ledger.block(:for_items(0)) == :no_circle
   ledger.note_written(0, 2)
   expect ledger.stages[1] == :running and ledger.answer(:for_items(0)) == :try_again
 
-  ledger.block(:for_room(0, 1))
+  expect ledger.block(:for_room(0, 1)) == :no_circle
   ledger.note_taken(0, 1)
   expect ledger.stages[0] == :running and ledger.answer(:for_room(0, 1)) == :try_again
 }
@@ -33,4 +33,66 @@ test "a writer never waits for a reader that has left" {
   ledger.note_written(0, 2)
   ledger.leave(1, each(none, some(Stopped.failed)))
   expect ledger.answer(:for_room(0, 1)) == :peer_has_left
+}
+
+fn Ledger.sizes(self) -> List<Int> { @links.map(link => Int(link.size)) }
+
+// Fills a channel that nothing has been taken from, and blocks its writer.
+fn Ledger.overfill(edit self, channel: Size, pending: Positive = 1) -> Resolution {
+  @note_written(channel, @links[channel].size)
+  @block(:for_room(channel, pending))
+}
+
+test "a full channel doesn't grow while its chain ends at a running stage" {
+  var ledger = ledger_of([(0, 1, 1), (1, 2, 1)])
+  expect ledger.overfill(1) == :no_circle
+  expect ledger.overfill(0) == :no_circle
+  expect ledger.sizes() == [1, 1]
+}
+
+test "only the smallest full channel of the circle grows" {
+  // Channel 2 is smaller but empty, and channel 3 is smaller but only leads into the circle.
+  var ledger = ledger_of([(0, 1, 5), (1, 2, 3), (0, 2, 1), (3, 0, 1)])
+  for channel in [3, 0, 1] { expect ledger.overfill(channel) == :no_circle }
+  expect ledger.block(:for_items(2)) == :grew(1)
+  expect ledger.sizes() == [5, 4, 1, 1]
+  expect ledger.answer(:for_room(1, 1)) == :try_again and ledger.answer(:for_room(0, 1)) == :sleep
+}
+
+test "a tie goes to the first channel, whichever stage blocked last" {
+  first = each(0, 1)
+  var ledger = ledger_of([(0, 1, 2), (1, 0, 2)])
+  expect ledger.overfill(first) == :no_circle
+  expect ledger.overfill(1 - first) == :grew(0)
+}
+
+test "a channel grows by what's pending, but at most doubles" {
+  (pending, size) = each((1, 5), (3, 7), (1000, 8))
+  var ledger = ledger_of([(0, 0, 4)])
+  expect ledger.overfill(0, pending) == :grew(0)
+  expect ledger.sizes() == [size]
+}
+
+test "the cap is used to its last item before a circle is given up" {
+  var ledger = ledger_of([(0, 0, 4)], memory_cap: 47)
+  expect ledger.overfill(0, 9) == :grew(0)
+  expect ledger.overfill(0, 8) == :out_of_memory([:for_room(0, 8)], 0)
+  expect ledger.sizes() == [5] and ledger.stages[0] == :stopped(:out_of_memory)
+}
+
+test "a circle of readers stops just its own stages, and nothing grows" {
+  var ledger = ledger_of([(0, 1, 1), (1, 0, 1), (2, 0, 1)])
+  expect ledger.overfill(2) == :no_circle
+  expect ledger.block(:for_items(0)) == :no_circle
+  expect ledger.block(:for_items(1)) == :deadlock([:for_items(1), :for_items(0)])
+  expect ledger.answer(:for_items(0)) == :stop(:deadlocked)
+  expect ledger.answer(:for_room(2, 1)) == :peer_has_left
+  expect ledger.sizes() == [1, 1, 1] and ledger.stages[3] == :running
+}
+
+test "a reader that has been sent an item, but hasn't woken yet, isn't part of a circle" {
+  var ledger = ledger_of([(0, 1, 1), (1, 0, 1)])
+  expect ledger.block(:for_items(0)) == :no_circle
+  ledger.note_written(0, 1)
+  expect ledger.block(:for_items(1)) == :no_circle
 }
