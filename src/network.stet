@@ -1,0 +1,71 @@
+// Declaring a network's stages and channels.
+part of kahn
+
+// Stet starts at most 256 threads, and one of them reports trouble.
+pub const max_stages = 255
+
+// A plan for a network, which can be run any number of times. A Role tells one stage from another,
+// and is usually a variant with a case for each.
+pub type Network<Role: Equal + Shown + Copy + Owned> {
+  roles: List<Role>,
+  links: List<Link>,
+  memory_cap: Size,
+}
+
+// Refers to a channel whose items are of type T. Use it only with the network that it came from.
+pub type Channel<T> { number: Size }
+
+pub type LayoutError =
+  | too_many_stages
+  | duplicate_stage(Text)
+  | unknown_stage(Text)
+  | duplicate_channel(Text)
+  | over_memory_cap(Size)
+
+pub LayoutError is Shown {
+  fn text(self) -> Text {
+    match self {
+      :too_many_stages => "a network can have at most {max_stages} stages"
+      :duplicate_stage(name) => "stage {name} is listed twice"
+      :unknown_stage(name) => "the network has no stage {name}"
+      :duplicate_channel(name) => "the network already has a channel {name}"
+      :over_memory_cap(cap) => "the starting sizes exceed the memory cap of {cap} bytes"
+    }
+  }
+}
+
+// Plans a stage for each role. The channels' sizes, in bytes, never add up to over `memory_cap`.
+pub fn Network.new(roles: [Role], memory_cap: Size) -> Network<Role> fails LayoutError {
+  if roles.size > max_stages { fail :too_many_stages }
+  for number, role in roles {
+    if roles[..number].has(role) { fail :duplicate_stage("{role}") }
+  }
+
+  Network { roles: copy roles, links: [], memory_cap }
+}
+
+// Adds a channel from one stage to another, or to itself, that starts with room for `size` items.
+// Each counts as `item_bytes` toward the memory cap, so include whatever an item owns.
+pub fn Network.connect<Role: Equal + Shown + Copy + Owned, T>(
+  edit self,
+  name: Str,
+  writer: Role,
+  reader: Role,
+  item_bytes: Positive,
+  size: Positive = 64,
+) -> Channel<T> fails LayoutError {
+  if @links.any(link => link.name == name) { fail :duplicate_channel(name) }
+
+  added = Link { name, writer: @number_of(writer), reader: @number_of(reader), item_bytes, size }
+  @set_links(@links + [added])
+  Channel { number: @links.size - 1 }
+}
+
+fn Network.number_of(self, role: Role) -> Size fails LayoutError {
+  @roles.find(role) else fail :unknown_stage("{role}")
+}
+
+fn Network.set_links(edit self, take proposed: List<Link>) fails LayoutError {
+  if bytes_left(proposed, @memory_cap) is none { fail :over_memory_cap(@memory_cap) }
+  @links = proposed
+}
