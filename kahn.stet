@@ -5,8 +5,10 @@
 
 pub module
 
-part src/network
+part src/network, src/buffers
 
+import tasks { Notify }
 import ./src/links { Link, bytes_left }
+import ./src/ring { Ring }
 
 pub type Positive = links.Positive

@@ -17,6 +17,15 @@ pub fn Ring.push_all(edit self, items: [T]) {
   @size += items.size
 }
 
+pub fn Ring.pop(edit self) -> T? {
+  if @size == 0 { return none }
+
+  item = copy @slots[@head]
+  @head = @slot_after(1)
+  @size -= 1
+  item
+}
+
 // Moves the `count` oldest items to the end of `into`.
 pub fn Ring.pop_into(edit self, edit into: List<T>, count: Size) {
   require count <= @size

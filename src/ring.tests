@@ -1,4 +1,4 @@
-type Step = push(List<Text>) | pop(u8)
+type Step = push(List<Text>) | pop(u8) | pop_one
 
 test "a ring agrees with a plain list, and has at most an eighth to spare" (steps: List<Step>) {
   var ring = Ring<Text>.new(), pushed = List<Text>(), popped = List<Text>(), most_held = 0
@@ -8,6 +8,7 @@ test "a ring agrees with a plain list, and has at most an eighth to spare" (step
         ring.push_all(items)
         pushed.extend(items)
       }
+      :pop_one => if ring.pop() is some(item) { popped.push(item) }
       :pop(count) => ring.pop_into(edit popped, Int(count) % (ring.size + 1))
     }
 

@@ -1,0 +1,75 @@
+// Where items wait between stages. Each channel has its own lock, which only its two stages take.
+part of kahn
+
+// Holds the items of a network's channels of type T. Provide it with `Network.buffers`.
+//
+// An operation says whom to wake, and leaves that to its caller. Waking a thread with the lock
+// held made a pipeline of 16 stages four times slower.
+pub port Buffers<T: Copy> {
+  internal put(channel: Int, run: RunId, items: [T], size: Positive) -> Transfer
+  internal take_many(channel: Int, run: RunId, edit into: List<T>, wanted: Size) -> Transfer
+  internal take_one(channel: Int, run: RunId) -> (T?, Transfer)
+}
+
+// Tells one run from another. Nothing waits on it, but no two Notify keys are equal.
+pub type RunId { key: Notify }
+
+// How many items an operation moved, and whether the stage at the other end was waiting for that.
+pub type Transfer { count: Size, wakes_peer: Bool }
+
+// One channel's items. It's emptied when it's first used in a run.
+pub locked type Buffer<T: Copy + Owned> {
+  channel: Size,
+  run: RunId? = none,
+  items: Ring<T>,
+  is_reader_waiting: Bool = false,
+  is_writer_waiting: Bool = false,
+}
+
+// Returns the provider of `Buffers` for the channels of type T. Call it after the last `connect`.
+pub fn Network.buffers<Role: Equal + Shown + Copy + Owned, T: Copy + Owned>(
+  self,
+) -> List<Buffer<T>> {
+  // A list of providers can't be empty.
+  List.filled_by(max(@links.size, 1), channel => Buffer<T> { channel, items: Ring.new() })
+}
+
+pub Buffer<T> is Buffers<T> {
+  fn put(edit self, channel: Int, run: RunId, items: [T], size: Positive) -> Transfer {
+    @enter(channel, run)
+    count = min(items.size, size - @items.size)
+    @items.push_all(items[..count])
+    @is_writer_waiting = count < items.size
+    Transfer { count, wakes_peer: count > 0 and replace(edit @is_reader_waiting, false) }
+  }
+
+  fn take_many(edit self, channel: Int, run: RunId, edit into: List<T>, wanted: Size) -> Transfer {
+    @enter(channel, run)
+    count = min(wanted, @items.size)
+    @items.pop_into(edit into, count)
+    @finish_take(count, wanted)
+  }
+
+  fn take_one(edit self, channel: Int, run: RunId) -> (T?, Transfer) {
+    @enter(channel, run)
+    count = min(1, @items.size)
+    (@items.pop(), @finish_take(count, 1))
+  }
+}
+
+fn Buffer.enter(edit self, channel: Int, run: RunId) {
+  // A port's key wraps around its list of providers, which would mix up two channels' items.
+  if channel != @channel {
+    panic("the buffers were made before channel {channel} was connected")
+  }
+
+  if @run == run { return }
+
+  @run = run
+  @items = Ring.new()
+}
+
+fn Buffer.finish_take(edit self, count: Size, wanted: Size) -> Transfer {
+  @is_reader_waiting = count < wanted
+  Transfer { count, wakes_peer: count > 0 and replace(edit @is_writer_waiting, false) }
+}
