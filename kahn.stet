@@ -5,10 +5,16 @@
 
 pub module
 
-part src/network, src/buffers
+part src/network, src/buffers, src/monitor
 
 import tasks { Notify }
+import ./src/ledger { Answer, Ledger, Wait }
 import ./src/links { Link, bytes_left }
 import ./src/ring { Ring }
+import ./src/trouble { name_circle }
 
 pub type Positive = links.Positive
+pub type Stopped = ledger.Stopped
+pub type Trouble = trouble.Trouble
+pub type Blocked = trouble.Blocked
+pub type Action = trouble.Action

@@ -17,3 +17,39 @@ test "a run doesn't see what an earlier one left in a buffer" with Buffers = one
   _ = Buffers<Int>.put(0, RunId { key: Notify.new() }, [1], 2)
   expect Buffers<Int>.take_one(0, RunId { key: Notify.new() }).0 is none
 }
+
+fn begin_ping_pong() {
+  channels = [
+    Link { name: "there", writer: 0, reader: 1, item_bytes: 8, size: 1 },
+    Link { name: "back", writer: 1, reader: 0, item_bytes: 8, size: 1 },
+  ]
+
+  Monitor.begin(Ledger.new(2, channels, 800), ["ping", "pong"])
+}
+
+test "the monitor wakes the writer of a channel that grew, and tells it the size"
+    with Monitor = monitor() {
+  begin_ping_pong()
+  ping = [Tally { channel: 0, action: :writing, total: 1 }]
+  pong = [Tally { channel: 1, action: :writing, total: 1 }]
+  expect Monitor.ask(:for_room(0, 1), ping) == Reply { answer: :sleep, size: 1, stages_to_wake: [] }
+  expect Monitor.ask(:for_room(1, 1), pong).stages_to_wake == [0]
+  expect Monitor.ask(:for_room(0, 1), ping) is Reply { answer: :try_again, size: 2, .. }
+  expect not Monitor.has_news()
+}
+
+test "the monitor reports a deadlock once, and wakes its stages" with Monitor = monitor() {
+  begin_ping_pong()
+  expect Monitor.ask(:for_items(0), []).answer == :sleep
+  reply = Monitor.ask(:for_items(1), [])
+  expect reply.answer == :stop(:deadlocked) and reply.stages_to_wake == [0, 1]
+  expect Monitor.ask(:for_items(0), []).answer == :stop(:deadlocked)
+  expect Monitor.next_trouble() is some(:deadlock(_))
+  expect Monitor.next_trouble() is none
+}
+
+test "a stage that leaves wakes those that wait for it" with Monitor = monitor() {
+  begin_ping_pong()
+  _ = Monitor.ask(:for_items(0), [])
+  expect Monitor.leave(0, none, []) == [1]
+}

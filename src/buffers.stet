@@ -12,10 +12,10 @@ pub port Buffers<T: Copy> {
 }
 
 // Tells one run from another. Nothing waits on it, but no two Notify keys are equal.
-pub type RunId { key: Notify }
+internal type RunId { key: Notify }
 
 // How many items an operation moved, and whether the stage at the other end was waiting for that.
-pub type Transfer { count: Size, wakes_peer: Bool }
+internal type Transfer { count: Size, wakes_peer: Bool }
 
 // One channel's items. It's emptied when it's first used in a run.
 pub locked type Buffer<T: Copy + Owned> {

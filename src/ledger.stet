@@ -12,6 +12,18 @@ pub type Wait = for_items(channel: Size) | for_room(channel: Size, pending: Posi
 // Why a stage can't go on.
 pub type Stopped = deadlocked | out_of_memory | starved | failed | canceled
 
+pub Stopped is Shown {
+  fn text(self) -> Text {
+    match self {
+      :deadlocked => "the stage was in a circle of readers"
+      :out_of_memory => "the stage was in a circle that needed more than the memory cap"
+      :starved => "the stage needed an item from a stage that had stopped"
+      :failed => "the stage failed"
+      :canceled => "the stage was canceled"
+    }
+  }
+}
+
 pub type Status = running | blocked(Wait) | ended | stopped(Stopped)
 
 // What a stage that found its channel empty or full should do.
@@ -160,5 +172,11 @@ pub fn Wait.peer(self, links: [Link]) -> Size {
   match self {
     :for_items(channel) => links[channel].writer
     :for_room(channel, _) => links[channel].reader
+  }
+}
+
+pub fn Wait.channel(self) -> Size {
+  match self {
+    :for_items(channel) | :for_room(channel, _) => channel
   }
 }

@@ -1,0 +1,98 @@
+// Shares the ledger between threads. A stage calls on it only to block or to leave, so its lock
+// is out of the way while items flow.
+part of kahn
+
+// Watches over one run at a time. Provide it with `monitor()`.
+pub port Monitor {
+  internal begin(take start: Ledger, take stage_names: List<Text>)
+
+  // Decides what a stage should do about a channel that it found empty or full.
+  internal ask(wait: Wait, tallies: [Tally]) -> Reply
+
+  // Records that a stage has ended or stopped, and returns the stages to wake.
+  internal leave(stage: Size, stopped: Stopped?, tallies: [Tally]) -> List<Size>
+
+  // Whether there's trouble to report, or else there will be no more.
+  internal has_news() readonly -> Bool
+  internal next_trouble() -> Trouble?
+}
+
+// How many items a stage has written to one of its outputs in all, or taken from one of its inputs.
+internal data Tally { channel: Size, action: Action, total: Int = 0 }
+
+// `size` is that of the channel that the stage asked about.
+internal data Reply { answer: Answer, size: Positive, stages_to_wake: List<Size> }
+
+pub locked type MonitorState {
+  ledger: Ledger,
+  stage_names: List<Text> = [],
+  troubles: Deque<Trouble> = Deque(),
+}
+
+pub fn monitor() -> MonitorState { MonitorState { ledger: Ledger.new(0, [], 0) } }
+
+pub MonitorState is Monitor {
+  fn begin(edit self, take start: Ledger, take stage_names: List<Text>) {
+    if not @is_over() { panic("a monitor can watch only one run at a time") }
+    @ledger = start
+    @stage_names = stage_names
+    @troubles.clear()
+  }
+
+  fn ask(edit self, wait: Wait, tallies: [Tally]) -> Reply {
+    @note(tallies)
+    stages_to_wake = if @ledger.answer(wait) is :sleep { @block(wait) } else { List<Size>() }
+    Reply { answer: @ledger.answer(wait), size: @ledger.links[wait.channel()].size, stages_to_wake }
+  }
+
+  fn leave(edit self, stage: Size, stopped: Stopped?, tallies: [Tally]) -> List<Size> {
+    @note(tallies)
+    @ledger.leave(stage, stopped)
+    if stopped == :failed { @troubles.push_back(:stage_failed(@stage_names[stage])) }
+    @stages_waiting_for(stage)
+  }
+
+  fn has_news(self) -> Bool { not @troubles.is_empty() or @is_over() }
+
+  fn next_trouble(edit self) -> Trouble? { @troubles.pop_front() }
+}
+
+fn MonitorState.is_over(self) -> Bool {
+  @ledger.stages.all(status => status is :ended | :stopped(_))
+}
+
+fn MonitorState.note(edit self, tallies: [Tally]) {
+  for tally in tallies {
+    match tally.action {
+      :reading => @ledger.note_taken(tally.channel, tally.total)
+      :writing => @ledger.note_written(tally.channel, tally.total)
+    }
+  }
+}
+
+// Blocks a stage, and returns the stages to wake. One that wakes to find itself stopped calls
+// `leave`, which in turn wakes those that wait for it.
+fn MonitorState.block(edit self, wait: Wait) -> List<Size> {
+  match @ledger.block(wait) {
+    :no_circle => []
+    :grew(channel) => [@ledger.links[channel].writer]
+    :deadlock(circle) => {
+      @troubles.push_back(:deadlock(name_circle(circle, @stage_names, @ledger.links)))
+      circle.map(each => each.waiter(@ledger.links))
+    }
+    :out_of_memory(circle, channel) => {
+      named = name_circle(circle, @stage_names, @ledger.links)
+      @troubles.push_back(:out_of_memory(named, @ledger.links[channel].name))
+      circle.map(each => each.waiter(@ledger.links))
+    }
+  }
+}
+
+fn MonitorState.stages_waiting_for(self, awaited: Size) -> List<Size> {
+  var waiting = List<Size>()
+  for stage, status in @ledger.stages {
+    if status.awaited(@ledger.links) == awaited { waiting.push(stage) }
+  }
+
+  waiting
+}
