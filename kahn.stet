@@ -5,8 +5,9 @@
 
 pub module
 
-part src/network, src/buffers, src/monitor
+part src/network, src/buffers, src/monitor, src/stage, src/run, src/outcome
 
+import cores
 import tasks { Notify }
 import ./src/ledger { Answer, Ledger, Wait }
 import ./src/links { Link, bytes_left }

@@ -1,0 +1,86 @@
+// Starting a network's threads, and collecting what its stages return.
+part of kahn
+
+// What the stages of one run share. Each sleeps on its own key in `wakes`, and the thread that
+// reports trouble sleeps on `news`.
+type Run { id: RunId, links: List<Link>, wakes: List<Notify>, news: Notify }
+
+fn Run.wake(self, stages: [Size]) {
+  for stage in stages { @wakes[stage].wake_all() }
+}
+
+// A cancel or a deadline interrupted the run, or one of its stages' reads or writes.
+pub data Canceled {}
+
+pub Canceled is Shown {
+  fn text(self) -> Text { "the run was canceled" }
+}
+
+// Runs `work` for each stage, on a thread of its own, and returns when they have all ended. Call it
+// from `main`'s own task, with `Monitor` provided, and `Buffers` for each type of item.
+//
+// `on_trouble` is called on another thread as soon as a circle can't be broken or a stage fails. If
+// it returns, the stages that can go on do. If it fails, they're canceled and this call fails.
+//
+// If any stage's own code fails, this fails as the first of those in the list of roles did.
+pub fn Network.run<Role: Equal + Shown + Copy + Owned, R: Copy + Owned, E: Copy>(
+  self,
+  on_trouble: concurrent fn(Trouble) fails E,
+  work: concurrent fn(Role, edit Stage) -> R fails E,
+) -> Outcome<Role, R> fails E | Canceled uses tasks, Monitor {
+  run = Run {
+    id: RunId { key: Notify.new() },
+    links: @links,
+    wakes: @roles.map(_ => Notify.new()),
+    news: Notify.new(),
+  }
+
+  Monitor.begin(Ledger.new(@roles.size, @links, @memory_cap), @roles.map(role => "{role}"))
+  with Endings = EndingList<R, E> { endings: List.filled_by(@roles.size, _ => none) } {
+    cores.each(@roles.size + 1, number => if number < @roles.size {
+      run_stage(run, number, (edit stage) => work(@roles[number], edit stage))
+    } else {
+      report_troubles(run, on_trouble)
+    }) catch interruption {
+      // A stage's own failure says more than the trouble that it caused.
+      if Endings<R, E>.first_failure() is some(failure) { fail failure }
+      fail interruption
+    }
+
+    if Endings<R, E>.first_failure() is some(failure) { fail failure }
+    Outcome { roles: @roles, endings: Endings<R, E>.take_all() }
+  }
+}
+
+fn run_stage<R: Copy + Owned, E: Copy>(run: Run, number: Size, work: fn(edit Stage) -> R fails E)
+    fails Canceled {
+  var stage = Stage.new(number, run)
+  result: R? = some(work(edit stage)) catch failure {
+    if stage.stopped is none and not tasks.is_canceled() {
+      Endings<R, E>.record_failure(number, failure)
+      stage.leave(:failed)
+    }
+
+    none
+  }
+
+  // Work that was stopped or canceled is unfinished, even if it caught that and returned.
+  if stage.stopped is none {
+    stage.leave(if tasks.is_canceled() { :canceled } else { none })
+  }
+
+  ending: Ending<R> = match stage.stopped {
+    some(:canceled) => fail Canceled {}
+    some(why) => :stopped(why)
+    none => :returned(result else panic("work that fails stops its stage"))
+  }
+
+  Endings<R, E>.record(number, ending)
+}
+
+fn report_troubles<E>(run: Run, on_trouble: fn(Trouble) fails E) fails E | Canceled {
+  loop {
+    if not run.news.wait_until(() => Monitor.has_news()) { fail Canceled {} }
+    on_trouble(Monitor.next_trouble() else return)
+  }
+}

@@ -1,0 +1,118 @@
+// Reading and writing, as a stage's own code sees them.
+part of kahn
+
+// A running stage's way to reach its channels. It can wait on only one at a time, and can't ask
+// whether one is empty or full, which is what makes the network's output independent of timing.
+//
+// Once a call has failed with `Stopped`, so does every later one. Using the wrong end of a channel,
+// or another stage's channel, is a panic.
+pub unique type Stage {
+  number: Size,
+  run: read Run,
+  tallies: List<Tally>,
+  // Each channel's size, as this stage last heard it. One grows only while its writer is blocked.
+  sizes: List<Positive>,
+  stopped: Stopped? = none,
+}
+
+fn Stage.new(number: Size, run: Run) -> Stage {
+  var tallies = List<Tally>()
+  for channel, link in run.links {
+    if link.writer == number { tallies.push(Tally { channel, action: :writing }) }
+    if link.reader == number { tallies.push(Tally { channel, action: :reading }) }
+  }
+
+  Stage { number, run, tallies, sizes: run.links.map(link => link.size) }
+}
+
+// Waits for the next item. Returns none once the writer has ended and every item has been read.
+pub fn Stage.read<T: Copy + Owned>(edit self, channel: Channel<T>) -> T? fails Stopped
+    uses tasks, Buffers, Monitor {
+  end = @open(channel.number, :reading)
+  loop {
+    (item, transfer) = Buffers<T>.take_one(channel.number, @run.id)
+    @record(end, transfer)
+    if item is not none { return item }
+    if not @wait(:for_items(channel.number)) { return none }
+  }
+}
+
+// Waits for the next `count` items, which needn't fit in the channel at once. Returns fewer only
+// if the writer has ended.
+pub fn Stage.read_many<T: Copy + Owned>(edit self, channel: Channel<T>, count: Size) -> List<T>
+    fails Stopped uses tasks, Buffers, Monitor {
+  end = @open(channel.number, :reading)
+  var items = List<T>()
+  loop {
+    @record(end, Buffers<T>.take_many(channel.number, @run.id, edit items, count - items.size))
+    if items.size == count or not @wait(:for_items(channel.number)) { return items }
+  }
+}
+
+// Waits for room, and adds an item. If the reader has left, the item is dropped. The writer isn't
+// told, since when it found out would depend on timing.
+pub fn Stage.write<T: Copy + Owned>(edit self, channel: Channel<T>, take item: T) fails Stopped
+    uses tasks, Buffers, Monitor {
+  @write_all(channel, [item])
+}
+
+// Writes each of the items, which needn't fit in the channel at once.
+pub fn Stage.write_all<T: Copy + Owned>(edit self, channel: Channel<T>, items: [T]) fails Stopped
+    uses tasks, Buffers, Monitor {
+  end = @open(channel.number, :writing)
+  var sent = 0
+  loop {
+    transfer = Buffers<T>.put(channel.number, @run.id, items[sent..], @sizes[channel.number])
+    @record(end, transfer)
+    sent += transfer.count
+    if sent == items.size or not @wait(:for_room(channel.number, items.size - sent)) { return }
+  }
+}
+
+// Checks that this stage may read or write a channel now, and returns the position of its tally.
+fn Stage.open(edit self, channel: Size, action: Action) -> Size fails Stopped {
+  if @stopped is some(why) { fail why }
+
+  // Without this, a stage that never had to wait would never notice a cancel.
+  if not tasks.may_wait() { @stop(:canceled) }
+
+  @tallies.find_where(tally => tally.channel == channel and tally.action == action)
+    else panic("stage {@number} wasn't connected for {action.name} channel {channel}")
+}
+
+fn Stage.record(edit self, end: Size, transfer: Transfer) {
+  edit tally = @tallies[end]
+  tally.total += transfer.count
+  if transfer.wakes_peer {
+    link = @run.links[tally.channel]
+    @run.wakes[if tally.action is :reading { link.writer } else { link.reader }].wake_all()
+  }
+}
+
+// Waits until it's worth trying a channel again, or returns false if its other stage has left.
+//
+// Nothing may wait between the caller's try and the sleep here, or a wake could be missed.
+fn Stage.wait(edit self, wait: Wait) -> Bool fails Stopped {
+  reply = Monitor.ask(wait, @tallies)
+  @sizes[wait.channel()] = reply.size
+  @run.wake(reply.stages_to_wake)
+  match reply.answer {
+    :try_again => {}
+    :sleep => if @run.wakes[@number].wait() is not :woke { @stop(:canceled) }
+    :peer_has_left => return false
+    :stop(why) => @stop(why)
+  }
+
+  true
+}
+
+fn Stage.stop(edit self, why: Stopped) fails Stopped {
+  @leave(why)
+  fail why
+}
+
+fn Stage.leave(edit self, stopped: Stopped?) {
+  @stopped = stopped
+  @run.wake(Monitor.leave(@number, stopped, @tallies))
+  @run.news.wake_all()
+}

@@ -1,0 +1,63 @@
+import kahn { Buffers, Monitor, Network }
+
+type Role = source | sink
+
+test "items arrive in order through a channel that's smaller than a block" {
+  var network = Network.new(Role.all, memory_cap: 800)
+  numbers = network.connect<Int>("numbers", :source, :sink, item_bytes: 8, size: each(1, 3, 100))
+  outcome = with Monitor = kahn.monitor(), Buffers = network.buffers<Int>() {
+    simulate(
+      () => network.run(
+        trouble => fail trouble,
+        (role, edit stage) => match role {
+          :source => {
+            stage.write(numbers, 1)
+            stage.write_all(numbers, [])
+            stage.write_all(numbers, [2, 3, 4, 5, 6, 7])
+          }
+          :sink => {
+            expect stage.read_many(numbers, 0) == []
+            expect stage.read_many(numbers, 4) == [1, 2, 3, 4]
+            expect stage.read(numbers) == 5
+            expect stage.read_many(numbers, 4) == [6, 7]
+            expect stage.read(numbers) is none
+          }
+        },
+      )
+    )
+  }
+
+  expect outcome.result(:sink) succeeds
+}
+
+test "channels can carry different types, and the providers can serve a second run" {
+  var network = Network.new(Role.all, memory_cap: 8000)
+  counts = network.connect<Int>("counts", :source, :sink, item_bytes: 8)
+  words = network.connect<Text>("words", :source, :sink, item_bytes: 40)
+  with Monitor = kahn.monitor(),
+      Buffers = network.buffers<Int>(),
+      Buffers = network.buffers<Text>() {
+    for _ in 0..2 {
+      outcome = network.run(
+        trouble => fail trouble,
+        (role, edit stage) => match role {
+          :source => {
+            stage.write_all(words, ["ebb", "flow", "unread"])
+            stage.write(counts, 2)
+            Text("")
+          }
+          :sink => {
+            count = stage.read(counts) else panic("the source sends a count")
+            stage.read_many(words, count).join(" ")
+          }
+        },
+      )
+
+      expect outcome.result(:sink) == "ebb flow"
+    }
+  }
+}
+
+test "a network with no stages ends at once" with Monitor = kahn.monitor() {
+  expect Network<Int>.new([], 0).run(trouble => fail trouble, (role, _) => role) succeeds
+}
