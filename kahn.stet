@@ -5,7 +5,7 @@
 
 pub module
 
-part src/network, src/buffers, src/monitor, src/stage, src/run, src/outcome
+part src/network, src/buffers, src/monitor, src/stage, src/run, src/outcome, src/sizes
 
 import cores
 import tasks { Notify }

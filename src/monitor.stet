@@ -15,6 +15,7 @@ pub port Monitor {
   // Whether there's trouble to report, or else there will be no more.
   internal has_news() readonly -> Bool
   internal next_trouble() -> Trouble?
+  internal sizes() readonly -> Sizes
 }
 
 // How many items a stage has written to one of its outputs in all, or taken from one of its inputs.
@@ -55,6 +56,8 @@ pub MonitorState is Monitor {
   fn has_news(self) -> Bool { not @troubles.is_empty() or @is_over() }
 
   fn next_trouble(edit self) -> Trouble? { @troubles.pop_front() }
+
+  fn sizes(self) -> Sizes { Map.of(@ledger.links, link => (link.name, link.size)) }
 }
 
 fn MonitorState.is_over(self) -> Bool {

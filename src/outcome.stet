@@ -2,6 +2,8 @@
 part of kahn
 
 pub type Outcome<Role: Equal + Shown + Owned, R: Copy + Owned> {
+  // The size that each channel had at the end.
+  pub readonly sizes: Sizes,
   roles: List<Role>,
   endings: List<Ending<R>>,
 }

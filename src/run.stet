@@ -48,7 +48,7 @@ pub fn Network.run<Role: Equal + Shown + Copy + Owned, R: Copy + Owned, E: Copy>
     }
 
     if Endings<R, E>.first_failure() is some(failure) { fail failure }
-    Outcome { roles: @roles, endings: Endings<R, E>.take_all() }
+    Outcome { sizes: Monitor.sizes(), roles: @roles, endings: Endings<R, E>.take_all() }
   }
 }
 
