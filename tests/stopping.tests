@@ -1,0 +1,158 @@
+import kahn { Blocked, Buffers, Canceled, Channel, Monitor, Network, Stopped, Trouble }
+import tasks
+
+type Role = ping | pong | sensor | logger
+
+// Ping and pong talk to each other. The sensor writes to ping, and pong writes to the logger.
+data Rig {
+  network: Network<Role>,
+  there: Channel<Int>,
+  back: Channel<Int>,
+  samples: Channel<Int>,
+  lines: Channel<Int>,
+}
+
+fn Rig.new() -> Rig {
+  var network = Network.new(Role.all, memory_cap: 800)
+  there = network.connect<Int>("there", :ping, :pong, 8, size: 1)
+  back = network.connect<Int>("back", :pong, :ping, 8, size: 1)
+  samples = network.connect<Int>("samples", :sensor, :ping, 8, size: 1)
+  lines = network.connect<Int>("lines", :pong, :logger, 8, size: 1)
+  Rig { network, there, back, samples, lines }
+}
+
+locked port Reports = ReportList { add, all }
+type ReportList { troubles: List<Trouble> = [] }
+fn ReportList.add(edit self, take trouble: Trouble) { @troubles.push(trouble) }
+fn ReportList.all(self) -> List<Trouble> { @troubles }
+
+data Broken { role: Role }
+
+with Monitor = kahn.monitor(), Reports = ReportList {}
+
+test "a circle of readers is reported while another stage is still running" {
+  rig = Rig()
+  outcome = with Buffers = rig.network.buffers<Int>() {
+    simulate(
+      () => rig.network.run(
+        trouble => Reports.add(trouble),
+        (role, edit stage) => match role {
+          :ping => _ = stage.read(rig.back)
+          :pong => _ = stage.read(rig.there)
+          // This can't end until the report has come. It then writes far more than its channel
+          // holds.
+          :sensor => {
+            while Reports.all().is_empty() { expect tasks.sleep(1ms) == :woke }
+            stage.write_all(rig.samples, List.filled(500, 0))
+          }
+          :logger => _ = stage.read(rig.lines)
+        },
+      )
+    )
+  }
+
+  circle: List<Blocked> = [
+    Blocked { stage: "ping", action: :reading, channel: "back" },
+    Blocked { stage: "pong", action: :reading, channel: "there" },
+  ]
+
+  expect Reports.all() == [Trouble.deadlock(circle)]
+  expect outcome.result(:ping) fails :deadlocked
+  expect outcome.result(:logger) fails :starved
+  expect outcome.result(:sensor) succeeds
+  expect outcome.sizes.all((_, size) => size == 1)
+}
+
+test "a stage that catches its stop can't write more, or pass for finished" {
+  rig = Rig()
+  outcome = with Buffers = rig.network.buffers<Int>() {
+    simulate(
+      () => rig.network.run(
+        _ => {},
+        (role, edit stage) => match role {
+          :ping => _ = stage.read(rig.back)
+          :pong => {
+            stage.write(rig.lines, 1)
+            expect stage.read(rig.there) fails :deadlocked
+            expect stage.write(rig.lines, 2) fails :deadlocked
+          }
+          :sensor => {}
+          :logger => {
+            expect stage.read(rig.lines) == 1
+            expect stage.read(rig.lines) fails :starved
+          }
+        },
+      )
+    )
+  }
+
+  expect outcome.result(:pong) fails :deadlocked
+}
+
+test "a run fails as its first stage did, even if a later one failed sooner" {
+  rig = Rig()
+  expect rig.network.run(
+    trouble => Reports.add(trouble),
+    (role, _) => {
+      if role is :pong { _ = tasks.sleep(1s) }
+      if role is :pong | :logger { fail Broken { role } }
+    },
+  ) fails Broken { role: :pong }
+
+  expect Reports.all() == [Trouble.stage_failed("logger"), :stage_failed("pong")]
+}
+
+test "failing on trouble ends a stage that would write forever, and the cause is passed on" {
+  rig = Rig()
+  with Buffers = rig.network.buffers<Int>() {
+    expect simulate(
+      () => rig.network.run(
+        trouble => fail trouble,
+        (role, edit stage) => match role {
+          :sensor => loop {
+            stage.write(rig.samples, 0)
+            _ = tasks.sleep(1ms)
+          }
+          :logger => fail Broken { role }
+          :ping | :pong => {}
+        },
+      )
+    ) fails Broken { role: :logger }
+  }
+}
+
+test "a source that returns because of a deadline doesn't look like the end of its stream" {
+  rig = Rig()
+  with Buffers = rig.network.buffers<Int>() {
+    expect simulate(
+      () => tasks.limit_waits(
+        1s,
+        () => rig.network.run(
+          _ => {},
+          (role, edit stage) => match role {
+            :sensor => _ = tasks.sleep(1h)
+            :ping => expect stage.read(rig.samples) fails Stopped(_)
+            :pong | :logger => {}
+          },
+        ),
+      )
+    ) fails Canceled {}
+  }
+}
+
+test "a stage can't use a time limit to see whether a channel is empty" {
+  rig = Rig()
+  with Buffers = rig.network.buffers<Int>() {
+    expect rig.network.run(
+      _ => {},
+      (role, edit stage) => match role {
+        :sensor => _ = tasks.sleep(1h)
+        :ping => {
+          expect tasks.limit_waits(1ms, () => stage.read(rig.samples)) fails :canceled
+          expect stage.write(rig.there, 0) fails :canceled
+        }
+        :pong | :logger => {}
+      },
+    ) fails Canceled {}
+  }
+}
