@@ -1,0 +1,66 @@
+// Random networks, in many orders of their threads.
+import kahn { Positive }
+import random
+import ./plans { Plan, modeled_histories, random_plan }
+import ./trials { run_trial }
+
+fn plan_and_sizes(seed: u32) -> (Plan, List<Positive>) {
+  var rng = random.new(seed)
+  plan = random_plan(edit rng, 4, 24)
+  sizes = plan.pipes.map(_ => Positive(1 + rng.below(4)))
+  (plan, sizes)
+}
+
+test "every stage sees what it would with unlimited channels" (seed: u32) {
+  (plan, sizes) = plan_and_sizes(seed)
+  trial = simulate(() => run_trial(plan, sizes))
+  expect trial.histories == modeled_histories(plan)
+
+  for stage, history in trial.histories {
+    reports = trial.troubles.count(
+      trouble => trouble is :deadlock(circle) and circle.any(each => each.stage == "{stage}")
+    )
+    expect reports == Int(history.ending == "deadlocked")
+  }
+}
+
+test "the sizes and reports don't depend on timing, and a cap of those sizes suffices" (seed: u32) {
+  (plan, sizes) = plan_and_sizes(seed)
+  uncapped = run_trial(plan, sizes)
+  expect simulate(() => run_trial(plan, sizes, uncapped.sizes.sum())) == uncapped
+}
+
+test "nothing grows in a run that starts with the last one's sizes" (seed: u32) {
+  (plan, sizes) = plan_and_sizes(seed)
+  first = run_trial(plan, sizes)
+  expect simulate(() => run_trial(plan, first.sizes)) == first
+}
+
+test "a cap that's too small is kept to and reported, and no stage reads anything wrong" (
+  seed: u32,
+) {
+  (plan, sizes) = plan_and_sizes(seed)
+  cap = sizes.sum() + Int(seed % 4)
+  trial = simulate(() => run_trial(plan, sizes, cap))
+  expected = modeled_histories(plan)
+  expect trial.sizes.sum() <= cap
+  expect trial.histories == expected or trial.troubles.any(each => each is :out_of_memory(_, _))
+
+  for stage, history in trial.histories {
+    expect expected[stage].reads.starts_with(history.reads)
+    if history.ending is "ended" | "deadlocked" { expect history == expected[stage] }
+  }
+}
+
+test "the random networks have growth and every kind of ending" {
+  var endings = Set<Text>(), grown = 0
+  for seed in 0..40 {
+    (plan, sizes) = plan_and_sizes(u32(seed))
+    trial = run_trial(plan, sizes)
+    endings.extend(trial.histories.map(history => history.ending))
+    grown += Int(trial.sizes != sizes)
+  }
+
+  expect endings.keys().sorted() == ["deadlocked", "ended", "failed", "starved"]
+  expect grown >= 20
+}

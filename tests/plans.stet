@@ -1,0 +1,100 @@
+// Random networks, and a plain model of what they should do. The model uses nothing of the
+// package's: it has one thread, and channels without limits.
+import random
+
+pub type Step = send(channel: Size, count: Size) | receive(channel: Size, count: Size) | crash
+pub data Pipe { writer: Size, reader: Size }
+pub data Plan { pipes: List<Pipe>, programs: List<List<Step>> }
+
+// What each of a stage's reads returned, and "ended" or else the name of what stopped it.
+pub data History { reads: List<List<u32>> = [], ending: Text = "" }
+
+// Most reads are of items that an earlier step sends, so most circles come from lack of room.
+pub fn random_plan(edit rng: random.Rng, max_stages: Size, step_count: Size) -> Plan {
+  stages = 1 + rng.below(max_stages)
+  pipes = List.filled_by(1 + rng.below(2 * stages), _ => Pipe {
+    writer: rng.below(stages),
+    reader: rng.below(stages),
+  })
+
+  var programs = List.filled(stages, List<Step>()), unread = List.filled(pipes.size, 0)
+  for _ in 0..step_count {
+    channel = rng.below(pipes.size)
+    pipe = pipes[channel]
+    is_greedy = rng.below(step_count) < 2
+    if rng.below(6 * step_count) == 0 {
+      programs[pipe.writer].push(:crash)
+    } else if is_greedy or (unread[channel] > 0 and rng.below(2) == 0) {
+      count = 1 + rng.below(if is_greedy { 20 } else { unread[channel] })
+      programs[pipe.reader].push(:receive(channel, count))
+      unread[channel] -= count
+    } else {
+      count = 1 + rng.below(6)
+      programs[pipe.writer].push(:send(channel, count))
+      unread[channel] += count
+    }
+  }
+
+  Plan { pipes, programs }
+}
+
+// What a stage sends at a step. It depends on what the stage read last.
+pub fn History.items_to_send(self, step: Size, count: Size) -> List<u32> {
+  var hash = u32(step)
+  if @reads.last() is some(items) {
+    for item in items { hash = hash *% 31 +% item }
+  }
+
+  List.filled_by(count, i => hash *% 1009 +% u32(i))
+}
+
+pub fn modeled_histories(plan: Plan) -> List<History> {
+  var histories = List.filled(plan.programs.size, History {}), next = List.filled(histories.size, 0)
+  var queues = List.filled(plan.pipes.size, List<u32>()), has_moved = true
+  while replace(edit has_moved, false) {
+    for stage, program in plan.programs {
+      if histories[stage].ending != "" { continue }
+
+      match program.get(next[stage]) {
+        none => histories[stage].ending = "ended"
+        some(:crash) => histories[stage].ending = "failed"
+        some(:send(channel, count)) =>
+          queues[channel].extend(histories[stage].items_to_send(next[stage], count))
+        some(:receive(channel, count)) => {
+          items = copy queues[channel].first_items(count)
+          if items.size < count and histories[plan.pipes[channel].writer].ending != "ended" {
+            continue
+          }
+
+          queues[channel].remove_range(0, items.size)
+          histories[stage].reads.push(items)
+        }
+      }
+
+      next[stage] += 1
+      has_moved = true
+    }
+  }
+
+  for stage in 0..histories.size {
+    if histories[stage].ending != "" { continue }
+    histories[stage].ending = if waits_for_itself(plan, next, stage) {
+      "deadlocked"
+    } else {
+      "starved"
+    }
+  }
+
+  histories
+}
+
+fn waits_for_itself(plan: Plan, next: [Int], start: Size) -> Bool {
+  var stage = start
+  for _ in plan.programs {
+    some(:receive(channel, _)) = plan.programs[stage].get(next[stage]) else return false
+    stage = plan.pipes[channel].writer
+    if stage == start { return true }
+  }
+
+  false
+}
