@@ -1,7 +1,7 @@
 // Random networks, in many orders of their threads.
 import kahn { Positive }
 import random
-import ./plans { Plan, modeled_histories, random_plan }
+import ./plans { Pipe, Plan, modeled_histories, random_plan }
 import ./trials { run_trial }
 
 fn plan_and_sizes(seed: u32) -> (Plan, List<Positive>) {
@@ -63,4 +63,15 @@ test "the random networks have growth and every kind of ending" {
 
   expect endings.keys().sorted() == ["deadlocked", "ended", "failed", "starved"]
   expect grown >= 20
+}
+
+test "a stage that fails just before it would close a circle starves the other" {
+  plan = Plan {
+    pipes: [Pipe { writer: 0, reader: 1 }, Pipe { writer: 1, reader: 0 }],
+    programs: [[:crash, :receive(1, 1)], [:receive(0, 1)]],
+  }
+
+  histories = simulate(() => run_trial(plan, [1, 1])).histories
+  expect histories.map(history => history.ending) == ["failed", "starved"]
+  expect histories == modeled_histories(plan)
 }

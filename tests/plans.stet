@@ -71,7 +71,7 @@ pub fn modeled_histories(plan: Plan) -> List<History> {
         }
       }
 
-      next[stage] += 1
+      if histories[stage].ending == "" { next[stage] += 1 }
       has_moved = true
     }
   }
