@@ -1,0 +1,82 @@
+// Checks on real threads what the simulated tests can't: that no wake is lost, and that a stage
+// which never waits doesn't hold up a report.
+import kahn { Buffers, Channel, Monitor, Network, Positive, Trouble }
+import random
+import ../tests/plans { modeled_histories, random_plan }
+import ../tests/trials { run_trial }
+
+data Mismatch { what: Text }
+
+fn check_random_networks() {
+  for seed in 0..1000 {
+    var rng = random.new(seed)
+    plan = random_plan(edit rng, 8, 200)
+    sizes = plan.pipes.map(_ => Positive(1 + rng.below(8)))
+    trial = run_trial(plan, sizes)
+    if trial.histories != modeled_histories(plan) {
+      fail Mismatch { what: "the output for seed {seed}" }
+    }
+
+    if run_trial(plan, sizes, trial.sizes.sum()) != trial {
+      fail Mismatch { what: "a rerun of seed {seed}" }
+    }
+  }
+}
+
+// Stage 0 sends more around the largest possible ring than its channels hold, before it reads any.
+fn check_largest_ring() {
+  stages = kahn.max_stages
+  var network = Network.new(List.filled_by(stages, n => n), memory_cap: 1 << 20)
+  var hops = List<Channel<Int>>()
+  for n in 0..stages {
+    hops.push(network.connect<Int>("{n}", n, (n + 1) % stages, 8, size: 1))
+  }
+
+  sent = List.filled_by(2 * stages + 20, n => n)
+  outcome = with Monitor = kahn.monitor(), Buffers = network.buffers<Int>() {
+    network.run(
+      trouble => fail trouble,
+      (n, edit stage) => if n == 0 {
+        stage.write_all(hops[0], sent)
+        stage.read_many(hops[stages - 1], sent.size)
+      } else {
+        while stage.read(hops[n - 1]) is some(item) { stage.write(hops[n], item) }
+        List<Int>()
+      },
+    )
+  }
+
+  if outcome.result(0) != sent { fail Mismatch { what: "the ring's output" } }
+
+  // Each of the other stages holds one item, and the channels have to hold the rest.
+  if outcome.sizes.values().sum() != sent.size - (stages - 1) {
+    fail Mismatch { what: "the ring's sizes" }
+  }
+}
+
+// The run ends only if the report gets through while the other two stages are busy.
+fn check_report_beside_endless_stream() {
+  var network = Network.new([0, 1, 2], memory_cap: 1 << 20)
+  stream = network.connect<Int>("stream", 0, 1, 8)
+  echo = network.connect<Int>("echo", 2, 2, 8)
+  with Monitor = kahn.monitor(), Buffers = network.buffers<Int>() {
+    _ = network.run(
+      trouble => fail trouble,
+      (n, edit stage) => match n {
+        0 => loop { stage.write(stream, 0) }
+        1 => while stage.read(stream) is not none {}
+        else => _ = stage.read(echo)
+      },
+    ) catch Trouble.deadlock(_) {
+      return
+    }
+  }
+
+  fail Mismatch { what: "the deadlock's report" }
+}
+
+fn main() {
+  check_random_networks()
+  check_largest_ring()
+  check_report_beside_endless_stream()
+}
