@@ -4,7 +4,7 @@
 // when it's about to block or end. So a running stage's counts may be behind, but a blocked
 // stage's are exact, and those are the only ones that a circular wait depends on.
 import ./circles { circle_from }
-import ./links { Link, Positive, bytes_left }
+import ./links { Link, Positive, bytes_left, total_bytes }
 
 // `pending` is how many items of the blocked write are left.
 pub type Wait = for_items(channel: Size) | for_room(channel: Size, pending: Positive)
@@ -43,6 +43,7 @@ pub type Ledger {
   written: List<Int>,
   taken: List<Int>,
 } where written.size == links.size and taken.size == links.size
+  claim total_bytes(@links) <= @memory_cap
 
 pub fn Ledger.new(stage_count: Size, links: [Link], memory_cap: Size) -> Ledger {
   require bytes_left(links, memory_cap) is not none

@@ -6,11 +6,18 @@ pub data Link { name: Text, writer: Size, reader: Size, item_bytes: Positive, si
 
 // Returns the bytes of `memory_cap` that these channels leave, or none if they don't fit in it.
 pub fn bytes_left(links: [Link], memory_cap: Size) -> Size? {
+  claim (result is none) == (total_bytes(links) > memory_cap)
+  claim if result is some(rest) { rest == memory_cap - total_bytes(links) }
+
   var left = memory_cap
-  for link in links {
+  for at, link in links {
+    invariant left == memory_cap - total_bytes(links[..at])
+
     if link.size > left / link.item_bytes { return none }
     left -= link.size * link.item_bytes
   }
 
   left
 }
+
+pub spec fn total_bytes(links: [Link]) -> Int { links.sum(link => link.size * link.item_bytes) }
