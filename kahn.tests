@@ -27,8 +27,7 @@ fn begin_ping_pong() {
   Monitor.begin(Ledger.new(2, channels, 800), ["ping", "pong"])
 }
 
-test "the monitor wakes the writer of a channel that grew, and tells it the size"
-    with Monitor = monitor() {
+test "the monitor wakes the writer of a channel that grew, and tells it the size" {
   begin_ping_pong()
   ping = [Tally { channel: 0, action: :writing, total: 1 }]
   pong = [Tally { channel: 1, action: :writing, total: 1 }]
@@ -38,7 +37,7 @@ test "the monitor wakes the writer of a channel that grew, and tells it the size
   expect not Monitor.has_news()
 }
 
-test "the monitor reports a deadlock once, and wakes its stages" with Monitor = monitor() {
+test "the monitor reports a deadlock once, and wakes its stages" {
   begin_ping_pong()
   expect Monitor.ask(:for_items(0), []).answer == :sleep
   reply = Monitor.ask(:for_items(1), [])
@@ -48,7 +47,7 @@ test "the monitor reports a deadlock once, and wakes its stages" with Monitor = 
   expect Monitor.next_trouble() is none
 }
 
-test "a stage that leaves wakes those that wait for it" with Monitor = monitor() {
+test "a stage that leaves wakes those that wait for it" {
   begin_ping_pong()
   _ = Monitor.ask(:for_items(0), [])
   expect Monitor.leave(0, none, []) == [1]

@@ -1,5 +1,5 @@
 // Times a pipeline, and a channel that has to grow to hold one long revolution.
-import kahn { Buffers, Channel, Monitor, Network, Positive }
+import kahn { Buffers, Channel, Network, Positive }
 
 fn time_pipeline(stages: Size, size: Positive, block: Positive, blocks: Positive) {
   var network = Network.new(List.filled_by(stages, n => n), memory_cap: 1 << 30)
@@ -7,7 +7,7 @@ fn time_pipeline(stages: Size, size: Positive, block: Positive, blocks: Positive
   for n in 1..stages { hops.push(network.connect<F64>("{n}", n - 1, n, 8, size)) }
 
   start = Clock.monotonic()
-  _ = with Monitor = kahn.monitor(), Buffers = network.buffers<F64>() {
+  _ = with Buffers = network.buffers<F64>() {
     network.run(
       trouble => fail trouble,
       (n, edit stage) => {
@@ -29,9 +29,7 @@ fn time_growth(block: Positive, blocks: Positive) {
   count = network.connect<Size>("count", 0, 1, 8, size: 1)
 
   start = Clock.monotonic()
-  outcome = with Monitor = kahn.monitor(),
-      Buffers = network.buffers<F64>(),
-      Buffers = network.buffers<Size>() {
+  outcome = with Buffers = network.buffers<F64>(), Buffers = network.buffers<Size>() {
     network.run(
       trouble => fail trouble,
       (n, edit stage) => if n == 0 {

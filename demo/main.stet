@@ -9,7 +9,7 @@
 // Give it a file's name, and it starts with the sizes in that file, and saves the final ones there.
 import io
 import json
-import kahn { Buffers, Channel, Monitor, Network, Sizes, Stage }
+import kahn { Buffers, Channel, Network, Sizes, Stage }
 import math { tau }
 
 type Role = sensor | gather | center | judge
@@ -86,8 +86,7 @@ fn main() {
   vibrations = network.connect<F64>("vibrations", :center, :judge, item_bytes: 8, size: 1)
   if sizes_file is some(file) { network.start_with(load_sizes("{file}")) }
 
-  outcome = with Monitor = kahn.monitor(),
-      Buffers = network.buffers<Sample>(),
+  outcome = with Buffers = network.buffers<Sample>(),
       Buffers = network.buffers<Turn>(),
       Buffers = network.buffers<F64>() {
     network.run(

@@ -2,7 +2,8 @@
 // is out of the way while items flow.
 part of kahn
 
-// Watches over one run at a time. Provide it with `monitor()`.
+// Watches over one run at a time. A program has no need of more, since only `main`'s own task can
+// start threads.
 pub port Monitor {
   internal begin(take start: Ledger, take stage_names: List<Text>)
 
@@ -24,15 +25,15 @@ internal data Tally { channel: Size, action: Action, total: Int = 0 }
 // `size` is that of the channel that the stage asked about.
 internal data Reply { answer: Answer, size: Positive, stages_to_wake: List<Size> }
 
-pub locked type MonitorState {
+locked type MonitorState {
   ledger: Ledger,
   stage_names: List<Text> = [],
   troubles: Deque<Trouble> = Deque(),
 }
 
-pub fn monitor() -> MonitorState { MonitorState { ledger: Ledger.new(0, [], 0) } }
+default Monitor = MonitorState { ledger: Ledger.new(0, [], 0) }
 
-pub MonitorState is Monitor {
+MonitorState is Monitor {
   fn begin(edit self, take start: Ledger, take stage_names: List<Text>) {
     if not @is_over() { panic("a monitor can watch only one run at a time") }
     @ledger = start

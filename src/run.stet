@@ -17,7 +17,7 @@ pub Canceled is Shown {
 }
 
 // Runs `work` for each stage, on a thread of its own, and returns when they have all ended. Call it
-// from `main`'s own task, with `Monitor` provided, and `Buffers` for each type of item.
+// from `main`'s own task, with `Buffers` provided for each type of item.
 //
 // `on_trouble` is called on another thread as soon as a circle can't be broken or a stage fails. If
 // it returns, the stages that can go on do. If it fails, they're canceled and this call fails.

@@ -12,6 +12,5 @@ pub fn Network.start_with(edit self, sizes: Sizes) fails LayoutError {
   @set_links(@links.map(link => Link { ..link, size: sizes.get(link.name) else link.size }))
 }
 
-// Returns the sizes in the monitor's latest run, even if that's still going, failed or was
-// canceled.
+// Returns the sizes in the latest run, even if that's still going, failed or was canceled.
 pub fn current_sizes() -> Sizes uses Monitor { Monitor.sizes() }

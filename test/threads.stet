@@ -1,6 +1,6 @@
 // Checks on real threads what the simulated tests can't: that no wake is lost, and that a stage
 // which never waits doesn't hold up a report.
-import kahn { Buffers, Channel, Monitor, Network, Positive, Trouble }
+import kahn { Buffers, Channel, Network, Positive, Trouble }
 import random
 import ../tests/plans { modeled_histories, random_plan }
 import ../tests/trials { run_trial }
@@ -33,7 +33,7 @@ fn check_largest_ring() {
   }
 
   sent = List.filled_by(2 * stages + 20, n => n)
-  outcome = with Monitor = kahn.monitor(), Buffers = network.buffers<Int>() {
+  outcome = with Buffers = network.buffers<Int>() {
     network.run(
       trouble => fail trouble,
       (n, edit stage) => if n == 0 {
@@ -59,7 +59,7 @@ fn check_report_beside_endless_stream() {
   var network = Network.new([0, 1, 2], memory_cap: 1 << 20)
   stream = network.connect<Int>("stream", 0, 1, 8)
   echo = network.connect<Int>("echo", 2, 2, 8)
-  with Monitor = kahn.monitor(), Buffers = network.buffers<Int>() {
+  with Buffers = network.buffers<Int>() {
     _ = network.run(
       trouble => fail trouble,
       (n, edit stage) => match n {

@@ -1,5 +1,5 @@
 import json
-import kahn { Buffers, Channel, Monitor, Network, Outcome, Sizes }
+import kahn { Buffers, Channel, Network, Outcome, Sizes }
 import tasks
 
 type Role = source | sink
@@ -36,8 +36,6 @@ fn CountLast.run(self) -> Outcome<Role, Int> {
 fn sizes(items: kahn.Positive, count: kahn.Positive) -> Sizes {
   Map.of_pairs([("items", items), ("count", count)])
 }
-
-with Monitor = kahn.monitor()
 
 test "the channel responsible grows to just what's needed, under a cap with no byte to spare" {
   plan = CountLast(88)

@@ -1,11 +1,11 @@
-import kahn { Buffers, Monitor, Network }
+import kahn { Buffers, Network }
 
 type Role = source | sink
 
 test "items arrive in order through a channel that's smaller than a block" {
   var network = Network.new(Role.all, memory_cap: 800)
   numbers = network.connect<Int>("numbers", :source, :sink, item_bytes: 8, size: each(1, 3, 100))
-  outcome = with Monitor = kahn.monitor(), Buffers = network.buffers<Int>() {
+  outcome = with Buffers = network.buffers<Int>() {
     simulate(
       () => network.run(
         trouble => fail trouble,
@@ -34,9 +34,7 @@ test "channels can carry different types, and the providers can serve a second r
   var network = Network.new(Role.all, memory_cap: 8000)
   counts = network.connect<Int>("counts", :source, :sink, item_bytes: 8)
   words = network.connect<Text>("words", :source, :sink, item_bytes: 40)
-  with Monitor = kahn.monitor(),
-      Buffers = network.buffers<Int>(),
-      Buffers = network.buffers<Text>() {
+  with Buffers = network.buffers<Int>(), Buffers = network.buffers<Text>() {
     for _ in 0..2 {
       outcome = network.run(
         trouble => fail trouble,
@@ -58,6 +56,6 @@ test "channels can carry different types, and the providers can serve a second r
   }
 }
 
-test "a network with no stages ends at once" with Monitor = kahn.monitor() {
+test "a network with no stages ends at once" {
   expect Network<Int>.new([], 0).run(trouble => fail trouble, (role, _) => role) succeeds
 }

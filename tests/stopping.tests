@@ -1,4 +1,4 @@
-import kahn { Blocked, Buffers, Canceled, Channel, Monitor, Network, Stopped, Trouble }
+import kahn { Blocked, Buffers, Canceled, Channel, Network, Stopped, Trouble }
 import tasks
 
 type Role = ping | pong | sensor | logger
@@ -28,7 +28,7 @@ fn ReportList.all(self) -> List<Trouble> { @troubles }
 
 data Broken { role: Role }
 
-with Monitor = kahn.monitor(), Reports = ReportList {}
+with Reports = ReportList {}
 
 test "a circle of readers is reported while another stage is still running" {
   rig = Rig()

@@ -1,5 +1,5 @@
 // Runs a random network through the package, and records all that its stages saw.
-import kahn { Buffers, Channel, Monitor, Network, Positive, Stage, Stopped, Trouble }
+import kahn { Buffers, Channel, Network, Positive, Stage, Stopped, Trouble }
 import ./plans { History, Plan, Step }
 
 // `troubles` is sorted, since separate circles may close in any order.
@@ -31,7 +31,7 @@ pub fn run_trial(plan: Plan, sizes: [Positive], memory_cap: Size = Size.largest(
   }
 
   blank = Trial { histories: List.filled(plan.programs.size, History {}) }
-  with Recorder = blank, Monitor = kahn.monitor(), Buffers = network.buffers<u32>() {
+  with Recorder = blank, Buffers = network.buffers<u32>() {
     _ = network.run(
       trouble => Recorder.add_trouble(trouble),
       (number, edit stage) => {
