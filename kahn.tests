@@ -52,3 +52,22 @@ test "a stage that leaves wakes those that wait for it" {
   _ = Monitor.ask(:for_items(0), [])
   expect Monitor.leave(0, none, []) == [1]
 }
+
+test "a stage that has moved on from a wait isn't taken to be in a circle" {
+  channels = [
+    Link { name: "there", writer: 0, reader: 1, item_bytes: 8, size: 1 },
+    Link { name: "back", writer: 1, reader: 0, item_bytes: 8, size: 1 },
+    Link { name: "aside", writer: 2, reader: 1, item_bytes: 8, size: 1 },
+  ]
+
+  Monitor.begin(Ledger.new(3, channels, 800), ["ping", "pong", "bystander"])
+  _ = Monitor.leave(2, none, [])
+  expect Monitor.ask(:for_items(0), []).answer == :sleep
+
+  // Pong gets its item, and then finds that `aside` has ended, so it doesn't block again.
+  pong = [Tally { channel: 0, action: :reading, total: 1 }]
+  expect Monitor.ask(:for_items(2), pong).answer == :peer_has_left
+
+  ping = [Tally { channel: 0, action: :writing, total: 1 }]
+  expect Monitor.ask(:for_items(1), ping).answer == :sleep
+}

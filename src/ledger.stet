@@ -80,6 +80,12 @@ pub fn Ledger.note_taken(edit self, channel: Size, total: Int) {
   }
 }
 
+// Records that a stage is awake. Items reach it without the ledger's knowing, so it may still be
+// listed as blocked on a channel that it has finished with.
+pub fn Ledger.resume(edit self, stage: Size) {
+  if @stages[stage] is :blocked(_) { @stages[stage] = :running }
+}
+
 // Records that a stage has ended, or why it stopped early. An earlier stop stands.
 pub fn Ledger.leave(edit self, stage: Size, stopped: Stopped?) {
   if @stages[stage] is :stopped(_) { return }

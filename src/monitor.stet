@@ -42,6 +42,7 @@ MonitorState is Monitor {
   }
 
   fn ask(edit self, wait: Wait, tallies: [Tally]) -> Reply {
+    @ledger.resume(wait.waiter(@ledger.links))
     @note(tallies)
     stages_to_wake = if @ledger.answer(wait) is :sleep { @block(wait) } else { List<Size>() }
     Reply { answer: @ledger.answer(wait), size: @ledger.links[wait.channel()].size, stages_to_wake }

@@ -8,7 +8,7 @@ import ../tests/trials { run_trial }
 data Mismatch { what: Text }
 
 fn check_random_networks() {
-  for seed in 0..1000 {
+  for seed in 0..5000 {
     var rng = random.new(seed)
     plan = random_plan(edit rng, 8, 200)
     sizes = plan.pipes.map(_ => Positive(1 + rng.below(8)))
