@@ -1,4 +1,5 @@
 // Tests of the providers' own operations. The tests in tests/ use the package as a program would.
+import random
 
 fn one_buffer() -> Buffer<Int> { Buffer { channel: 0, items: Ring.new() } }
 
@@ -70,4 +71,91 @@ test "a stage that has moved on from a wait isn't taken to be in a circle" {
 
   ping = [Tally { channel: 0, action: :writing, total: 1 }]
   expect Monitor.ask(:for_items(1), ping).answer == :sleep
+}
+
+// What a stage is really doing, which the monitor only hears of late. A stage that `has_missed` has
+// found its channel empty or full, and is about to ask the monitor.
+data Actor { tallies: List<Tally> = [], goal: Size? = none, has_missed: Bool = false }
+data World { actors: List<Actor>, channels: List<Link>, held: List<Int> }
+
+fn World.new(edit rng: random.Rng) -> World {
+  var world = World { actors: List.filled(3, Actor {}), channels: [], held: List.filled(5, 0) }
+  for channel in 0..5 {
+    link = Link {
+      name: "{channel}",
+      writer: channel % 3,
+      reader: (channel + 1 + rng.below(2)) % 3,
+      item_bytes: 1,
+      size: 1,
+    }
+
+    world.actors[link.writer].tallies.push(Tally { channel, action: :writing })
+    world.actors[link.reader].tallies.push(Tally { channel, action: :reading })
+    world.channels.push(link)
+  }
+
+  world
+}
+
+// The stage that this one really can't go on without.
+fn World.blocker(self, stage: Size) -> Size? {
+  tally = @actors[stage].tallies[try @actors[stage].goal]
+  link = @channels[tally.channel]
+  match tally.action {
+    :reading if @held[tally.channel] == 0 => link.writer
+    :writing if @held[tally.channel] == link.size => link.reader
+    else => none
+  }
+}
+
+fn World.is_in_circle(self, start: Size) -> Bool {
+  var stage = start
+  for _ in @actors {
+    stage = @blocker(stage) else return false
+    if stage == start { return true }
+  }
+
+  false
+}
+
+// Moves a stage on by one call of a buffer or the monitor. Returns false at a deadlock.
+fn World.step(edit self, stage: Size, edit rng: random.Rng) -> Bool {
+  goal = @actors[stage].goal else {
+    chosen = rng.below(@actors[stage].tallies.size)
+    @actors[stage].goal = chosen
+
+    // Without this, a deadlock would end most runs within a few steps.
+    may_deadlock = @actors[stage].tallies[chosen].action is :reading and @is_in_circle(stage)
+    if may_deadlock and rng.below(100) > 0 { @actors[stage].goal = none }
+    return true
+  }
+
+  Tally { channel, action, .. } = @actors[stage].tallies[goal]
+  if replace(edit @actors[stage].has_missed, false) {
+    wait: Wait = if action is :reading { :for_items(channel) } else { :for_room(channel, 1) }
+    reply = Monitor.ask(wait, @actors[stage].tallies)
+    expect reply.stages_to_wake.all(woken => @is_in_circle(woken))
+    for number, size in Monitor.sizes().values() { @channels[number].size = size }
+    return reply.answer is not :stop(_)
+  }
+
+  @actors[stage].has_missed = @blocker(stage) is not none
+  if not @actors[stage].has_missed {
+    @held[channel] += if action is :reading { -1 } else { 1 }
+    @actors[stage].tallies[goal].total += 1
+    @actors[stage].goal = none
+  }
+
+  true
+}
+
+test "the monitor acts only on circles that are real, however late its news is" {
+  var rng = random.new(each(0..300)), world = World(edit rng)
+  Monitor.begin(Ledger.new(3, world.channels, 10_000), ["a", "b", "c"])
+  var stage = 0
+  for _ in 0..2000 {
+    // A stage takes several steps in a row, so that the monitor falls well behind it.
+    if rng.below(3) == 0 { stage = rng.below(3) }
+    if not world.step(stage, edit rng) { break }
+  }
 }
