@@ -6,10 +6,27 @@
 // The chain can't run into some other circle and go around it forever, because the ledger breaks
 // each circle in the call that closes it.
 pub fn circle_from(awaited: [Size?], start: Size) -> List<Size>? {
+  claim if result is some(circle) {
+    is_chain(awaited, circle)
+      and circle[0] == start
+      and waits_for(awaited, circle[circle.size - 1], start)
+  }
+
   var chain: List<Size> = [start], stage = start
   loop {
+    invariant is_chain(awaited, chain) and chain[0] == start and chain[chain.size - 1] == stage
+
     stage = try awaited[stage]
     if stage == start { return chain }
     chain.push(stage)
   }
+}
+
+pub spec fn waits_for(awaited: [Size?], stage: Size, other: Size) -> Bool {
+  stage < awaited.size and awaited[stage] == other
+}
+
+// Each of these stages but the last waits for the next.
+pub spec fn is_chain(awaited: [Size?], stages: [Size]) -> Bool {
+  stages.size > 0 and every i in 1..stages.size { waits_for(awaited, stages[i - 1], stages[i]) }
 }

@@ -3,6 +3,8 @@
 // Items never pass through the ledger. A stage only tells it how many it has written and taken
 // when it's about to block or end. So a running stage's counts may be behind, but a blocked
 // stage's are exact, and those are the only ones that a circular wait depends on.
+part rules
+
 import ./circles { circle_from }
 import ./links { Link, Positive, bytes_left, total_bytes }
 
@@ -44,6 +46,9 @@ pub type Ledger {
   taken: List<Int>,
 } where written.size == links.size and taken.size == links.size
   claim total_bytes(@links) <= @memory_cap
+  claim every stage, status in @stages {
+    if status is :blocked(wait) { @must_wait(stage, wait) }
+  }
 
 pub fn Ledger.new(stage_count: Size, links: [Link], memory_cap: Size) -> Ledger {
   require bytes_left(links, memory_cap) is not none
@@ -115,10 +120,28 @@ pub fn Ledger.answer(self, wait: Wait) -> Answer {
 pub fn Ledger.block(edit self, wait: Wait) -> Resolution {
   require @answer(wait) == :sleep
 
+  // Only the smallest full channel of a circle ever grows.
+  claim @links.size == old @links.size
+  claim every other, link in @links { result == :grew(other) or link == (old @links)[other] }
+  claim match result {
+    :no_circle => true
+    :grew(grown) => grown < @links.size
+      and @links[grown].size > (old @links)[grown].size
+      and any found: List<Wait> {
+        (old self).closes_circle(wait, found) and is_smallest_full(grown, found, old @links)
+      }
+    :deadlock(found) => (old self).closes_circle(wait, found)
+      and every each in found { each is :for_items(_) }
+    :out_of_memory(found, full) => (old self).closes_circle(wait, found)
+      and is_smallest_full(full, found, @links)
+      and total_bytes(@links) + @links[full].item_bytes > @memory_cap
+  }
+
   stage = wait.waiter(@links)
   @stages[stage] = :blocked(wait)
   circle = circle_from(@stages.map(status => status.awaited(@links)), stage) else return :no_circle
   waits = circle.map(member => @stages[member].wait() else panic("a circle's stages are blocked"))
+  prove (old self).closes_circle(wait, waits)
   (channel, pending) = smallest_full(waits, @links) else {
     for member in circle { @stages[member] = :stopped(:deadlocked) }
     return :deadlock(waits)
@@ -139,8 +162,19 @@ pub fn Ledger.block(edit self, wait: Wait) -> Resolution {
 // Returns the smallest channel that one of these waits for room in, and how many items are pending
 // there. A tie goes by the channels' numbers, since the order of `waits` depends on timing.
 fn smallest_full(waits: [Wait], links: [Link]) -> (Size, Positive)? {
+  proved require every each in waits { each.channel() < links.size }
+  claim match result {
+    some((found, _)) => is_smallest_full(found, waits, links)
+    none => every each in waits { each is :for_items(_) }
+  }
+
   var smallest: (Size, Positive)? = none
-  for wait in waits {
+  for at, wait in waits {
+    invariant match smallest {
+      some((found, _)) => is_smallest_full(found, waits[..at], links)
+      none => every each in waits[..at] { each is :for_items(_) }
+    }
+
     :for_room(channel, pending) = wait else continue
     if smallest is some((best, _)) and (links[best].size, best) < (links[channel].size, channel) {
       continue

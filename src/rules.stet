@@ -1,0 +1,39 @@
+// The terms that the ledger's claims are written in. None of this is compiled.
+part of ledger
+
+// By the ledger's counts, this stage reads a channel that's empty, or writes one that's full.
+spec fn Ledger.must_wait(self, stage: Int, wait: Wait) -> Bool {
+  match wait {
+    :for_items(channel) => channel < @links.size
+      and @links[channel].reader == stage
+      and @written[channel] <= @taken[channel]
+    :for_room(channel, _) => channel < @links.size
+      and @links[channel].writer == stage
+      and @written[channel] - @taken[channel] >= @links[channel].size
+  }
+}
+
+// Together with `newest`, which is about to begin, these waits form a circle: each is for the stage
+// that's held up by the next, and the last is for the one that's held up by the first.
+spec fn Ledger.closes_circle(self, newest: Wait, circle: [Wait]) -> Bool {
+  circle.size > 0
+    and circle[0] == newest
+    and (every wait in circle {
+      wait.channel() < @links.size
+        and @must_wait(wait.waiter(@links), wait)
+        and (wait == newest or @stages.get(wait.waiter(@links)) == :blocked(wait))
+    })
+    and (every i in 1..circle.size { circle[i - 1].peer(@links) == circle[i].waiter(@links) })
+    and circle[circle.size - 1].peer(@links) == newest.waiter(@links)
+}
+
+// One of these waits is for room in this channel, and none is for room in a smaller one.
+spec fn is_smallest_full(channel: Size, waits: [Wait], links: [Link]) -> Bool {
+  channel < links.size
+    and (any wait in waits { wait is :for_room(full, _) and full == channel })
+    and every wait in waits {
+      if wait is :for_room(full, _) {
+        full < links.size and links[channel].size <= links[full].size
+      }
+    }
+}
