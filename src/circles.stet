@@ -12,9 +12,21 @@ pub fn circle_from(awaited: [Size?], start: Size) -> List<Size>? {
       and waits_for(awaited, circle[circle.size - 1], start)
   }
 
+  // No circle through `start` is missed.
+  claim every group: List<Size> {
+    if is_stuck(awaited, group) and group.has(start) {
+      result is some(circle) and every member in circle { group.has(member) }
+    }
+  }
+
   var chain: List<Size> = [start], stage = start
   loop {
     invariant is_chain(awaited, chain) and chain[0] == start and chain[chain.size - 1] == stage
+    invariant every group: List<Size> {
+      if is_stuck(awaited, group) and group.has(start) {
+        every member in chain { group.has(member) }
+      }
+    }
 
     stage = try awaited[stage]
     if stage == start { return chain }
@@ -29,4 +41,11 @@ pub spec fn waits_for(awaited: [Size?], stage: Size, other: Size) -> Bool {
 // Each of these stages but the last waits for the next.
 pub spec fn is_chain(awaited: [Size?], stages: [Size]) -> Bool {
   stages.size > 0 and every i in 1..stages.size { waits_for(awaited, stages[i - 1], stages[i]) }
+}
+
+// Each of these stages waits for one of them, so none could ever go on.
+pub spec fn is_stuck(awaited: [Size?], group: [Size]) -> Bool {
+  group.size > 0 and every stage in group {
+    stage < awaited.size and awaited[stage] is some(other) and group.has(other)
+  }
 }

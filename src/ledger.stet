@@ -5,7 +5,7 @@
 // stage's are exact, and those are the only ones that a circular wait depends on.
 part rules
 
-import ./circles { circle_from }
+import ./circles { circle_from, is_stuck }
 import ./links { Link, Positive, bytes_left, total_bytes }
 
 // `pending` is how many items of the blocked write are left.
@@ -49,6 +49,9 @@ pub type Ledger {
   claim every stage, status in @stages {
     if status is :blocked(wait) { @must_wait(stage, wait) }
   }
+
+  // No stages are ever left waiting for one another.
+  claim every group: List<Size> { not @is_stuck(group) }
 
 pub fn Ledger.new(stage_count: Size, links: [Link], memory_cap: Size) -> Ledger {
   require bytes_left(links, memory_cap) is not none
@@ -139,7 +142,12 @@ pub fn Ledger.block(edit self, wait: Wait) -> Resolution {
 
   stage = wait.waiter(@links)
   @stages[stage] = :blocked(wait)
-  circle = circle_from(@stages.map(status => status.awaited(@links)), stage) else return :no_circle
+  awaited = @stages.map(status => status.awaited(@links))
+  prove every group: List<Size> {
+    if @is_stuck(group) { is_stuck(awaited, group) and group.has(stage) }
+  }
+
+  circle = circle_from(awaited, stage) else return :no_circle
   waits = circle.map(member => @stages[member].wait() else panic("a circle's stages are blocked"))
   prove (old self).closes_circle(wait, waits)
   (channel, pending) = smallest_full(waits, @links) else {

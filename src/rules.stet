@@ -37,3 +37,14 @@ spec fn is_smallest_full(channel: Size, waits: [Wait], links: [Link]) -> Bool {
       }
     }
 }
+
+// Each of these stages is blocked on a channel that has one of them at its other end.
+spec fn Ledger.is_stuck(self, group: [Size]) -> Bool {
+  group.size > 0 and every stage in group {
+    stage < @stages.size and match @stages[stage] {
+      :blocked(:for_items(channel)) => channel < @links.size and group.has(@links[channel].writer)
+      :blocked(:for_room(channel, _)) => channel < @links.size and group.has(@links[channel].reader)
+      else => false
+    }
+  }
+}
