@@ -101,6 +101,11 @@ pub fn Ledger.leave(edit self, stage: Size, stopped: Stopped?) {
 }
 
 pub fn Ledger.answer(self, wait: Wait) -> Answer {
+  // A stream ends only if its writer finished, and every item has been taken.
+  claim if wait is :for_items(input) and result == :peer_has_left {
+    @stages[@links[input].writer] == :ended and @taken[input] >= @written[input]
+  }
+
   if @stages[wait.waiter(@links)] is :stopped(why) { return :stop(why) }
 
   can_go_on = match wait {

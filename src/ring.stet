@@ -3,11 +3,18 @@
 // A first-in, first-out queue that moves items a block at a time. It has no limit of its own, and
 // takes memory only as it fills. The items start at `head`, and wrap around the end of `slots`.
 pub type Ring<T: Copy + Owned> { slots: List<T>, head: Size, pub readonly size: Size }
-  where head <= slots.size and size <= slots.size
+  where (head == 0 or head < slots.size) and size <= slots.size
 
 pub fn Ring.new() -> Ring<T> { Ring { slots: [], head: 0, size: 0 } }
 
 pub fn Ring.push_all(edit self, items: [T]) {
+  claim @size == old @size + items.size
+  claim every i in 0..old @size {
+    identical(@slots[@slot_of(i)], (old @slots)[(old self).slot_of(i)])
+  }
+
+  claim every i, item in items { identical(@slots[@slot_of(old @size + i)], item) }
+
   if items.size > @slots.size - @size { @enlarge(@size + items.size, items[0]) }
 
   tail = @slot_after(@size)
@@ -18,6 +25,10 @@ pub fn Ring.push_all(edit self, items: [T]) {
 }
 
 pub fn Ring.pop(edit self) -> T? {
+  claim (result is none) == (old @size == 0)
+  claim if result is some(oldest) { identical(oldest, (old @slots)[(old self).slot_of(0)]) }
+  claim @is_rest_of(old self, min(1, old @size))
+
   if @size == 0 { return none }
 
   item = copy @slots[@head]
@@ -29,6 +40,12 @@ pub fn Ring.pop(edit self) -> T? {
 // Moves the `count` oldest items to the end of `into`.
 pub fn Ring.pop_into(edit self, edit into: List<T>, count: Size) {
   require count <= @size
+  claim into.size == old into.size + count and identical(into[..old into.size], old into)
+  claim every i in 0..count {
+    identical(into[old into.size + i], (old @slots)[(old self).slot_of(i)])
+  }
+
+  claim @is_rest_of(old self, count)
 
   before_wrap = min(count, @slots.size - @head)
   into.extend(@slots[@head..@head + before_wrap])
@@ -60,4 +77,16 @@ fn overwrite<T: Copy + Owned>(edit slots: [T], items: [T]) {
   require slots.size == items.size
 
   for i in 0..slots.size { slots[i] = items[i] }
+}
+
+// The slot of the item that has `older` items ahead of it.
+spec fn Ring.slot_of(self, older: Int) -> Int {
+  if @head + older < @slots.size { @head + older } else { @head + older - @slots.size }
+}
+
+// This ring holds what `before` did, in the same order, apart from its `count` oldest items.
+spec fn Ring.is_rest_of(self, before: Ring<T>, count: Int) -> Bool {
+  count >= 0 and @size == before.size - count and every i in 0..@size {
+    identical(@slots[@slot_of(i)], before.slots[before.slot_of(count + i)])
+  }
 }
