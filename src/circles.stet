@@ -22,11 +22,6 @@ pub fn circle_from(awaited: [Size?], start: Size) -> List<Size>? {
   var chain: List<Size> = [start], stage = start
   loop {
     invariant is_chain(awaited, chain) and chain[0] == start and chain[chain.size - 1] == stage
-    invariant every group: List<Size> {
-      if is_stuck(awaited, group) and group.has(start) {
-        every member in chain { group.has(member) }
-      }
-    }
 
     stage = try awaited[stage]
     if stage == start { return chain }

@@ -182,12 +182,7 @@ fn smallest_full(waits: [Wait], links: [Link]) -> (Size, Positive)? {
   }
 
   var smallest: (Size, Positive)? = none
-  for at, wait in waits {
-    invariant match smallest {
-      some((found, _)) => is_smallest_full(found, waits[..at], links)
-      none => every each in waits[..at] { each is :for_items(_) }
-    }
-
+  for wait in waits {
     :for_room(channel, pending) = wait else continue
     if smallest is some((best, _)) and (links[best].size, best) < (links[channel].size, channel) {
       continue

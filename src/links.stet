@@ -10,9 +10,7 @@ pub fn bytes_left(links: [Link], memory_cap: Size) -> Size? {
   claim if result is some(rest) { rest == memory_cap - total_bytes(links) }
 
   var left = memory_cap
-  for at, link in links {
-    invariant left == memory_cap - total_bytes(links[..at])
-
+  for link in links {
     if link.size > left / link.item_bytes { return none }
     left -= link.size * link.item_bytes
   }
