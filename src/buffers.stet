@@ -60,7 +60,7 @@ pub Buffer<T> is Buffers<T> {
 fn Buffer.enter(edit self, channel: Int, run: RunId) {
   // A port's key wraps around its list of providers, which would mix up two channels' items.
   if channel != @channel {
-    panic("the buffers were made before channel {channel} was connected")
+    panic("the buffers were made before this channel was connected")
   }
 
   if @run == run { return }

@@ -77,7 +77,7 @@ fn Stage.open(edit self, channel: Size, action: Action) -> Size fails Stopped {
   if not tasks.may_wait() { @stop(:canceled) }
 
   @tallies.find_where(tally => tally.channel == channel and tally.action == action)
-    else panic("stage {@number} wasn't connected for {action.name} channel {channel}")
+    else panic("a stage used an end of a channel that isn't its own")
 }
 
 fn Stage.record(edit self, end: Size, transfer: Transfer) {

@@ -1,5 +1,5 @@
-// Checks on real threads what the simulated tests can't: that no wake is lost, and that a stage
-// which never waits doesn't hold up a report.
+// Checks on real threads what the simulated tests can't: that no wake is lost, and that busy stages
+// don't hold up a report.
 import kahn { Buffers, Channel, Network, Positive, Trouble }
 import random
 import ../tests/plans { modeled_histories, random_plan }
