@@ -5,6 +5,7 @@
 - **Is the "smallest" channel the one with the fewest items, or the fewest bytes?** We go by items. Of two equal channels, the one that was declared first grows.
 - **What follows the report of a circle of readers?** We stop the circle's stages, and let the caller choose whether the others go on.
 - **Should a stage stop once nobody reads what it writes?** We let it run, because when it found out would depend on timing. So a stage that writes forever ends only when the run is canceled.
+- **What if a stage runs forever, and never again reads one of its inputs?** That channel's writer stays blocked, at a point that depends on the channel's size. The spec asks both for identical output and for no growth outside a circle, and here we keep to the second. A network whose stages all end isn't affected.
 
 ## Rules that must always hold
 1. I get the same output whatever the timing or the starting sizes, as long as the memory cap suffices. No item is lost, repeated or reordered.
@@ -13,3 +14,10 @@
 4. The channels' sizes never add up to more than my memory cap.
 5. A stream that was cut short never looks like one that ended.
 6. If I start from the sizes that a run saved, the same input makes nothing grow.
+
+## Other rules
+- If several stages fail, the run fails as the one that was declared first did, of those that failed before any cancel.
+- A stage that has been stopped stays stopped, even if it catches that: its reads and writes fail, and it has no result.
+- A time limit that interrupts one stage's read or write cancels the whole run, since the stage could otherwise learn something about timing.
+- A circle whose smallest full channel can't grow is out of memory, even if another of its channels has smaller items that would fit.
+- A saved size whose channel no longer exists is ignored, and a channel with no saved size keeps its declared one.
