@@ -14,6 +14,7 @@ pub unique type Stage {
   sizes: List<Positive>,
   stopped: Stopped? = none,
 }
+  claim every tally in @tallies { @owns(tally.channel, tally.action) }
 
 fn Stage.new(number: Size, run: Run) -> Stage {
   var tallies = List<Tally>()
@@ -28,6 +29,8 @@ fn Stage.new(number: Size, run: Run) -> Stage {
 // Waits for the next item. Returns none once the writer has ended and every item has been read.
 pub fn Stage.read<T: Copy + Owned>(edit self, channel: Channel<T>) -> T? fails Stopped
     uses tasks, Buffers, Monitor {
+  claim before Buffers<T>.take_one(number, _) { (old self).may_use(number, :reading) }
+
   end = @open(channel.number, :reading)
   loop {
     (item, transfer) = Buffers<T>.take_one(channel.number, @run.id)
@@ -41,6 +44,8 @@ pub fn Stage.read<T: Copy + Owned>(edit self, channel: Channel<T>) -> T? fails S
 // if the writer has ended.
 pub fn Stage.read_many<T: Copy + Owned>(edit self, channel: Channel<T>, count: Size) -> List<T>
     fails Stopped uses tasks, Buffers, Monitor {
+  claim before Buffers<T>.take_many(number, _, _, _) { (old self).may_use(number, :reading) }
+
   end = @open(channel.number, :reading)
   var items = List<T>()
   loop {
@@ -59,6 +64,8 @@ pub fn Stage.write<T: Copy + Owned>(edit self, channel: Channel<T>, take item: T
 // Writes each of the items, which needn't fit in the channel at once.
 pub fn Stage.write_all<T: Copy + Owned>(edit self, channel: Channel<T>, items: [T]) fails Stopped
     uses tasks, Buffers, Monitor {
+  claim before Buffers<T>.put(number, _, _, _) { (old self).may_use(number, :writing) }
+
   end = @open(channel.number, :writing)
   var sent = 0
   loop {
@@ -71,6 +78,13 @@ pub fn Stage.write_all<T: Copy + Owned>(edit self, channel: Channel<T>, items: [
 
 // Checks that this stage may read or write a channel now, and returns the position of its tally.
 fn Stage.open(edit self, channel: Size, action: Action) -> Size fails Stopped {
+  claim if succeeds {
+    (old self).may_use(channel, action)
+      and @tallies.get(result) is some(tally)
+      and tally.channel == channel
+      and tally.action == action
+  }
+
   if @stopped is some(why) { fail why }
 
   // Without this, a stage that never had to wait would never notice a cancel.
@@ -115,4 +129,14 @@ fn Stage.leave(edit self, stopped: Stopped?) {
   @stopped = stopped
   @run.wake(Monitor.leave(@number, stopped, @tallies))
   @run.news.wake_all()
+}
+
+// This stage was connected as the channel's reader, or as its writer.
+spec fn Stage.owns(self, channel: Int, action: Action) -> Bool {
+  @run.links.get(channel) is some(link)
+    and @number == if action is :reading { link.reader } else { link.writer }
+}
+
+spec fn Stage.may_use(self, channel: Int, action: Action) -> Bool {
+  @stopped is none and @owns(channel, action)
 }

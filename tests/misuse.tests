@@ -1,0 +1,66 @@
+// A caller's mistakes, each of which has to panic rather than mix up items or hang.
+import kahn { Buffers, Channel, Network, Stage }
+import runtime
+import sim
+import tasks
+
+type Role = source | sink | bystander
+type Call = read | read_many | write | write_all
+
+// Returns the message that `misuse` panics with, or none if it returns.
+fn panic_of<E: Copy>(misuse: concurrent fn() fails E) -> Text? fails E {
+  sim.allow_panics(1)
+  tasks.isolated(misuse) catch tasks.StopReport(_) { return runtime.last_stop()?.message }
+  none
+}
+
+// Runs a network in which one stage makes one call, and the others do nothing.
+fn run_one_call(network: Network<Role>, caller: Role, call: Call, channel: Channel<Int>) {
+  _ = network.run(
+    trouble => fail trouble,
+    (role, edit stage) => if role == caller {
+      match call {
+        :read => _ = stage.read(channel)
+        :read_many => _ = stage.read_many(channel, 2)
+        :write => stage.write(channel, 1)
+        :write_all => stage.write_all(channel, [1, 2])
+      }
+    },
+  )
+}
+
+test "only a channel's writer can write to it, and only its reader can read it" {
+  caller = each(Role.all)
+  call = each(Call.all)
+  var network = Network.new(Role.all, memory_cap: 8000)
+  numbers = network.connect<Int>("numbers", :source, :sink, 8)
+
+  // Every stage has an end of each kind, though not of that channel.
+  for role in Role.all { _ = network.connect<Int>("{role}", role, role, 8) }
+
+  message = panic_of(() => with Buffers = network.buffers<Int>() {
+    run_one_call(network, caller, call, numbers)
+  })
+
+  owner: Role = if call is :read | :read_many { :sink } else { :source }
+  if caller == owner {
+    expect message is none
+  } else {
+    expect message == "a stage used an end of a channel that isn't its own"
+  }
+}
+
+test "buffers can't serve a channel that was connected after they were made" {
+  call = each(Call.all)
+  caller: Role = if call is :read | :read_many { :sink } else { :source }
+  message = panic_of(() => {
+    var network = Network.new(Role.all, memory_cap: 8000)
+    _ = network.connect<Int>("early", :source, :sink, 8)
+    with Buffers = network.buffers<Int>() {
+      late = network.connect<Int>("late", :source, :sink, 8)
+      run_one_call(network, caller, call, late)
+    }
+  })
+
+  expect message == "the buffers were made before this channel was connected"
+}
