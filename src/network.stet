@@ -9,11 +9,17 @@ pub const max_stages = 255
 pub type Network<Role: Equal + Shown + Copy + Owned> {
   roles: List<Role>,
   links: List<Link>,
+  channel_ids: List<ChannelId>,
   memory_cap: Size,
 }
 
-// Refers to a channel whose items are of type T. Use it only with the network that it came from.
-pub type Channel<T> { number: Size }
+// Refers to a channel whose items are of type T. Using it in a run of another network is a panic,
+// unless that network is a copy that was made after the channel was connected.
+pub type Channel<T> { number: Size, id: ChannelId }
+
+// Tells apart channels that have the same number. One id for a whole network wouldn't do, since two
+// copies of it can go on to connect different channels. No two Notify keys are equal.
+type ChannelId { key: Notify }
 
 pub type LayoutError =
   | too_many_stages
@@ -41,7 +47,7 @@ pub fn Network.new(roles: [Role], memory_cap: Size) -> Network<Role> fails Layou
     if roles[..number].has(role) { fail :duplicate_stage("{role}") }
   }
 
-  Network { roles: copy roles, links: [], memory_cap }
+  Network { roles: copy roles, links: [], channel_ids: [], memory_cap }
 }
 
 // Adds a channel from one stage to another, or to itself, that starts with room for `size` items.
@@ -53,12 +59,14 @@ pub fn Network.connect<Role: Equal + Shown + Copy + Owned, T>(
   reader: Role,
   item_bytes: Positive,
   size: Positive = 64,
-) -> Channel<T> fails LayoutError {
+) -> Channel<T> fails LayoutError uses tasks {
   if @links.any(link => link.name == name) { fail :duplicate_channel(name) }
 
   added = Link { name, writer: @number_of(writer), reader: @number_of(reader), item_bytes, size }
   @set_links(@links + [added])
-  Channel { number: @links.size - 1 }
+  id = ChannelId { key: Notify.new() }
+  @channel_ids.push(id)
+  Channel { number: @links.size - 1, id }
 }
 
 fn Network.number_of(self, role: Role) -> Size fails LayoutError {

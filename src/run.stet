@@ -3,7 +3,13 @@ part of kahn
 
 // What the stages of one run share. Each sleeps on its own key in `wakes`, and the thread that
 // reports trouble sleeps on `news`.
-type Run { id: RunId, links: List<Link>, wakes: List<Notify>, news: Notify }
+type Run {
+  id: RunId,
+  links: List<Link>,
+  channel_ids: List<ChannelId>,
+  wakes: List<Notify>,
+  news: Notify,
+}
 
 fn Run.wake(self, stages: [Size]) {
   for stage in stages { @wakes[stage].wake_all() }
@@ -31,6 +37,7 @@ pub fn Network.run<Role: Equal + Shown + Copy + Owned, R: Copy + Owned, E: Copy>
   run = Run {
     id: RunId { key: Notify.new() },
     links: @links,
+    channel_ids: @channel_ids,
     wakes: @roles.map(_ => Notify.new()),
     news: Notify.new(),
   }

@@ -5,7 +5,7 @@ part of kahn
 // whether one is empty or full, which is what makes the network's output independent of timing.
 //
 // Once a call has failed with `Stopped`, so does every later one. Using the wrong end of a channel,
-// or another stage's channel, is a panic.
+// another stage's channel or another network's is a panic.
 pub unique type Stage {
   number: Size,
   run: read Run,
@@ -29,9 +29,11 @@ fn Stage.new(number: Size, run: Run) -> Stage {
 // Waits for the next item. Returns none once the writer has ended and every item has been read.
 pub fn Stage.read<T: Copy + Owned>(edit self, channel: Channel<T>) -> T? fails Stopped
     uses tasks, Buffers, Monitor {
-  claim before Buffers<T>.take_one(number, _) { (old self).may_use(number, :reading) }
+  claim before Buffers<T>.take_one(number, _) {
+    number == channel.number and (old self).may_use(channel, :reading)
+  }
 
-  end = @open(channel.number, :reading)
+  end = @open(channel, :reading)
   loop {
     (item, transfer) = Buffers<T>.take_one(channel.number, @run.id)
     @record(end, transfer)
@@ -44,9 +46,11 @@ pub fn Stage.read<T: Copy + Owned>(edit self, channel: Channel<T>) -> T? fails S
 // if the writer has ended.
 pub fn Stage.read_many<T: Copy + Owned>(edit self, channel: Channel<T>, count: Size) -> List<T>
     fails Stopped uses tasks, Buffers, Monitor {
-  claim before Buffers<T>.take_many(number, _, _, _) { (old self).may_use(number, :reading) }
+  claim before Buffers<T>.take_many(number, _, _, _) {
+    number == channel.number and (old self).may_use(channel, :reading)
+  }
 
-  end = @open(channel.number, :reading)
+  end = @open(channel, :reading)
   var items = List<T>()
   loop {
     @record(end, Buffers<T>.take_many(channel.number, @run.id, edit items, count - items.size))
@@ -64,9 +68,11 @@ pub fn Stage.write<T: Copy + Owned>(edit self, channel: Channel<T>, take item: T
 // Writes each of the items, which needn't fit in the channel at once.
 pub fn Stage.write_all<T: Copy + Owned>(edit self, channel: Channel<T>, items: [T]) fails Stopped
     uses tasks, Buffers, Monitor {
-  claim before Buffers<T>.put(number, _, _, _) { (old self).may_use(number, :writing) }
+  claim before Buffers<T>.put(number, _, _, _) {
+    number == channel.number and (old self).may_use(channel, :writing)
+  }
 
-  end = @open(channel.number, :writing)
+  end = @open(channel, :writing)
   var sent = 0
   loop {
     transfer = Buffers<T>.put(channel.number, @run.id, items[sent..], @sizes[channel.number])
@@ -77,11 +83,11 @@ pub fn Stage.write_all<T: Copy + Owned>(edit self, channel: Channel<T>, items: [
 }
 
 // Checks that this stage may read or write a channel now, and returns the position of its tally.
-fn Stage.open(edit self, channel: Size, action: Action) -> Size fails Stopped {
+fn Stage.open<T>(edit self, channel: Channel<T>, action: Action) -> Size fails Stopped {
+  claim if succeeds { (old self).may_use(channel, action) }
   claim if succeeds {
-    (old self).may_use(channel, action)
-      and @tallies.get(result) is some(tally)
-      and tally.channel == channel
+    @tallies.get(result) is some(tally)
+      and tally.channel == channel.number
       and tally.action == action
   }
 
@@ -90,7 +96,11 @@ fn Stage.open(edit self, channel: Size, action: Action) -> Size fails Stopped {
   // Without this, a stage that never had to wait would never notice a cancel.
   if not tasks.may_wait() { @stop(:canceled) }
 
-  @tallies.find_where(tally => tally.channel == channel and tally.action == action)
+  if @run.channel_ids.get(channel.number) != channel.id {
+    panic("a stage used a channel of another network")
+  }
+
+  @tallies.find_where(tally => tally.channel == channel.number and tally.action == action)
     else panic("a stage used an end of a channel that isn't its own")
 }
 
@@ -137,6 +147,9 @@ spec fn Stage.owns(self, channel: Int, action: Action) -> Bool {
     and @number == if action is :reading { link.reader } else { link.writer }
 }
 
-spec fn Stage.may_use(self, channel: Int, action: Action) -> Bool {
-  @stopped is none and @owns(channel, action)
+// This stage hasn't been stopped, the channel is its network's, and that end of it is its own.
+spec fn Stage.may_use<T>(self, channel: Channel<T>, action: Action) -> Bool {
+  @stopped is none
+    and @run.channel_ids.get(channel.number) == channel.id
+    and @owns(channel.number, action)
 }

@@ -5,7 +5,14 @@ import sim
 import tasks
 
 type Role = source | sink | bystander
-type Call = read | read_many | write | write_all
+
+// Each call, and the stage that may make it on a channel from the source to the sink.
+table Call  | owner: Role {
+  read      | :sink
+  read_many | :sink
+  write     | :source
+  write_all | :source
+}
 
 // Returns the message that `misuse` panics with, or none if it returns.
 fn panic_of<E: Copy>(misuse: concurrent fn() fails E) -> Text? fails E {
@@ -42,23 +49,69 @@ test "only a channel's writer can write to it, and only its reader can read it" 
     run_one_call(network, caller, call, numbers)
   })
 
-  owner: Role = if call is :read | :read_many { :sink } else { :source }
-  if caller == owner {
+  if caller == call.owner {
     expect message is none
   } else {
     expect message == "a stage used an end of a channel that isn't its own"
   }
 }
 
+test "a channel of another network is refused, even if the two were declared alike" {
+  call = each(Call.all)
+  var network = Network.new(Role.all, 8000), other = Network.new(Role.all, 8000)
+  _ = network.connect<Int>("numbers", :source, :sink, 8)
+  alike = other.connect<Int>("numbers", :source, :sink, 8)
+  extra = other.connect<Int>("extra", :source, :sink, 8)
+  foreign = each(alike, extra)
+  message = panic_of(() => with Buffers = other.buffers<Int>() {
+    run_one_call(network, call.owner, call, foreign)
+  })
+
+  expect message == "a stage used a channel of another network"
+}
+
+test "a read of another network's channel panics, and doesn't spin, if its items' type differs" {
+  var network = Network.new(Role.all, 8000), other = Network.new(Role.all, 8000)
+  numbers = network.connect<Int>("numbers", :source, :sink, 8)
+  foreign = other.connect<F64>("numbers", :source, :sink, 8)
+  message = panic_of(() => with Buffers = network.buffers<Int>(), Buffers = other.buffers<F64>() {
+    _ = network.run(
+      trouble => fail trouble,
+      (role, edit stage) => match role {
+        :source => stage.write_all(numbers, [1, 2, 3])
+        :sink => _ = stage.read_many(foreign, 3)
+        :bystander => {}
+      },
+    )
+  })
+
+  expect message == "a stage used a channel of another network"
+}
+
+test "a copy of a network shares the channels from before it was made, and no later ones" {
+  call = each(Call.all)
+  var original = Network.new(Role.all, 8000)
+  earlier = original.connect<Int>("earlier", :source, :sink, 8)
+  var network = copy original
+  later = original.connect<Int>("later", :source, :sink, 8)
+  _ = network.connect<Int>("later", :source, :sink, 8)
+
+  with Buffers = network.buffers<Int>() { run_one_call(network, call.owner, call, earlier) }
+  message = panic_of(() => with Buffers = network.buffers<Int>() {
+    run_one_call(network, call.owner, call, later)
+  })
+
+  expect message == "a stage used a channel of another network"
+}
+
 test "buffers can't serve a channel that was connected after they were made" {
   call = each(Call.all)
-  caller: Role = if call is :read | :read_many { :sink } else { :source }
   message = panic_of(() => {
     var network = Network.new(Role.all, memory_cap: 8000)
     _ = network.connect<Int>("early", :source, :sink, 8)
     with Buffers = network.buffers<Int>() {
       late = network.connect<Int>("late", :source, :sink, 8)
-      run_one_call(network, caller, call, late)
+      run_one_call(network, call.owner, call, late)
     }
   })
 
