@@ -15,7 +15,8 @@ pub port Buffers<T: Copy> {
 internal type RunId { key: Notify }
 
 // How many items an operation moved, and whether the stage at the other end was waiting for that.
-internal type Transfer { count: Size, wakes_peer: Bool }
+// `is_first_use` says that nothing had used this buffer before in the run.
+internal type Transfer { count: Size, wakes_peer: Bool, is_first_use: Bool = false }
 
 // One channel's items. It's emptied when it's first used in a run.
 pub locked type Buffer<T: Copy + Owned> {
@@ -26,7 +27,8 @@ pub locked type Buffer<T: Copy + Owned> {
   is_writer_waiting: Bool = false,
 }
 
-// Returns the provider of `Buffers` for the channels of type T. Call it after the last `connect`.
+// Returns the provider of `Buffers` for the channels of type T. Call it after the last `connect`,
+// and provide it around the whole run, since a channel's two stages have to share its buffer.
 pub fn Network.buffers<Role: Equal + Shown + Copy + Owned, T: Copy + Owned>(
   self,
 ) -> List<Buffer<T>> {
@@ -36,40 +38,44 @@ pub fn Network.buffers<Role: Equal + Shown + Copy + Owned, T: Copy + Owned>(
 
 pub Buffer<T> is Buffers<T> {
   fn put(edit self, channel: Int, run: RunId, items: [T], size: Positive) -> Transfer {
-    @enter(channel, run)
+    is_first_use = @enter(channel, run)
     count = min(items.size, size - @items.size)
     @items.push_all(items[..count])
     @is_writer_waiting = count < items.size
-    Transfer { count, wakes_peer: count > 0 and replace(edit @is_reader_waiting, false) }
+    wakes_peer = count > 0 and replace(edit @is_reader_waiting, false)
+    Transfer { count, wakes_peer, is_first_use }
   }
 
   fn take_many(edit self, channel: Int, run: RunId, edit into: List<T>, wanted: Size) -> Transfer {
-    @enter(channel, run)
+    is_first_use = @enter(channel, run)
     count = min(wanted, @items.size)
     @items.pop_into(edit into, count)
-    @finish_take(count, wanted)
+    @finish_take(count, wanted, is_first_use)
   }
 
   fn take_one(edit self, channel: Int, run: RunId) -> (T?, Transfer) {
-    @enter(channel, run)
+    is_first_use = @enter(channel, run)
     count = min(1, @items.size)
-    (@items.pop(), @finish_take(count, 1))
+    (@items.pop(), @finish_take(count, 1, is_first_use))
   }
 }
 
-fn Buffer.enter(edit self, channel: Int, run: RunId) {
+// Returns whether this is the buffer's first use in the run.
+fn Buffer.enter(edit self, channel: Int, run: RunId) -> Bool {
   // A port's key wraps around its list of providers, which would mix up two channels' items.
   if channel != @channel {
     panic("the buffers were made before this channel was connected")
   }
 
-  if @run == run { return }
+  if @run == run { return false }
 
   @run = run
   @items = Ring.new()
+  true
 }
 
-fn Buffer.finish_take(edit self, count: Size, wanted: Size) -> Transfer {
+fn Buffer.finish_take(edit self, count: Size, wanted: Size, is_first_use: Bool) -> Transfer {
   @is_reader_waiting = count < wanted
-  Transfer { count, wakes_peer: count > 0 and replace(edit @is_writer_waiting, false) }
+  wakes_peer = count > 0 and replace(edit @is_writer_waiting, false)
+  Transfer { count, wakes_peer, is_first_use }
 }

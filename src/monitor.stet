@@ -1,11 +1,14 @@
-// Shares the ledger between threads. A stage calls on it only to block or to leave, so its lock
-// is out of the way while items flow.
+// Shares the ledger between threads. A stage calls on it only to start a channel, to block or to
+// leave, so its lock is out of the way while items flow.
 part of kahn
 
 // Watches over one run at a time. A program has no need of more, since only `main`'s own task can
 // start threads.
 pub port Monitor {
   internal begin(take start: Ledger, take stage_names: List<Text>)
+
+  // Records that a buffer holds a channel's items. Returns false if another one already does.
+  internal add_buffer(channel: Size) -> Bool
 
   // Decides what a stage should do about a channel that it found empty or full.
   internal ask(wait: Wait, tallies: [Tally]) -> Reply
@@ -29,6 +32,7 @@ locked type MonitorState {
   ledger: Ledger,
   stage_names: List<Text> = [],
   troubles: Deque<Trouble> = Deque(),
+  has_buffer: List<Bool> = [],
 }
 
 default Monitor = MonitorState { ledger: Ledger.new(0, [], 0) }
@@ -39,7 +43,10 @@ MonitorState is Monitor {
     @ledger = start
     @stage_names = stage_names
     @troubles.clear()
+    @has_buffer = List.filled(@ledger.links.size, false)
   }
+
+  fn add_buffer(edit self, channel: Size) -> Bool { not replace(edit @has_buffer[channel], true) }
 
   fn ask(edit self, wait: Wait, tallies: [Tally]) -> Reply {
     @ledger.resume(wait.waiter(@ledger.links))

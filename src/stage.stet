@@ -106,6 +106,10 @@ fn Stage.open<T>(edit self, channel: Channel<T>, action: Action) -> Size fails S
 
 fn Stage.record(edit self, end: Size, transfer: Transfer) {
   edit tally = @tallies[end]
+  if transfer.is_first_use and not Monitor.add_buffer(tally.channel) {
+    panic("a channel was given two buffers, so provide Buffers outside the run")
+  }
+
   tally.total += transfer.count
   if transfer.wakes_peer {
     link = @run.links[tally.channel]

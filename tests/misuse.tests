@@ -21,18 +21,20 @@ fn panic_of<E: Copy>(misuse: concurrent fn() fails E) -> Text? fails E {
   none
 }
 
+fn make_call(edit stage: Stage, call: Call, channel: Channel<Int>) {
+  match call {
+    :read => _ = stage.read(channel)
+    :read_many => _ = stage.read_many(channel, 2)
+    :write => stage.write(channel, 1)
+    :write_all => stage.write_all(channel, [1, 2])
+  }
+}
+
 // Runs a network in which one stage makes one call, and the others do nothing.
 fn run_one_call(network: Network<Role>, caller: Role, call: Call, channel: Channel<Int>) {
   _ = network.run(
     trouble => fail trouble,
-    (role, edit stage) => if role == caller {
-      match call {
-        :read => _ = stage.read(channel)
-        :read_many => _ = stage.read_many(channel, 2)
-        :write => stage.write(channel, 1)
-        :write_all => stage.write_all(channel, [1, 2])
-      }
-    },
+    (role, edit stage) => if role == caller { make_call(edit stage, call, channel) },
   )
 }
 
@@ -116,4 +118,29 @@ test "buffers can't serve a channel that was connected after they were made" {
   })
 
   expect message == "the buffers were made before this channel was connected"
+}
+
+fn call_with_own_buffers(
+  network: Network<Role>,
+  edit stage: Stage,
+  call: Call,
+  channel: Channel<Int>,
+) {
+  with Buffers = network.buffers<Int>() { make_call(edit stage, call, channel) }
+}
+
+test "a channel whose stages have separate buffers panics, and doesn't hang" {
+  calls = [each(Call.read, Call.read_many), Call.write]
+  var network = Network.new(Role.all, memory_cap: 8000)
+  numbers = network.connect<Int>("numbers", :source, :sink, 8)
+  message = panic_of(() => {
+    _ = network.run(
+      trouble => fail trouble,
+      (role, edit stage) => for call in calls {
+        if role == call.owner { call_with_own_buffers(network, edit stage, call, numbers) }
+      },
+    )
+  })
+
+  expect message == "a channel was given two buffers, so provide Buffers outside the run"
 }
