@@ -106,6 +106,27 @@ pub fn Ledger.answer(self, wait: Wait) -> Answer {
     @stages[@links[input].writer] == :ended and @taken[input] >= @written[input]
   }
 
+  // A writer drops items only if its reader has really left.
+  claim if wait is :for_room(output, _) and result == :peer_has_left {
+    @stages[@links[output].reader] is :ended | :stopped(_)
+  }
+
+  // Along with the first claim, this allows just one answer.
+  spec waiter = @stages[wait.waiter(@links)]
+  spec peer = @stages[wait.peer(@links)]
+  spec is_held_up = @must_wait(wait.waiter(@links), wait)
+  claim if waiter is :stopped(why) {
+    result == :stop(why)
+  } else {
+    match result {
+      :try_again => not is_held_up
+      :sleep => is_held_up and peer is :running | :blocked(_)
+      :peer_has_left => is_held_up and peer is :ended | :stopped(_)
+      :stop(reason) =>
+        is_held_up and reason == :starved and wait is :for_items(_) and peer is :stopped(_)
+    }
+  }
+
   if @stages[wait.waiter(@links)] is :stopped(why) { return :stop(why) }
 
   can_go_on = match wait {
@@ -210,6 +231,10 @@ pub fn Status.awaited(self, links: [Link]) -> Size? { (try @wait()).peer(links) 
 
 // The stage that waits.
 pub fn Wait.waiter(self, links: [Link]) -> Size {
+  // The ledger's claims call this and `peer`, so they wouldn't notice a slip in either.
+  claim if self is :for_items(input) { result == links[input].reader }
+  claim if self is :for_room(output, _) { result == links[output].writer }
+
   match self {
     :for_items(channel) => links[channel].reader
     :for_room(channel, _) => links[channel].writer
@@ -218,6 +243,9 @@ pub fn Wait.waiter(self, links: [Link]) -> Size {
 
 // The stage that it waits for.
 pub fn Wait.peer(self, links: [Link]) -> Size {
+  claim if self is :for_items(input) { result == links[input].writer }
+  claim if self is :for_room(output, _) { result == links[output].reader }
+
   match self {
     :for_items(channel) => links[channel].writer
     :for_room(channel, _) => links[channel].reader
@@ -225,6 +253,8 @@ pub fn Wait.peer(self, links: [Link]) -> Size {
 }
 
 pub fn Wait.channel(self) -> Size {
+  claim self is :for_items(named) | :for_room(named, _) and result == named
+
   match self {
     :for_items(channel) | :for_room(channel, _) => channel
   }
