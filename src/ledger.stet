@@ -101,6 +101,8 @@ pub fn Ledger.leave(edit self, stage: Size, stopped: Stopped?) {
 }
 
 pub fn Ledger.answer(self, wait: Wait) -> Answer {
+  require wait.channel() < @links.size
+
   // A stream ends only if its writer finished, and every item has been taken.
   claim if wait is :for_items(input) and result == :peer_has_left {
     @stages[@links[input].writer] == :ended and @taken[input] >= @written[input]
@@ -165,6 +167,18 @@ pub fn Ledger.block(edit self, wait: Wait) -> Resolution {
       and is_smallest_full(full, found, @links)
       and total_bytes(@links) + @links[full].item_bytes > @memory_cap
   }
+
+  // The wait goes on record, and no stage is released or stopped except to break its circle.
+  claim @stages.size == old @stages.size
+  claim every member, status in @stages { status == (old self).status_after(wait, result, member) }
+
+  // A channel that grows at most doubles, and nothing else about it changes.
+  claim if result is :grew(grown) {
+    @links[grown] == Link { ..(old @links)[grown], size: @links[grown].size }
+      and @links[grown].size <= 2 * (old @links)[grown].size
+  }
+
+  claim @written == old @written and @taken == old @taken
 
   stage = wait.waiter(@links)
   @stages[stage] = :blocked(wait)

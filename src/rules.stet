@@ -27,13 +27,30 @@ spec fn Ledger.closes_circle(self, newest: Wait, circle: [Wait]) -> Bool {
     and circle[circle.size - 1].peer(@links) == newest.waiter(@links)
 }
 
-// One of these waits is for room in this channel, and none is for room in a smaller one.
+// What a stage's status has to be, once the wait `newest` has begun and been resolved.
+spec fn Ledger.status_after(self, newest: Wait, resolution: Resolution, stage: Int) -> Status {
+  match resolution {
+    :grew(channel) if @links[channel].writer == stage => :running
+    :deadlock(circle) if holds_up(circle, stage, @links) => :stopped(:deadlocked)
+    :out_of_memory(circle, _) if holds_up(circle, stage, @links) => :stopped(:out_of_memory)
+    else => if newest.waiter(@links) == stage { :blocked(newest) } else { @stages[stage] }
+  }
+}
+
+spec fn holds_up(waits: [Wait], stage: Int, links: [Link]) -> Bool {
+  any wait in waits { wait.channel() < links.size and wait.waiter(links) == stage }
+}
+
+// One of these waits is for room in this channel, and none is for room in a smaller one, or in one
+// of the same size that was declared before it.
 spec fn is_smallest_full(channel: Size, waits: [Wait], links: [Link]) -> Bool {
   channel < links.size
     and (any wait in waits { wait is :for_room(full, _) and full == channel })
     and every wait in waits {
       if wait is :for_room(full, _) {
-        full < links.size and links[channel].size <= links[full].size
+        full < links.size
+          and links[channel].size <= links[full].size
+          and (links[channel].size < links[full].size or channel <= full)
       }
     }
 }
