@@ -53,8 +53,22 @@ pub type Ledger {
   // No stages are ever left waiting for one another.
   claim every group: List<Size> { not @is_stuck(group) }
 
+  // The cap never moves, only `block` changes a channel, and a stage that's stopped stays stopped.
+  claim every method { @memory_cap == old @memory_cap }
+  claim every method except [block] { @links == old @links }
+  claim every method {
+    @stages.size == old @stages.size and every stage, status in old @stages {
+      if status is :stopped(_) { @stages[stage] == status }
+    }
+  }
+
 pub fn Ledger.new(stage_count: Size, links: [Link], memory_cap: Size) -> Ledger {
   require bytes_left(links, memory_cap) is not none
+  claim result.memory_cap == memory_cap and result.links == links
+  claim result.stages.size == stage_count and every status in result.stages { status == :running }
+  claim every channel in 0..links.size {
+    result.written[channel] == 0 and result.taken[channel] == 0
+  }
 
   Ledger {
     memory_cap,
@@ -68,6 +82,8 @@ pub fn Ledger.new(stage_count: Size, links: [Link], memory_cap: Size) -> Ledger 
 // Records how many items have been written to a channel in all, which may end its reader's wait.
 pub fn Ledger.note_written(edit self, channel: Size, total: Int) {
   require channel < @links.size, total >= @written[channel]
+  claim @taken == old @taken and has_one_change(old @written, @written, channel, total)
+  claim @releases_only_ended_waits(old @stages)
 
   @written[channel] = total
   reader = @links[channel].reader
@@ -79,6 +95,8 @@ pub fn Ledger.note_written(edit self, channel: Size, total: Int) {
 // Records how many items have been taken from a channel in all, which may end its writer's wait.
 pub fn Ledger.note_taken(edit self, channel: Size, total: Int) {
   require channel < @links.size, total >= @taken[channel]
+  claim @written == old @written and has_one_change(old @taken, @taken, channel, total)
+  claim @releases_only_ended_waits(old @stages)
 
   @taken[channel] = total
   writer = @links[channel].writer
@@ -91,11 +109,20 @@ pub fn Ledger.note_taken(edit self, channel: Size, total: Int) {
 // Records that a stage is awake. Items reach it without the ledger's knowing, so it may still be
 // listed as blocked on a channel that it has finished with.
 pub fn Ledger.resume(edit self, stage: Size) {
+  claim @written == old @written and @taken == old @taken
+  claim every other, status in old @stages {
+    @stages.get(other)
+      == if other == stage and status is :blocked(_) { Status.running } else { status }
+  }
+
   if @stages[stage] is :blocked(_) { @stages[stage] = :running }
 }
 
 // Records that a stage has ended, or why it stopped early. An earlier stop stands.
 pub fn Ledger.leave(edit self, stage: Size, stopped: Stopped?) {
+  claim @written == old @written and @taken == old @taken
+  claim @records_leaving(old @stages, stage, stopped)
+
   if @stages[stage] is :stopped(_) { return }
   @stages[stage] = if stopped is some(why) { :stopped(why) } else { :ended }
 }
@@ -245,6 +272,9 @@ pub fn Status.awaited(self, links: [Link]) -> Size? { (try @wait()).peer(links) 
 
 // The stage that waits.
 pub fn Wait.waiter(self, links: [Link]) -> Size {
+  require @channel() < links.size
+  claim never panics
+
   // The ledger's claims call this and `peer`, so they wouldn't notice a slip in either.
   claim if self is :for_items(input) { result == links[input].reader }
   claim if self is :for_room(output, _) { result == links[output].writer }
@@ -257,6 +287,8 @@ pub fn Wait.waiter(self, links: [Link]) -> Size {
 
 // The stage that it waits for.
 pub fn Wait.peer(self, links: [Link]) -> Size {
+  require @channel() < links.size
+  claim never panics
   claim if self is :for_items(input) { result == links[input].writer }
   claim if self is :for_room(output, _) { result == links[output].reader }
 

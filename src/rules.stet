@@ -65,3 +65,29 @@ spec fn Ledger.is_stuck(self, group: [Size]) -> Bool {
     }
   }
 }
+
+// `after` has `total` for this channel, and what `before` did for the others.
+spec fn has_one_change(before: [Int], after: [Int], channel: Int, total: Int) -> Bool {
+  after.size == before.size and every other, count in after {
+    count == if other == channel { total } else { before[other] }
+  }
+}
+
+// Each stage has the status that it had before, unless it's running because its wait is over.
+spec fn Ledger.releases_only_ended_waits(self, before: [Status]) -> Bool {
+  @stages.size == before.size and every stage, status in before {
+    @stages[stage] == status
+      or (@stages[stage] == :running and status is :blocked(wait) and not @must_wait(stage, wait))
+  }
+}
+
+// Only this stage's status has changed. It counts as ended only if nothing has ever stopped it.
+spec fn Ledger.records_leaving(self, before: [Status], stage: Int, stopped: Stopped?) -> Bool {
+  @stages.size == before.size and every other, status in before {
+    @stages[other] == match stopped {
+      _ if other != stage or status is :stopped(_) => status
+      some(why) => :stopped(why)
+      none => :ended
+    }
+  }
+}
