@@ -6,6 +6,11 @@
 // The chain can't run into some other circle and go around it forever, because the ledger breaks
 // each circle in the call that closes it.
 pub fn circle_from(awaited: [Size?], start: Size) -> List<Size>? {
+  proved require every group: List<Size> {
+    if is_stuck(awaited, group) { group.has(start) }
+  }
+
+  claim terminates
   claim if result is some(circle) {
     is_chain(awaited, circle)
       and circle[0] == start
@@ -22,11 +27,29 @@ pub fn circle_from(awaited: [Size?], start: Size) -> List<Size>? {
   var chain: List<Size> = [start], stage = start
   loop {
     invariant is_chain(awaited, chain) and chain[0] == start and chain[chain.size - 1] == stage
+    invariant chain.all_distinct(member => member)
+    invariant chain.size <= awaited.size + 1
+    decreases awaited.size + 1 - chain.size
 
     stage = try awaited[stage]
     if stage == start { return chain }
+    prove every member in chain { member < awaited.size }
+    proof pigeonhole_in_range(chain, member => member, 0, awaited.size)
+    proof leads_somewhere_new(awaited, chain, stage)
     chain.push(stage)
   }
+}
+
+// If a chain led back to a stage other than its first, the rest would be stuck without that one.
+proof fn leads_somewhere_new(awaited: [Size?], chain: List<Size>, next: Size) {
+  require is_chain(awaited, chain), chain.all_distinct(member => member)
+  require waits_for(awaited, chain[chain.size - 1], next), next != chain[0]
+  require if is_stuck(awaited, chain[1..]) { chain[1..].has(chain[0]) }
+  claim not chain.has(next)
+
+  spec rest = chain[1..]
+  prove every i in 0..rest.size - 1 { waits_for(awaited, rest[i], rest[i + 1]) }
+  prove if chain.has(next) { is_stuck(awaited, rest) }
 }
 
 pub spec fn waits_for(awaited: [Size?], stage: Size, other: Size) -> Bool {

@@ -177,6 +177,7 @@ pub fn Ledger.answer(self, wait: Wait) -> Answer {
 // smallest full channel or else by stopping its stages.
 pub fn Ledger.block(edit self, wait: Wait) -> Resolution {
   require @answer(wait) == :sleep
+  claim terminates
 
   // Only the smallest full channel of a circle ever grows.
   claim @links.size == old @links.size
