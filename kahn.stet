@@ -5,7 +5,14 @@
 
 pub module
 
-part src/network, src/buffers, src/monitor, src/stage, src/run, src/outcome, src/sizes
+part src/network
+part src/buffers
+part src/monitor
+part src/monitor_rules
+part src/stage
+part src/run
+part src/outcome
+part src/sizes
 
 import cores
 import tasks { Notify }

@@ -42,8 +42,8 @@ pub type Ledger {
   pub readonly memory_cap: Size,
   pub readonly links: List<Link>,
   pub readonly stages: List<Status>,
-  written: List<Int>,
-  taken: List<Int>,
+  pub readonly written: List<Int>,
+  pub readonly taken: List<Int>,
 } where written.size == links.size and taken.size == links.size
   claim total_bytes(@links) <= @memory_cap
   claim every stage, status in @stages {

@@ -49,6 +49,24 @@ MonitorState is Monitor {
   fn add_buffer(edit self, channel: Size) -> Bool { not replace(edit @has_buffer[channel], true) }
 
   fn ask(edit self, wait: Wait, tallies: [Tally]) -> Reply {
+    spec asker = wait.waiter(old @ledger.links)
+    claim has_counts(@ledger, old @ledger, tallies)
+    claim result.answer == @ledger.answer(wait)
+    claim result.size == @ledger.links[wait.channel()].size
+
+    // A stage is on record as waiting if it's sent to sleep, and only then. The exception is a
+    // channel that's still full after it grew, so the tallies had more in it than it could hold.
+    claim if result.answer is :sleep {
+      @ledger.stages[asker] == :blocked(wait)
+        or result.size > (old @ledger.links)[wait.channel()].size
+    } else {
+      @ledger.stages[asker] is not :blocked(_)
+    }
+
+    claim keeps_other_waits(@ledger, old @ledger, asker, result.stages_to_wake)
+    claim wakes_all_affected(@ledger, old @ledger, result.stages_to_wake)
+    claim @reports_stops(old self, asker)
+
     @ledger.resume(wait.waiter(@ledger.links))
     @note(tallies)
     stages_to_wake = if @ledger.answer(wait) is :sleep { @block(wait) } else { List<Size>() }
@@ -56,6 +74,25 @@ MonitorState is Monitor {
   }
 
   fn leave(edit self, stage: Size, stopped: Stopped?, tallies: [Tally]) -> List<Size> {
+    claim has_counts(@ledger, old @ledger, tallies) and @ledger.links == old @ledger.links
+    claim keeps_other_waits(@ledger, old @ledger, stage, [])
+
+    // A stage that was cut short never goes on record as having ended.
+    claim @ledger.stages[stage] is :ended | :stopped(_)
+    claim (@ledger.stages[stage] is :ended)
+      == (stopped is none and (old @ledger.stages)[stage] is not :stopped(_))
+
+    // Each stage that's waiting for it is woken, and a failure is reported.
+    claim every other, status in @ledger.stages {
+      if status is :blocked(wait) and wait.peer(@ledger.links) == stage { result.has(other) }
+    }
+
+    claim if stopped == :failed {
+      @added_report(old self) == :stage_failed(@stage_names[stage])
+    } else {
+      identical(@troubles, old @troubles)
+    }
+
     @note(tallies)
     @ledger.leave(stage, stopped)
     if stopped == :failed { @troubles.push_back(:stage_failed(@stage_names[stage])) }
@@ -74,7 +111,17 @@ fn MonitorState.is_over(self) -> Bool {
 }
 
 fn MonitorState.note(edit self, tallies: [Tally]) {
+  claim has_counts(@ledger, old @ledger, tallies) and @ledger.links == old @ledger.links
+  claim releases_only_relieved(@ledger, old @ledger)
+
   for tally in tallies {
+    invariant @ledger.links == old @ledger.links
+    invariant releases_only_relieved(@ledger, old @ledger)
+    invariant every channel in 0..@ledger.links.size {
+      @ledger.written[channel] >= (old @ledger.written)[channel]
+        and @ledger.taken[channel] >= (old @ledger.taken)[channel]
+    }
+
     match tally.action {
       :reading => @ledger.note_taken(tally.channel, tally.total)
       :writing => @ledger.note_written(tally.channel, tally.total)
@@ -85,6 +132,9 @@ fn MonitorState.note(edit self, tallies: [Tally]) {
 // Blocks a stage, and returns the stages to wake. One that wakes to find itself stopped calls
 // `leave`, which in turn wakes those that wait for it.
 fn MonitorState.block(edit self, wait: Wait) -> List<Size> {
+  claim wakes_all_affected(@ledger, old @ledger, result)
+  claim @reports_stops(old self, wait.waiter(old @ledger.links))
+
   match @ledger.block(wait) {
     :no_circle => []
     :grew(channel) => [@ledger.links[channel].writer]

@@ -1,0 +1,91 @@
+// The terms that the monitor's claims are written in. None of this is compiled.
+part of kahn
+
+// The ledger has caught up with each of the tallies, and its counts have changed in no other way.
+spec fn has_counts(after: Ledger, before: Ledger, tallies: [Tally]) -> Bool {
+  after.links.size == before.links.size
+    and (every tally in tallies { count_of(after, tally.channel, tally.action) >= tally.total })
+    and every channel in 0..after.links.size {
+      every action: Action {
+        count = count_of(after, channel, action)
+        count == count_of(before, channel, action) or any tally in tallies {
+          tally.channel == channel and tally.action == action and tally.total == count
+        }
+      }
+    }
+}
+
+spec fn count_of(counts: Ledger, channel: Int, action: Action) -> Int {
+  if action is :reading {
+    counts.taken.get(channel) else 0
+  } else {
+    counts.written.get(channel) else 0
+  }
+}
+
+// The stage at the far end has now written the item, or made the room, that this wait was for.
+spec fn is_relieved(after: Ledger, before: Ledger, wait: Wait) -> Bool {
+  match wait {
+    :for_items(channel) => count_of(after, channel, :writing) > count_of(before, channel, :reading)
+    :for_room(channel, _) => before.links.get(channel) is some(link)
+      and count_of(before, channel, :writing) - count_of(after, channel, :reading) < link.size
+  }
+}
+
+spec fn releases_only_relieved(after: Ledger, before: Ledger) -> Bool {
+  after.stages.size == before.stages.size and every stage, status in before.stages {
+    after.stages[stage] == status
+      or (after.stages[stage] == :running
+        and status is :blocked(wait)
+        and is_relieved(after, before, wait))
+  }
+}
+
+// Each wait but the caller's is still on record, unless it's over or its stage is being woken.
+spec fn keeps_other_waits(after: Ledger, before: Ledger, caller: Size, woken: [Size]) -> Bool {
+  after.stages.size == before.stages.size and every stage, status in before.stages {
+    if stage != caller and status is :blocked(wait) {
+      after.stages[stage] == status or is_relieved(after, before, wait) or woken.has(stage)
+    }
+  }
+}
+
+// `woken` has the writer of any channel that grew, and each stage that has just been stopped.
+spec fn wakes_all_affected(after: Ledger, before: Ledger, woken: [Size]) -> Bool {
+  (every channel, link in after.links {
+    before.links.get(channel) == link or woken.has(link.writer)
+  })
+    and every stage in 0..after.stages.size {
+      if new_stop(after, before, stage) is not none { woken.has(stage) }
+    }
+}
+
+// If any stages have just been stopped, one new report says why. Unless the caller is among them,
+// nothing is reported.
+spec fn MonitorState.reports_stops(self, before: MonitorState, caller: Size) -> Bool {
+  (new_stop(@ledger, before.ledger, caller) is not none or identical(@troubles, before.troubles))
+    and every stage in 0..@ledger.stages.size {
+      match new_stop(@ledger, before.ledger, stage) {
+        none => true
+        some(:deadlocked) => @added_report(before) is some(:deadlock(_))
+        some(:out_of_memory) => @added_report(before) is some(:out_of_memory(_, _))
+        else => false
+      }
+    }
+}
+
+// Why a stage has been stopped, if it hadn't been before.
+spec fn new_stop(after: Ledger, before: Ledger, stage: Int) -> Stopped? {
+  if before.stages.get(stage) is some(:stopped(_)) { return none }
+  if after.stages.get(stage) is some(:stopped(why)) { why } else { none }
+}
+
+// The newest report, if the queue has just that one more than it had before.
+spec fn MonitorState.added_report(self, before: MonitorState) -> Trouble? {
+  count = before.troubles.size
+  if @troubles.size == count + 1 and every i in 0..count { @troubles[i] == before.troubles[i] } {
+    @troubles[count]
+  } else {
+    none
+  }
+}
