@@ -38,6 +38,18 @@ pub fn Network.buffers<Role: Equal + Shown + Copy + Owned, T: Copy + Owned>(
 
 pub Buffer<T> is Buffers<T> {
   fn put(edit self, channel: Int, run: RunId, items: [T], size: Positive) -> Transfer {
+    // It adds as many of the items as fit, in order, and no more.
+    claim result.count <= items.size
+      and identical(@held(run), (old self).held(run) + items[..result.count])
+    claim @held(run).size <= size and (result.count == items.size or @held(run).size == size)
+
+    // A reader that came up short is remembered until there's an item to wake it for.
+    claim if old @is_reader_waiting {
+      if result.count > 0 { result.wakes_peer } else { @is_reader_waiting }
+    }
+
+    claim if result.count < items.size { @is_writer_waiting }
+
     is_first_use = @enter(channel, run)
     count = min(items.size, size - @items.size)
     @items.push_all(items[..count])
@@ -47,6 +59,9 @@ pub Buffer<T> is Buffers<T> {
   }
 
   fn take_many(edit self, channel: Int, run: RunId, edit into: List<T>, wanted: Size) -> Transfer {
+    claim @has_given(old self, run, wanted, result)
+    claim identical(into, old into + (old self).held(run).first_items(wanted))
+
     is_first_use = @enter(channel, run)
     count = min(wanted, @items.size)
     @items.pop_into(edit into, count)
@@ -54,6 +69,12 @@ pub Buffer<T> is Buffers<T> {
   }
 
   fn take_one(edit self, channel: Int, run: RunId) -> (T?, Transfer) {
+    claim @has_given(old self, run, 1, result.1)
+    claim match result.0 {
+      some(item) => (old self).held(run).size > 0 and identical(item, (old self).held(run)[0])
+      none => (old self).held(run).size == 0
+    }
+
     is_first_use = @enter(channel, run)
     count = min(1, @items.size)
     (@items.pop(), @finish_take(count, 1, is_first_use))
@@ -78,4 +99,26 @@ fn Buffer.finish_take(edit self, count: Size, wanted: Size, is_first_use: Bool) 
   @is_reader_waiting = count < wanted
   wakes_peer = count > 0 and replace(edit @is_writer_waiting, false)
   Transfer { count, wakes_peer, is_first_use }
+}
+
+// The items that are waiting in this run, oldest first.
+spec fn Buffer.held(self, run: RunId) -> [T] {
+  if @run == run { @items.in_order() } else { [] }
+}
+
+// The buffer has given up its `wanted` oldest items, or else all of them. A stage that came up
+// short is remembered until there's something to wake it for.
+spec fn Buffer.has_given(
+  self,
+  before: Buffer<T>,
+  run: RunId,
+  wanted: Int,
+  transfer: Transfer,
+) -> Bool {
+  transfer.count == min(wanted, before.held(run).size)
+    and identical(@held(run), before.held(run)[transfer.count..])
+    and (transfer.count == wanted or @is_reader_waiting)
+    and if before.is_writer_waiting {
+      if transfer.count > 0 { transfer.wakes_peer } else { @is_writer_waiting }
+    }
 }

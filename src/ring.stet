@@ -8,6 +8,7 @@ pub type Ring<T: Copy + Owned> { slots: List<T>, head: Size, pub readonly size: 
 pub fn Ring.new() -> Ring<T> { Ring { slots: [], head: 0, size: 0 } }
 
 pub fn Ring.push_all(edit self, items: [T]) {
+  claim identical(@in_order(), (old self).in_order() + items)
   claim @size == old @size + items.size
   claim every i in 0..old @size {
     identical(@slots[@slot_of(i)], (old @slots)[(old self).slot_of(i)])
@@ -78,6 +79,9 @@ fn overwrite<T: Copy + Owned>(edit slots: [T], items: [T]) {
 
   for i in 0..slots.size { slots[i] = items[i] }
 }
+
+// The items that the ring holds, oldest first.
+pub spec fn Ring.in_order(self) -> [T] { (@slots[@head..] + @slots[..@head])[..@size] }
 
 // The slot of the item that has `older` items ahead of it.
 spec fn Ring.slot_of(self, older: Int) -> Int {
