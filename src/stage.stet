@@ -33,6 +33,8 @@ pub fn Stage.read<T: Copy + Owned>(edit self, channel: Channel<T>) -> T? fails S
     number == channel.number and (old self).may_use(channel, :reading)
   }
 
+  claim if succeeds and result is none { has_heard_end(channel.number) }
+
   end = @open(channel, :reading)
   loop {
     (item, transfer) = Buffers<T>.take_one(channel.number, @run.id)
@@ -49,6 +51,8 @@ pub fn Stage.read_many<T: Copy + Owned>(edit self, channel: Channel<T>, count: S
   claim before Buffers<T>.take_many(number, _, _, _) {
     number == channel.number and (old self).may_use(channel, :reading)
   }
+
+  claim if succeeds and result.size != count { has_heard_end(channel.number) }
 
   end = @open(channel, :reading)
   var items = List<T>()
@@ -72,9 +76,25 @@ pub fn Stage.write_all<T: Copy + Owned>(edit self, channel: Channel<T>, items: [
     number == channel.number and (old self).may_use(channel, :writing)
   }
 
+  // It offers the buffer just the items that are left, until all are in or their reader has gone.
+  claim before Buffers<T>.put(_, _, offered, _) {
+    offered.size <= items.size
+      and items.size - offered.size == count_put<T>()
+      and identical(offered, items[items.size - offered.size..])
+  }
+
+  claim if succeeds and count_put<T>() != items.size {
+    last Monitor.ask(asked, _) returned reply
+      and asked is :for_room(output, _)
+      and output == channel.number
+      and reply.answer == :peer_has_left
+  }
+
   end = @open(channel, :writing)
   var sent = 0
   loop {
+    invariant sent == count_put<T>()
+
     transfer = Buffers<T>.put(channel.number, @run.id, items[sent..], @sizes[channel.number])
     @record(end, transfer)
     sent += transfer.count
@@ -84,7 +104,7 @@ pub fn Stage.write_all<T: Copy + Owned>(edit self, channel: Channel<T>, items: [
 
 // Checks that this stage may read or write a channel now, and returns the position of its tally.
 fn Stage.open<T>(edit self, channel: Channel<T>, action: Action) -> Size fails Stopped {
-  claim if succeeds { (old self).may_use(channel, action) }
+  claim if succeeds { (old self).may_use(channel, action) } else { @stopped is not none }
   claim if succeeds {
     @tallies.get(result) is some(tally)
       and tally.channel == channel.number
@@ -105,6 +125,10 @@ fn Stage.open<T>(edit self, channel: Channel<T>, action: Action) -> Size fails S
 }
 
 fn Stage.record(edit self, end: Size, transfer: Transfer) {
+  claim @tallies.size == old @tallies.size and every at, was in old @tallies {
+    @tallies[at].total == was.total + if at == end { transfer.count } else { 0 }
+  }
+
   edit tally = @tallies[end]
   if transfer.is_first_use and not Monitor.add_buffer(tally.channel) {
     panic("a channel was given two buffers, so provide Buffers outside the run")
@@ -121,6 +145,9 @@ fn Stage.record(edit self, end: Size, transfer: Transfer) {
 //
 // Nothing may wait between the caller's try and the sleep here, or a wake could be missed.
 fn Stage.wait(edit self, wait: Wait) -> Bool fails Stopped {
+  claim before Monitor.ask(asked, counts) { asked == wait and counts == old @tallies }
+  claim if fails { @stopped is not none }
+
   reply = Monitor.ask(wait, @tallies)
   @sizes[wait.channel()] = reply.size
   @run.wake(reply.stages_to_wake)
@@ -156,4 +183,16 @@ spec fn Stage.may_use<T>(self, channel: Channel<T>, action: Action) -> Bool {
   @stopped is none
     and @run.channel_ids.get(channel.number) == channel.id
     and @owns(channel.number, action)
+}
+
+// The monitor's latest answer was that this channel's stream has ended.
+spec fn has_heard_end(channel: Size) -> Bool {
+  last Monitor.ask(asked, _) returned reply
+    and asked == :for_items(channel)
+    and reply.answer == :peer_has_left
+}
+
+// How many items the buffers have accepted during this call.
+spec fn count_put<T: Copy + Owned>() -> Int {
+  Buffers<T>.put.calls.sum(call => call.result?.count else 0)
 }
