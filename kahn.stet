@@ -17,7 +17,7 @@ part src/sizes
 import cores
 import tasks { Notify }
 import ./src/ledger { Answer, Ledger, Wait }
-import ./src/links { Link, bytes_left }
+import ./src/links { Link, bytes_left, total_bytes }
 import ./src/ring { Ring }
 import ./src/trouble { name_circle }
 

@@ -12,6 +12,11 @@ pub type Network<Role: Equal + Shown + Copy + Owned> {
   channel_ids: List<ChannelId>,
   memory_cap: Size,
 }
+  claim total_bytes(@links) <= @memory_cap
+  claim @channel_ids.size == @links.size
+
+  // Sizes are saved by name.
+  claim @links.all_distinct(link => link.name)
 
 // Refers to a channel whose items are of type T. Using it in a run of another network is a panic,
 // unless that network is a copy that was made after the channel was connected.
@@ -42,6 +47,10 @@ pub LayoutError is Shown {
 
 // Plans a stage for each role. The channels' sizes, in bytes, never add up to over `memory_cap`.
 pub fn Network.new(roles: [Role], memory_cap: Size) -> Network<Role> fails LayoutError {
+  claim if succeeds {
+    result.memory_cap == memory_cap and identical(result.roles, roles)
+  }
+
   if roles.size > max_stages { fail :too_many_stages }
   for number, role in roles {
     if roles[..number].has(role) { fail :duplicate_stage("{role}") }
@@ -60,11 +69,35 @@ pub fn Network.connect<Role: Equal + Shown + Copy + Owned, T>(
   item_bytes: Positive,
   size: Positive = 64,
 ) -> Channel<T> fails LayoutError uses tasks {
+  claim succeeds
+    == (@roles.has(writer)
+      and @roles.has(reader)
+      and (old @links).all(link => link.name != name)
+      and total_bytes(old @links) + size * item_bytes <= @memory_cap)
+  claim @memory_cap == old @memory_cap
+  claim if fails {
+    identical(self, old self)
+  } else {
+    result.number == old @links.size
+      and @links.size == result.number + 1
+      and @links[..result.number] == old @links
+      and @channel_ids == old @channel_ids + [result.id]
+  }
+
+  claim if succeeds and @links.last() is some(link) {
+    @roles.get(link.writer) == writer
+      and @roles.get(link.reader) == reader
+      and link.name == name
+      and link.item_bytes == item_bytes
+      and link.size == size
+  }
+
   if @links.any(link => link.name == name) { fail :duplicate_channel(name) }
 
   added = Link { name, writer: @number_of(writer), reader: @number_of(reader), item_bytes, size }
-  @set_links(@links + [added])
+  @check_cap(@links + [added])
   id = ChannelId { key: Notify.new() }
+  @links.push(added)
   @channel_ids.push(id)
   Channel { number: @links.size - 1, id }
 }
@@ -73,7 +106,6 @@ fn Network.number_of(self, role: Role) -> Size fails LayoutError {
   @roles.find(role) else fail :unknown_stage("{role}")
 }
 
-fn Network.set_links(edit self, take proposed: List<Link>) fails LayoutError {
+fn Network.check_cap(self, proposed: [Link]) fails LayoutError {
   if bytes_left(proposed, @memory_cap) is none { fail :over_memory_cap(@memory_cap) }
-  @links = proposed
 }

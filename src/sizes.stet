@@ -9,7 +9,19 @@ pub type Sizes = Map<Text, Positive>
 // Sizes that were saved before the network was changed still work, since they don't affect its
 // output. A name that it doesn't have is ignored, and a channel that isn't named keeps its size.
 pub fn Network.start_with(edit self, sizes: Sizes) fails LayoutError {
-  @set_links(@links.map(link => Link { ..link, size: sizes.get(link.name) else link.size }))
+  spec needed = (old @links).sum(link => (sizes.get(link.name) else link.size) * link.item_bytes)
+  claim fails == (needed > @memory_cap) and @memory_cap == old @memory_cap
+  claim if fails {
+    identical(self, old self)
+  } else {
+    @links.size == old @links.size and every channel, was in old @links {
+      @links[channel] == if sizes.get(was.name) is some(size) { Link { ..was, size } } else { was }
+    }
+  }
+
+  proposed = @links.map(link => Link { ..link, size: sizes.get(link.name) else link.size })
+  @check_cap(proposed)
+  @links = proposed
 }
 
 // Returns the sizes in the latest run, even if that's still going, failed or was canceled.
