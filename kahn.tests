@@ -54,6 +54,27 @@ test "a stage that leaves wakes those that wait for it" {
   expect Monitor.leave(0, none, []) == [1]
 }
 
+// On real threads, a cancel can reach a writer before it reaches the reader.
+test "a stage that returns because it was canceled starves its reader" {
+  begin_ping_pong()
+  run = Run {
+    id: RunId { key: Notify.new() },
+    links: [],
+    channel_ids: [],
+    wakes: [Notify.new(), Notify.new()],
+    news: Notify.new(),
+  }
+
+  with Endings = EndingList<Int, Stopped> { endings: [none, none] } {
+    expect tasks.limit_waits(1s, () => run_stage<Int, Stopped>(run, 0, _ => {
+      _ = tasks.sleep(1h)
+      0
+    })) fails Canceled {}
+  }
+
+  expect Monitor.ask(:for_items(0), []).answer == :stop(:starved)
+}
+
 test "a stage that has moved on from a wait isn't taken to be in a circle" {
   channels = [
     Link { name: "there", writer: 0, reader: 1, item_bytes: 8, size: 1 },

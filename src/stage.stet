@@ -167,6 +167,11 @@ fn Stage.stop(edit self, why: Stopped) fails Stopped {
 }
 
 fn Stage.leave(edit self, stopped: Stopped?) {
+  claim @stopped == stopped and Monitor.leave called
+  claim before Monitor.leave(stage, why, counts) {
+    stage == old @number and why == stopped and counts == old @tallies
+  }
+
   @stopped = stopped
   @run.wake(Monitor.leave(@number, stopped, @tallies))
   @run.news.wake_all()

@@ -156,3 +156,25 @@ test "a stage can't use a time limit to see whether a channel is empty" {
     ) fails Canceled {}
   }
 }
+
+test "a stream that a time limit cut short doesn't look ended to a reader that isn't canceled yet" {
+  rig = Rig()
+  with Buffers = rig.network.buffers<Int>() {
+    expect rig.network.run(
+      _ => {},
+      (role, edit stage) => match role {
+        :sensor => _ = tasks.sleep(1h)
+        :ping => {
+          stage.write(rig.there, 1)
+          expect tasks.limit_waits(1ms, () => stage.read(rig.samples)) fails :canceled
+          _ = tasks.sleep(1s)
+        }
+        :pong => {
+          expect stage.read(rig.there) == 1
+          expect stage.read(rig.there) fails :starved
+        }
+        :logger => {}
+      },
+    ) fails Canceled {}
+  }
+}
