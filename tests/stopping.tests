@@ -178,3 +178,53 @@ test "a stream that a time limit cut short doesn't look ended to a reader that i
     ) fails Canceled {}
   }
 }
+
+test "a run fails as its first stage did, even if a later one failed after it" {
+  rig = Rig()
+  expect rig.network.run(
+    _ => {},
+    (role, _) => {
+      if role is :logger { _ = tasks.sleep(1s) }
+      if role is :pong | :logger { fail Broken { role } }
+    },
+  ) fails Broken { role: :pong }
+}
+
+test "a failure that follows the cancel doesn't hide the one that caused it" {
+  rig = Rig()
+  expect rig.network.run(
+    trouble => fail trouble,
+    (role, _) => {
+      if role is :ping { _ = tasks.sleep(1h) }
+      if role is :ping | :logger { fail Broken { role } }
+    },
+  ) fails Broken { role: :logger }
+}
+
+// The stages fail a second apart, while the first report is still being handled.
+fn fail_in_turn(rig: Rig, should_give_up: Bool) {
+  _ = rig.network.run(
+    trouble => {
+      Reports.add(trouble)
+      _ = tasks.sleep(1m)
+      if should_give_up { fail trouble }
+    },
+    (role, _) => {
+      _ = tasks.sleep(1s * Int(role))
+      if role is not :logger { fail Broken { role } }
+    },
+  )
+}
+
+test "a slow handler gets every report, in order, though the stages have all ended" {
+  expect fail_in_turn(Rig(), should_give_up: false) fails Broken { role: :ping }
+  expect Reports.all()
+    == [Trouble.stage_failed("ping"), :stage_failed("pong"), :stage_failed("sensor")]
+}
+
+test "a run doesn't get the reports that an earlier one left" {
+  rig = Rig()
+  expect fail_in_turn(rig, should_give_up: true) fails Broken { role: :ping }
+  _ = rig.network.run(trouble => Reports.add(trouble), (_, _) => {})
+  expect Reports.all() == [Trouble.stage_failed("ping")]
+}
