@@ -2,6 +2,7 @@
 // don't hold up a report.
 import kahn { Buffers, Channel, Network, Positive, Trouble }
 import random
+import ../tests/growth { modeled_sizes }
 import ../tests/plans { modeled_histories, random_plan }
 import ../tests/trials { run_trial }
 
@@ -15,6 +16,14 @@ fn check_random_networks() {
     trial = run_trial(plan, sizes)
     if trial.histories != modeled_histories(plan) {
       fail Mismatch { what: "the output for seed {seed}" }
+    }
+
+    if trial.sizes != modeled_sizes(plan, sizes) {
+      fail Mismatch { what: "the sizes for seed {seed}" }
+    }
+
+    if run_trial(plan, trial.sizes) != trial {
+      fail Mismatch { what: "a run from the saved sizes of seed {seed}" }
     }
 
     if run_trial(plan, sizes, trial.sizes.sum()) != trial {

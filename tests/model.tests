@@ -1,6 +1,7 @@
 // Random networks, in many orders of their threads.
 import kahn { Positive }
 import random
+import ./growth { modeled_sizes }
 import ./plans { Pipe, Plan, modeled_histories, random_plan }
 import ./trials { run_trial }
 
@@ -22,6 +23,11 @@ test "every stage sees what it would with unlimited channels" (seed: u32) {
     )
     expect reports == Int(history.ending == "deadlocked")
   }
+}
+
+test "the channels grow just as they would if the monitor knew everything at once" (seed: u32) {
+  (plan, sizes) = plan_and_sizes(seed)
+  expect simulate(() => run_trial(plan, sizes)).sizes == modeled_sizes(plan, sizes)
 }
 
 test "the sizes and reports don't depend on timing, and a cap of those sizes suffices" (seed: u32) {
