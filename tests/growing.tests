@@ -64,6 +64,25 @@ test "a slow reader makes nothing grow" {
   expect outcome.sizes == sizes(1, 1)
 }
 
+test "the sizes can be read while the run is still going" {
+  plan = CountLast(800)
+  outcome = with Buffers = plan.network.buffers<Int>() {
+    plan.network.run(
+      trouble => fail trouble,
+      (role, edit stage) => {
+        match role {
+          :source => stage.write_all(plan.items, [1, 2, 3])
+          :sink => _ = stage.read(plan.count)
+        }
+
+        kahn.current_sizes()
+      },
+    )
+  }
+
+  expect outcome.result(:source) == sizes(3, 1)
+}
+
 test "sizes can be saved, and the next run starts with them" {
   expect json.encode(CountLast(800).run().sizes) == `{"items":10,"count":1}`
 

@@ -1,5 +1,5 @@
 // Random networks, in many orders of their threads.
-import kahn { Positive }
+import kahn { Positive, Trouble }
 import random
 import ./growth { modeled_sizes }
 import ./plans { Pipe, Plan, modeled_histories, random_plan }
@@ -12,10 +12,30 @@ fn plan_and_sizes(seed: u32) -> (Plan, List<Positive>) {
   (plan, sizes)
 }
 
+// A report has to name a real circle, in order, and any channel that it blames has to be the
+// smallest that's being written. A circle's stages stop, so its channels' sizes are the final ones.
+fn expect_true_report(trouble: Trouble, plan: Plan, final_sizes: [Positive]) {
+  :deadlock(circle) | :out_of_memory(circle, _) = trouble else return
+  var written = List<(Positive, Int)>()
+  for at, blocked in circle {
+    channel = blocked.channel.to_int() else panic("a channel is named by its number")
+    Pipe { writer, reader } = plan.pipes[channel]
+    (waiter, peer) = if blocked.action is :reading { (reader, writer) } else { (writer, reader) }
+    expect blocked.stage == "{waiter}" and circle[(at + 1) % circle.size].stage == "{peer}"
+    if blocked.action is :writing { written.push((final_sizes[channel], channel)) }
+  }
+
+  match written.min() {
+    some((_, smallest)) => expect trouble == :out_of_memory(circle, "{smallest}")
+    none => expect trouble is :deadlock(_)
+  }
+}
+
 test "every stage sees what it would with unlimited channels" (seed: u32) {
   (plan, sizes) = plan_and_sizes(seed)
   trial = simulate(() => run_trial(plan, sizes))
   expect trial.histories == modeled_histories(plan)
+  for trouble in trial.troubles { expect_true_report(trouble, plan, trial.sizes) }
 
   for stage, history in trial.histories {
     reports = trial.troubles.count(
@@ -52,6 +72,11 @@ test "a cap that's too small is kept to and reported, and no stage reads anythin
   expect trial.sizes.sum() <= cap
   expect trial.histories == expected or trial.troubles.any(each => each is :out_of_memory(_, _))
 
+  for trouble in trial.troubles {
+    expect_true_report(trouble, plan, trial.sizes)
+    if trouble is :out_of_memory(_, _) { expect trial.sizes.sum() == cap }
+  }
+
   for stage, history in trial.histories {
     expect expected[stage].reads.starts_with(history.reads)
     if history.ending is "ended" | "deadlocked" { expect history == expected[stage] }
@@ -80,4 +105,19 @@ test "a stage that fails just before it would close a circle starves the other" 
   histories = simulate(() => run_trial(plan, [1, 1])).histories
   expect histories.map(history => history.ending) == ["failed", "starved"]
   expect histories == modeled_histories(plan)
+}
+
+test "a report follows the circle from its first stage, and blames its smallest full channel" {
+  plan = Plan {
+    pipes: [
+      Pipe { writer: 0, reader: 2 },
+      Pipe { writer: 2, reader: 1 },
+      Pipe { writer: 0, reader: 1 },
+    ],
+    programs: [[:send(0, 9)], [:receive(2, 1)], [:send(1, 9)]],
+  }
+
+  troubles = simulate(() => run_trial(plan, [3, 2, 1], memory_cap: 6)).troubles
+  expect troubles.map(trouble => "{trouble}")
+    == ["the memory cap keeps 1 from growing: 0 is writing 0, 2 is writing 1, 1 is reading 2"]
 }
