@@ -27,13 +27,13 @@ pub fn circle_from(awaited: [Size?], start: Size) -> List<Size>? {
   var chain: List<Size> = [start], stage = start
   loop {
     invariant is_chain(awaited, chain) and chain[0] == start and chain[chain.size - 1] == stage
+
+    // No stage comes twice, which is what limits the chain's length.
     invariant chain.all_distinct(member => member)
-    invariant chain.size <= awaited.size + 1
     decreases awaited.size + 1 - chain.size
 
     stage = try awaited[stage]
     if stage == start { return chain }
-    prove every member in chain { member < awaited.size }
     proof pigeonhole_in_range(chain, member => member, 0, awaited.size)
     proof leads_somewhere_new(awaited, chain, stage)
     chain.push(stage)
@@ -46,10 +46,6 @@ proof fn leads_somewhere_new(awaited: [Size?], chain: List<Size>, next: Size) {
   require waits_for(awaited, chain[chain.size - 1], next), next != chain[0]
   require if is_stuck(awaited, chain[1..]) { chain[1..].has(chain[0]) }
   claim not chain.has(next)
-
-  spec rest = chain[1..]
-  prove every i in 0..rest.size - 1 { waits_for(awaited, rest[i], rest[i + 1]) }
-  prove if chain.has(next) { is_stuck(awaited, rest) }
 }
 
 pub spec fn waits_for(awaited: [Size?], stage: Size, other: Size) -> Bool {

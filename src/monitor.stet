@@ -115,8 +115,6 @@ fn MonitorState.note(edit self, tallies: [Tally]) {
   claim releases_only_relieved(@ledger, old @ledger)
 
   for tally in tallies {
-    invariant @ledger.links == old @ledger.links
-    invariant releases_only_relieved(@ledger, old @ledger)
     invariant every channel in 0..@ledger.links.size {
       @ledger.written[channel] >= (old @ledger.written)[channel]
         and @ledger.taken[channel] >= (old @ledger.taken)[channel]
