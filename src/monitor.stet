@@ -63,7 +63,8 @@ MonitorState is Monitor {
       @ledger.stages[asker] is not :blocked(_)
     }
 
-    claim keeps_other_waits(@ledger, old @ledger, asker, result.stages_to_wake)
+    claim if @ledger.stages[asker] is :ended { (old @ledger.stages)[asker] is :ended }
+    claim keeps_others(@ledger, old @ledger, asker, result.stages_to_wake)
     claim wakes_all_affected(@ledger, old @ledger, result.stages_to_wake)
     claim @reports_stops(old self, asker)
 
@@ -75,7 +76,7 @@ MonitorState is Monitor {
 
   fn leave(edit self, stage: Size, stopped: Stopped?, tallies: [Tally]) -> List<Size> {
     claim has_counts(@ledger, old @ledger, tallies) and @ledger.links == old @ledger.links
-    claim keeps_other_waits(@ledger, old @ledger, stage, [])
+    claim keeps_others(@ledger, old @ledger, stage, [])
 
     // A stage that was cut short never goes on record as having ended.
     claim @ledger.stages[stage] is :ended | :stopped(_)

@@ -41,11 +41,16 @@ spec fn releases_only_relieved(after: Ledger, before: Ledger) -> Bool {
   }
 }
 
-// Each wait but the caller's is still on record, unless it's over or its stage is being woken.
-spec fn keeps_other_waits(after: Ledger, before: Ledger, caller: Size, woken: [Size]) -> Bool {
+// Each stage but the caller keeps its status, unless its wait is over or it's being woken from one.
+// None of them comes to count as ended.
+spec fn keeps_others(after: Ledger, before: Ledger, caller: Size, woken: [Size]) -> Bool {
   after.stages.size == before.stages.size and every stage, status in before.stages {
-    if stage != caller and status is :blocked(wait) {
-      after.stages[stage] == status or is_relieved(after, before, wait) or woken.has(stage)
+    if stage != caller and after.stages[stage] != status {
+      status is :blocked(wait) and match after.stages[stage] {
+        :running => is_relieved(after, before, wait) or woken.has(stage)
+        :stopped(_) => woken.has(stage)
+        :blocked(_) | :ended => false
+      }
     }
   }
 }
