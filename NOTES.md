@@ -14,10 +14,12 @@
 4. The channels' sizes never add up to more than my memory cap.
 5. A stream that was cut short never looks like one that ended.
 6. If I start from the sizes that a run saved, the same input makes nothing grow.
+7. A stage only ever reads or writes its own ends of its own network's channels.
 
 ## Other rules
 - If several stages fail, the run fails as the one that was declared first did, of those that failed before any cancel.
 - A stage that has been stopped stays stopped, even if it catches that: its reads and writes fail, and it has no result.
-- A time limit that interrupts one stage's read or write cancels the whole run, since the stage could otherwise learn something about timing.
+- A time limit that interrupts one stage's read or write cancels the whole run once that stage's work is over, since the stage could otherwise learn something about timing.
 - A circle whose smallest full channel can't grow is out of memory, even if another of its channels has smaller items that would fit.
 - A saved size whose channel no longer exists is ignored, and a channel with no saved size keeps its declared one.
+- A copy of a network shares the channels that were connected before it was made, and no later ones.

@@ -77,19 +77,49 @@ Move samples in blocks if speed matters. bench/main.stet measured these on four 
 Growing a channel from 1 item to 10 million takes 2 s by single writes, and 0.05 s in blocks of 1,000.
 
 ## What's proved
-These hold of the monitor's ledger (src/ledger.stet), going by the counts and waits that the stages report to it:
-- A channel grows only if it's full and part of a circular wait, and no full channel in that circle is smaller.
-- No group of stages is ever left waiting for one another, whatever the others are doing.
-- What it calls a deadlock is a circle made entirely of readers of empty channels.
-- The sizes never exceed the cap. It calls a circle out of memory only if one more item in its smallest full channel would.
-- It tells a reader that a stream has ended only if the writer finished and every item was taken.
+Each proof is about one call of one part. That the parts work together across threads is only tested.
 
-A channel's ring buffer (src/ring.stet) is also proved to return its items in order, each once.
+**The ledger** (src/ledger.stet) makes the monitor's decisions. These go by the counts and waits that the stages have reported, which can be behind:
+- A channel grows only if it's full and part of a circular wait, and no full channel in that circle is smaller. It at most doubles.
+- Each wait goes on record, and no group of stages is ever left on record as waiting for one another, whatever the others are doing. The search for a circle ends.
+- When a stage blocks, no stage is stopped unless it's in the circle that this closes. What's called a deadlock is a circle made entirely of readers of empty channels.
+- The sizes never exceed the cap that the ledger was given. It calls a circle out of memory only if one more item in its smallest full channel would.
+- A reader is told that a stream has ended only if the writer finished and every item was taken. A writer is told to drop items only if its reader has ended or been stopped.
+- A stage that hasn't been stopped is told to sleep exactly when its channel is empty, or full, and the stage at the other end hasn't left.
+
+**The monitor** (src/monitor.stet) shares the ledger. Its proofs stop at a list of stages to wake and a queue of reports.
+- A stage that it sends to sleep is on record as waiting, unless the counts that it was given put more in a channel than that could hold. Another stage's call ends that wait only by reporting the item or the room, or by listing the sleeper to be woken.
+- It lists the writer of a channel that grew, each stage of a circle that it stopped, and each stage that's waiting for one that has left.
+- It queues one report, of the right kind, when it stops a circle or hears that a stage failed, and none otherwise.
+- A stage counts as ended only if it said so, and had never been stopped.
+
+**A channel's buffer** (src/buffers.stet, src/ring.stet) gives out its items in order, each once, and none from an earlier run. It accepts as many as fit in the size that it's told, and no more. When it moves items, it asks to wake the other stage if that one had come up short.
+
+**A stage's calls** (src/stage.stet) are proved as far as their calls of the buffer and the monitor.
+- They reach a buffer only if the channel is one of the run's, that end of it is the stage's own, and the stage hadn't already stopped.
+- A read comes up short only if the monitor has just said that the stream ended.
+- `write_all` hands the buffer each of its items once, in order, unless it fails or the monitor says that the reader has left.
+
+**A network** (src/network.stet, src/sizes.stet) records the ends and sizes that `connect` and `start_with` are given. They refuse sizes exactly when those exceed the cap, and a refusal changes nothing.
+
+Generic code is proved for the types of item and role that this project's own programs use.
 
 ## What's only tested
-- That the output is the same for any timing and starting sizes. Random networks are compared with a model that has unlimited channels, both in simulated orders and on real threads.
-- That the final sizes don't depend on timing, and that nothing grows in a rerun from them.
-- That the ledger's circles are real ones, that its search for one ends, that sleeping stages are woken, and that reports reach `on_trouble`.
-- What follows a failure or a cancel.
+Random networks run both in simulated orders and on real threads, to test:
+- That the output is the same for any timing and starting sizes. It's compared with a model that has unlimited channels.
+- That the ledger's circles are real ones, and the final sizes don't depend on timing. They're compared with a model whose counts are never behind.
+- That nothing grows in a rerun from those sizes, and that sleeping stages really wake.
 
-That a stage uses only its own ends of channels is checked on every call, with a panic.
+Other tests cover:
+- That `run` passes on the network's cap, channels and stages, that a stage passes on the right sizes and counts, and that a read returns what the buffer gave it.
+- That reports reach `on_trouble`, once and in order, and name the right stages and channels.
+- What follows a failure or a cancel, including that such a stage never says that it ended.
+
+## What's checked at run time
+Every read and write panics if:
+- The stage isn't the one at that end of the channel.
+- The channel came from another network, even one that was declared in the same way.
+- The buffers were made before the channel was connected.
+- The channel already has another buffer in this run, as when `Buffers` is provided inside a stage's work.
+
+The package isn't proved free of other panics. Some indexes and sums keep their guards.
