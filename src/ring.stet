@@ -1,11 +1,21 @@
 // The items that are waiting in one channel.
 
 // A first-in, first-out queue that moves items a block at a time. It has no limit of its own, and
-// takes memory only as it fills. The items start at `head`, and wrap around the end of `slots`.
-pub type Ring<T: Copy + Owned> { slots: List<T>, head: Size, pub readonly size: Size }
-  where (head == 0 or head < slots.size) and size <= slots.size
+// takes memory only as it fills. The items start at `head`, and wrap around at `capacity`.
+//
+// A slot isn't made until there's an item for it, since the only way to fill an empty one would be
+// to copy another item, along with all that it owns.
+pub type Ring<T: Copy + Owned> {
+  slots: List<T>,
+  capacity: Size,
+  head: Size,
+  pub readonly size: Size,
+}
+  where (head == 0 or head < capacity)
+    and size <= slots.size <= capacity
+    and (slots.size == capacity or slots.size == head + size)
 
-pub fn Ring.new() -> Ring<T> { Ring { slots: [], head: 0, size: 0 } }
+pub fn Ring.new() -> Ring<T> { Ring { slots: [], capacity: 0, head: 0, size: 0 } }
 
 pub fn Ring.push_all(edit self, items: [T]) {
   claim identical(@in_order(), (old self).in_order() + items)
@@ -16,11 +26,16 @@ pub fn Ring.push_all(edit self, items: [T]) {
 
   claim every i, item in items { identical(@slots[@slot_of(old @size + i)], item) }
 
-  if items.size > @slots.size - @size { @enlarge(@size + items.size, items[0]) }
+  if items.size > @capacity - @size { @enlarge(@size + items.size) }
 
   tail = @slot_after(@size)
-  before_wrap = min(items.size, @slots.size - tail)
-  overwrite(edit @slots[tail..tail + before_wrap], items[..before_wrap])
+  before_wrap = min(items.size, @capacity - tail)
+  if @slots.size < @capacity {
+    @slots.extend(items[..before_wrap])
+  } else {
+    overwrite(edit @slots[tail..tail + before_wrap], items[..before_wrap])
+  }
+
   overwrite(edit @slots[..items.size - before_wrap], items[before_wrap..])
   @size += items.size
 }
@@ -56,22 +71,22 @@ pub fn Ring.pop_into(edit self, edit into: List<T>, count: Size) {
 }
 
 fn Ring.slot_after(self, count: Size) -> Size {
-  require count <= @slots.size
+  require count <= @capacity
 
   at = @head + count
-  if at < @slots.size { at } else { at - @slots.size }
+  if at < @capacity { at } else { at - @capacity }
 }
 
 // The spare eighth keeps a ring that grows by one item at a time from taking quadratic time.
 // Doubling would do that too, but could take twice the memory that the cap has counted.
-fn Ring.enlarge(edit self, needed: Size, filler: T) {
-  require needed > @slots.size
+fn Ring.enlarge(edit self, needed: Size) {
+  require needed > @capacity
 
-  slot_count = needed + needed / 8
   @slots.rotate_left(@head)
+  @slots.truncate(@size)
   @head = 0
-  @slots.reserve_exact(slot_count - @slots.size)
-  @slots.grow_to(slot_count, filler)
+  @capacity = needed + needed / 8
+  @slots.reserve_exact(@capacity - @size)
 }
 
 fn overwrite<T: Copy + Owned>(edit slots: [T], items: [T]) {
@@ -85,7 +100,7 @@ pub spec fn Ring.in_order(self) -> [T] { (@slots[@head..] + @slots[..@head])[..@
 
 // The slot of the item that has `older` items ahead of it.
 spec fn Ring.slot_of(self, older: Int) -> Int {
-  if @head + older < @slots.size { @head + older } else { @head + older - @slots.size }
+  if @head + older < @capacity { @head + older } else { @head + older - @capacity }
 }
 
 // This ring holds what `before` did, in the same order, apart from its `count` oldest items.

@@ -14,7 +14,7 @@ test "a ring agrees with a plain list, and has at most an eighth to spare" (step
 
     most_held = max(most_held, ring.size)
     expect ring.size == pushed.size - popped.size
-    expect ring.slots.size <= most_held + most_held / 8
+    expect ring.slots.size <= ring.capacity <= most_held + most_held / 8
 
     // An item may own any amount of memory, so the ring mustn't keep a second copy of one.
     for item in ring.slots {
