@@ -228,3 +228,37 @@ test "a run doesn't get the reports that an earlier one left" {
   _ = rig.network.run(trouble => Reports.add(trouble), (_, _) => {})
   expect Reports.all() == [Trouble.stage_failed("ping")]
 }
+
+test "a stage that fails while it cleans up after a deadlock fails the run" {
+  rig = Rig()
+  with Buffers = rig.network.buffers<Int>() {
+    expect rig.network.run(
+      _ => {},
+      (role, edit stage) => match role {
+        :ping => _ = stage.read(rig.back)
+        :pong => {
+          expect stage.read(rig.there) fails :deadlocked
+          fail Broken { role }
+        }
+        :sensor | :logger => {}
+      },
+    ) fails Broken { role: :pong }
+  }
+}
+
+test "a run fails as a stage's helper task did, though that interrupted the stage's read" {
+  rig = Rig()
+  with Buffers = rig.network.buffers<Int>() {
+    expect rig.network.run(
+      _ => {},
+      (role, edit stage) => match role {
+        :ping => _ = tasks.all(
+          () => stage.read(rig.samples),
+          () => if tasks.sleep(1s) is :woke { fail Broken { role } },
+        )
+        :sensor => _ = tasks.sleep(1h)
+        :pong | :logger => {}
+      },
+    ) fails Broken { role: :ping }
+  }
+}
