@@ -1,0 +1,96 @@
+// Which failure a run gives, for any mix of what befalls its stages and how their work then ends.
+import kahn { Buffers, Canceled, Channel, Network, Stage, Stopped, Trouble }
+import tasks
+
+type Fate = runs | deadlocks | overfills | starves | times_out
+type Reaction = returns | passes_stop_on | fails_itself
+data Part { fate: Fate, reaction: Reaction }
+
+data Broken { stage: Int }
+
+// Three stages play a part each, and are sent nothing by these two.
+const quitter = 3
+const sleeper = 4
+
+data Inputs { own: Channel<Int>, from_quitter: Channel<Int>, from_sleeper: Channel<Int> }
+
+fn meet(fate: Fate, edit stage: Stage, inputs: Inputs, patience: Duration) {
+  match fate {
+    :runs => {}
+    :deadlocks => _ = stage.read(inputs.own)
+    :overfills => stage.write_all(inputs.own, [1, 2])
+    :starves => _ = stage.read(inputs.from_quitter)
+    :times_out => _ = tasks.limit_waits(patience, () => stage.read(inputs.from_sleeper))
+  }
+}
+
+fn play(parts: [Part; 3], should_give_up: Bool) {
+  var network = Network.new([0, 1, 2, quitter, sleeper], memory_cap: 12)
+  inputs = List.filled_by(4, number => Inputs {
+    own: network.connect<Int>("own {number}", number, number, 1, size: 1),
+    from_quitter: network.connect<Int>("quitter to {number}", quitter, number, 1, size: 1),
+    from_sleeper: network.connect<Int>("sleeper to {number}", sleeper, number, 1, size: 1),
+  })
+
+  _ = with Buffers = network.buffers<Int>() {
+    network.run(
+      trouble => if should_give_up { fail trouble },
+      (number, edit stage) => if number == quitter {
+        if parts.any(each => each.fate is :starves) { _ = stage.read(inputs[number].own) }
+      } else if number == sleeper {
+        _ = tasks.sleep(1h)
+      } else {
+        Part { fate, reaction } = parts[number]
+        meet(fate, edit stage, inputs[number], 1m * (number + 1)) catch Stopped(why) {
+          if reaction is :passes_stop_on { fail why }
+        }
+
+        if reaction is :fails_itself { fail Broken { stage: number } }
+      },
+    )
+  }
+}
+
+type Verdict = succeeded | broken(Int) | gave_up | canceled
+
+fn verdict_of(parts: [Part; 3], should_give_up: Bool) -> Verdict {
+  simulate(() => play(parts, should_give_up)) catch failure {
+    return match failure {
+      Broken(broken) => :broken(broken.stage)
+      Trouble(_) => :gave_up
+      Canceled(_) => :canceled
+      else => fail failure
+    }
+  }
+
+  :succeeded
+}
+
+test "a run fails if any stage's own code did, and gives a cause before its effects" (
+  parts: [Part; 3],
+) {
+  // The first stage to time out cancels the more patient ones after it.
+  timed_out = parts.find_where(each => each.fate is :times_out)
+  failed = [0, 1, 2].filter(stage => parts[stage].reaction is :fails_itself)
+  causes = failed.filter(stage => parts[stage].fate is :runs or timed_out == stage)
+  expected: Verdict = match (causes.first(), timed_out, failed.first()) {
+    (some(stage), _, _) => :broken(stage)
+    (_, some(_), _) => :canceled
+    (_, _, some(stage)) => :broken(stage)
+    else => :succeeded
+  }
+
+  expect verdict_of(parts, should_give_up: false) == expected
+}
+
+test "what stopped stages do next doesn't hide the trouble that a run was given up for" (
+  reactions: [Reaction; 3],
+) {
+  parts = [
+    Part { fate: :starves, reaction: reactions[0] },
+    Part { fate: :deadlocks, reaction: reactions[1] },
+    Part { fate: :overfills, reaction: reactions[2] },
+  ]
+
+  expect verdict_of(parts, should_give_up: true) == :gave_up
+}
