@@ -18,29 +18,32 @@ pub fn Outcome.result(self, role: Role) -> R fails Stopped {
   }
 }
 
+// A stage's own failure is an `effect` if trouble had already stopped the stage.
+type Blame = cause | effect
+
 // Carries results from the stages' threads to the one that started the run.
 port Endings<R: Copy, E: Copy> {
   record(stage: Size, take ending: Ending<R>)
-  record_failure(stage: Size, take failure: E)
-  first_failure() readonly -> E?
+  record_failure(stage: Size, blame: Blame, take failure: E)
+  first_failure(blame: Blame) readonly -> E?
   take_all() -> List<Ending<R>>
 }
 
 locked type EndingList<R: Copy + Owned, E: Copy + Owned> {
   endings: List<Ending<R>?>,
-  failure: (Size, E)? = none,
+  first_failures: Map<Blame, (Size, E)> = Map(),
 }
 
 EndingList<R, E> is Endings<R, E> {
   fn record(edit self, stage: Size, take ending: Ending<R>) { @endings[stage] = ending }
 
   // "First" goes by the stages' numbers, since which one failed soonest depends on timing.
-  fn record_failure(edit self, stage: Size, take failure: E) {
-    if @failure is some((earlier, _)) and earlier < stage { return }
-    @failure = (stage, failure)
+  fn record_failure(edit self, stage: Size, blame: Blame, take failure: E) {
+    if @first_failures.get(blame) is some((earlier, _)) and earlier < stage { return }
+    @first_failures[blame] = (stage, failure)
   }
 
-  fn first_failure(self) -> E? { (try @failure).1 }
+  fn first_failure(self, blame: Blame) -> E? { (try @first_failures.get(blame)).1 }
 
   fn take_all(edit self) -> List<Ending<R>> {
     List.filled_by(

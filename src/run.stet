@@ -28,12 +28,13 @@ pub Canceled is Shown {
 // `on_trouble` is called on another thread as soon as a circle can't be broken or a stage fails. If
 // it returns, the stages that can go on do. If it fails, they're canceled and this call fails.
 //
-// If any stage's own code fails, this fails as the first of those in the list of roles did.
+// If any stage's own code fails, this fails as the first of those in the list of roles did. But a
+// stage that trouble had already stopped counts only if the run would otherwise succeed.
 pub fn Network.run<Role: Equal + Shown + Copy + Owned, R: Copy + Owned, E: Copy>(
   self,
   on_trouble: concurrent fn(Trouble) fails E,
-  work: concurrent fn(Role, edit Stage) -> R fails E,
-) -> Outcome<Role, R> fails E | Canceled uses tasks, Monitor {
+  work: concurrent fn(Role, edit Stage) -> R fails E | Stopped,
+) -> Outcome<Role, R> fails E | Stopped | Canceled uses tasks, Monitor {
   run = Run {
     id: RunId { key: Notify.new() },
     links: @links,
@@ -43,29 +44,50 @@ pub fn Network.run<Role: Equal + Shown + Copy + Owned, R: Copy + Owned, E: Copy>
   }
 
   Monitor.begin(Ledger.new(@roles.size, @links, @memory_cap), @roles.map(role => "{role}"))
-  with Endings = EndingList<R, E> { endings: List.filled_by(@roles.size, _ => none) } {
-    cores.each(@roles.size + 1, number => if number < @roles.size {
-      run_stage(run, number, (edit stage) => work(@roles[number], edit stage))
+  endings = run_threads(run, on_trouble, (number, edit stage) => {
+    some(work(@roles[number], edit stage)) catch Stopped(why) {
+      // Work that only passes on its stage's stop hasn't failed.
+      if stage.stopped != why { fail why }
+      none
+    }
+  })
+
+  Outcome { sizes: Monitor.sizes(), roles: @roles, endings }
+}
+
+// `work` may return none only if its stage has been stopped.
+fn run_threads<R: Copy + Owned, E: Copy>(
+  run: Run,
+  on_trouble: concurrent fn(Trouble) fails E,
+  work: concurrent fn(Size, edit Stage) -> R? fails E,
+) -> List<Ending<R>> fails E | Canceled {
+  stage_count = run.wakes.size
+  with Endings = EndingList<R, E> { endings: List.filled_by(stage_count, _ => none) } {
+    cores.each(stage_count + 1, number => if number < stage_count {
+      run_stage(run, number, (edit stage) => work(number, edit stage))
     } else {
       report_troubles(run, on_trouble)
     }) catch interruption {
       // A stage's own failure says more than the trouble that it caused.
-      if Endings<R, E>.first_failure() is some(failure) { fail failure }
+      if Endings<R, E>.first_failure(:cause) is some(failure) { fail failure }
       fail interruption
     }
 
-    if Endings<R, E>.first_failure() is some(failure) { fail failure }
-    Outcome { sizes: Monitor.sizes(), roles: @roles, endings: Endings<R, E>.take_all() }
+    if Endings<R, E>.first_failure(:cause) is some(failure) { fail failure }
+    if Endings<R, E>.first_failure(:effect) is some(failure) { fail failure }
+    Endings<R, E>.take_all()
   }
 }
 
-fn run_stage<R: Copy + Owned, E: Copy>(run: Run, number: Size, work: fn(edit Stage) -> R fails E)
+fn run_stage<R: Copy + Owned, E: Copy>(run: Run, number: Size, work: fn(edit Stage) -> R? fails E)
     fails Canceled {
   var stage = Stage.new(number, run)
-  result: R? = some(work(edit stage)) catch failure {
-    if stage.stopped is none and not tasks.is_canceled() {
-      Endings<R, E>.record_failure(number, failure)
-      stage.leave(:failed)
+  result = work(edit stage) catch failure {
+    if not tasks.is_canceled() {
+      // The run hasn't been canceled, so only the stage's own code can have interrupted it.
+      blame: Blame = if stage.stopped is none | some(:canceled) { :cause } else { :effect }
+      Endings<R, E>.record_failure(number, blame, failure)
+      if stage.stopped is none { stage.leave(:failed) }
     }
 
     none

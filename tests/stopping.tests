@@ -262,3 +262,12 @@ test "a run fails as a stage's helper task did, though that interrupted the stag
     ) fails Broken { role: :ping }
   }
 }
+
+test "a stop that isn't the stage's own, as from an earlier run's result, is a failure" {
+  expect Rig().network.run(
+    trouble => Reports.add(trouble),
+    (role, _) => if role is :pong { fail Stopped.starved },
+  ) fails Stopped.starved
+
+  expect Reports.all() == [Trouble.stage_failed("pong")]
+}
