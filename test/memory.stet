@@ -33,4 +33,26 @@ fn check_long_first_line() {
   }
 }
 
-fn main() { check_long_first_line() }
+// Each run grows a different channel to nearly the whole cap.
+fn check_reused_buffers() {
+  var network = Network.new([0], memory_cap)
+  blades = List.filled_by(6, blade => network.connect<F64>("blade {blade}", 0, 0, 8, size: 1))
+  block = List.filled(1000, 0.0)
+
+  with Buffers = network.buffers<F64>() {
+    for blade in blades {
+      _ = network.run(
+        trouble => fail trouble,
+        (_, edit stage) => {
+          for _ in 0..2000 { stage.write_all(blade, block) }
+          check_memory("buffers that serve several runs")
+        },
+      )
+    }
+  }
+}
+
+fn main() {
+  check_long_first_line()
+  check_reused_buffers()
+}
