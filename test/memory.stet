@@ -1,5 +1,6 @@
 // Checks what the cap's sums can't: the memory that the buffers really take.
 import kahn { Buffers, Network }
+import random
 import runtime
 import tasks
 
@@ -52,7 +53,34 @@ fn check_reused_buffers() {
   }
 }
 
+// Each run shares nearly the whole cap among a few channels, which four stages fill at once. Their
+// items may be read or left.
+fn check_random_runs() {
+  var network = Network.new([0, 1, 2, 3], memory_cap), rng = random.new(1)
+  loops = List.filled_by(16, n => network.connect<F64>("{n}", n % 4, n % 4, 8, size: 1))
+  block = List.filled(1000, 0.0)
+
+  with Buffers = network.buffers<F64>() {
+    for run in 0..30 {
+      shares = List.filled_by(1 + rng.below(4), _ => (rng.below(loops.size), rng.below(2) == 0))
+      block_count = 2000 / shares.size
+      _ = network.run(
+        trouble => fail trouble,
+        (number, edit stage) => for (channel, should_read) in shares {
+          if channel % 4 != number { continue }
+          for _ in 0..block_count { stage.write_all(loops[channel], block) }
+          if not should_read { continue }
+          for _ in 0..block_count { _ = stage.read_many(loops[channel], block.size) }
+        },
+      )
+
+      check_memory("random run {run}")
+    }
+  }
+}
+
 fn main() {
   check_long_first_line()
   check_reused_buffers()
+  check_random_runs()
 }
