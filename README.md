@@ -65,6 +65,8 @@ If `on_trouble` fails, the whole run is canceled. If it returns, only the stages
 ## Memory and speed
 A channel grows by what its blocked write has left, but at most doubles each time, and never shrinks. The cap limits the sum of each channel's size times its `item_bytes`, which is taken on trust. A buffer may take an eighth more than that, and may be copied as it grows.
 
+Buffers keep their memory until their `with` ends. If they serve another run, they free it when that run first uses a channel of their type, and the cap doesn't count it meanwhile. Provide them anew for each run if that matters.
+
 Move samples in blocks if speed matters. bench/main.stet measured these on four cores, in millions of F64s a second:
 
 | | 3 stages in a line | 16 stages in a line |

@@ -9,6 +9,9 @@ pub port Buffers<T: Copy> {
   internal put(channel: Int, run: RunId, items: [T], size: Positive) -> Transfer
   internal take_many(channel: Int, run: RunId, edit into: List<T>, wanted: Size) -> Transfer
   internal take_one(channel: Int, run: RunId) -> (T?, Transfer)
+
+  // Frees the memory that an earlier run left. Returns false if it was already asked in this run.
+  internal sweep(channel: Int, run: RunId) -> Bool
 }
 
 // Tells one run from another. Nothing waits on it, but no two Notify keys are equal.
@@ -22,6 +25,7 @@ internal type Transfer { count: Size, wakes_peer: Bool, is_first_use: Bool = fal
 pub locked type Buffer<T: Copy + Owned> {
   channel: Size,
   run: RunId? = none,
+  swept_in: RunId? = none,
   items: Ring<T>,
   is_reader_waiting: Bool = false,
   is_writer_waiting: Bool = false,
@@ -79,6 +83,24 @@ pub Buffer<T> is Buffers<T> {
     count = min(1, @items.size)
     (@items.pop(), @finish_take(count, 1, is_first_use))
   }
+
+  fn sweep(edit self, _channel: Int, run: RunId) -> Bool {
+    // It loses none of this run's items or waits.
+    claim identical(@held(run), (old self).held(run))
+    claim @is_reader_waiting == old @is_reader_waiting
+    claim @is_writer_waiting == old @is_writer_waiting
+
+    if @run != run { @items = Ring.new() }
+    replace(edit @swept_in, run) != run
+  }
+}
+
+// Frees what earlier runs left in all the buffers of this type, since this run's cap doesn't count
+// that, and it may use some of them late or never.
+fn sweep_buffers<T: Copy + Owned>(run: RunId) {
+  // The key wraps around, so this ends back at the first buffer, or at once if a sweep has begun.
+  var channel = 0
+  while Buffers<T>.sweep(channel, run) { channel += 1 }
 }
 
 // Returns whether this is the buffer's first use in the run.

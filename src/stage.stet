@@ -38,7 +38,7 @@ pub fn Stage.read<T: Copy + Owned>(edit self, channel: Channel<T>) -> T? fails S
   end = @open(channel, :reading)
   loop {
     (item, transfer) = Buffers<T>.take_one(channel.number, @run.id)
-    @record(end, transfer)
+    @record<T>(end, transfer)
     if item is not none { return item }
     if not @wait(:for_items(channel.number)) { return none }
   }
@@ -57,7 +57,7 @@ pub fn Stage.read_many<T: Copy + Owned>(edit self, channel: Channel<T>, count: S
   end = @open(channel, :reading)
   var items = List<T>()
   loop {
-    @record(end, Buffers<T>.take_many(channel.number, @run.id, edit items, count - items.size))
+    @record<T>(end, Buffers<T>.take_many(channel.number, @run.id, edit items, count - items.size))
     if items.size == count or not @wait(:for_items(channel.number)) { return items }
   }
 }
@@ -96,7 +96,7 @@ pub fn Stage.write_all<T: Copy + Owned>(edit self, channel: Channel<T>, items: [
     invariant sent == count_put<T>()
 
     transfer = Buffers<T>.put(channel.number, @run.id, items[sent..], @sizes[channel.number])
-    @record(end, transfer)
+    @record<T>(end, transfer)
     sent += transfer.count
     if sent == items.size or not @wait(:for_room(channel.number, items.size - sent)) { return }
   }
@@ -124,7 +124,7 @@ fn Stage.open<T>(edit self, channel: Channel<T>, action: Action) -> Size fails S
     else panic("a stage used an end of a channel that isn't its own")
 }
 
-fn Stage.record(edit self, end: Size, transfer: Transfer) {
+fn Stage.record<T: Copy + Owned>(edit self, end: Size, transfer: Transfer) {
   claim @tallies.size == old @tallies.size and every at, was in old @tallies {
     @tallies[at].total == was.total + if at == end { transfer.count } else { 0 }
   }
@@ -133,6 +133,8 @@ fn Stage.record(edit self, end: Size, transfer: Transfer) {
   if transfer.is_first_use and not Monitor.add_buffer(tally.channel) {
     panic("a channel was given two buffers, so provide Buffers outside the run")
   }
+
+  if transfer.is_first_use { sweep_buffers<T>(@run.id) }
 
   tally.total += transfer.count
   if transfer.wakes_peer {
