@@ -1,5 +1,5 @@
 // Checks that a call doesn't take longer for the network's having many other channels.
-import kahn { Network }
+import kahn { Buffers, Network }
 
 // Each job should take a small part of a second, so this leaves room for a slow machine.
 const time_limit = 5s
@@ -24,4 +24,21 @@ fn main() {
       }
     },
   )
+
+  stream = network.connect<Int>("stream", 0, 1, 8, size: 1000)
+  backlog = network.connect<Int>("backlog", 0, 0, 8, size: 1)
+  for (what, output) in [("streaming", stream), ("growing", backlog)] {
+    check_time(what, () => with Buffers = network.buffers<Int>() {
+      _ = network.run(
+        trouble => fail trouble,
+        (number, edit stage) => match number {
+          0 => for n in 0..200_000 { stage.write(output, n) }
+          1 => while stage.read(stream) is not none {}
+          else => {}
+        },
+      )
+    })
+  }
+
+  check_time("restoring the sizes", () => network.start_with(kahn.current_sizes()))
 }
