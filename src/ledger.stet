@@ -40,12 +40,14 @@ pub type Resolution =
 
 pub type Ledger {
   pub readonly memory_cap: Size,
+  free_bytes: Size,
   pub readonly links: List<Link>,
   pub readonly stages: List<Status>,
   pub readonly written: List<Int>,
   pub readonly taken: List<Int>,
 } where written.size == links.size and taken.size == links.size
   claim total_bytes(@links) <= @memory_cap
+  claim @free_bytes == @memory_cap - total_bytes(@links)
   claim every stage, status in @stages {
     if status is :blocked(wait) { @must_wait(stage, wait) }
   }
@@ -72,6 +74,7 @@ pub fn Ledger.new(stage_count: Size, links: [Link], memory_cap: Size) -> Ledger 
 
   Ledger {
     memory_cap,
+    free_bytes: bytes_left(links, memory_cap) else panic("the channels fit in the cap"),
     links: copy links,
     stages: List.filled(stage_count, Status.running),
     written: List.filled(links.size, 0),
@@ -223,14 +226,14 @@ pub fn Ledger.block(edit self, wait: Wait) -> Resolution {
     return :deadlock(waits)
   }
 
-  left = bytes_left(@links, @memory_cap) else panic("the channels fit in the cap")
-  step = growth_step(@links[channel], pending, left)
+  step = growth_step(@links[channel], pending, @free_bytes)
   if step == 0 {
     for member in circle { @stages[member] = :stopped(:out_of_memory) }
     return :out_of_memory(waits, channel)
   }
 
   @links[channel].size += step
+  @free_bytes -= step * @links[channel].item_bytes
   @stages[@links[channel].writer] = :running
   :grew(channel)
 }

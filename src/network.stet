@@ -10,13 +10,19 @@ pub type Network<Role: Equal + Shown + Copy + Owned> {
   roles: List<Role>,
   links: List<Link>,
   channel_ids: List<ChannelId>,
+  channel_names: Set<Text>,
   memory_cap: Size,
+  free_bytes: Size,
 }
   claim total_bytes(@links) <= @memory_cap
+  claim @free_bytes == @memory_cap - total_bytes(@links)
   claim @channel_ids.size == @links.size
 
   // Sizes are saved by name.
   claim @links.all_distinct(link => link.name)
+  claim every name: Text {
+    @channel_names.has(name) == @links.any(link => link.name == name)
+  }
 
 // Refers to a channel whose items are of type T. Using it in a run of another network is a panic,
 // unless that network is a copy that was made after the channel was connected.
@@ -56,7 +62,14 @@ pub fn Network.new(roles: [Role], memory_cap: Size) -> Network<Role> fails Layou
     if roles[..number].has(role) { fail :duplicate_stage("{role}") }
   }
 
-  Network { roles: copy roles, links: [], channel_ids: [], memory_cap }
+  Network {
+    roles: copy roles,
+    links: [],
+    channel_ids: [],
+    channel_names: Set(),
+    memory_cap,
+    free_bytes: memory_cap,
+  }
 }
 
 // Adds a channel from one stage to another, or to itself, that starts with room for `size` items.
@@ -92,20 +105,17 @@ pub fn Network.connect<Role: Equal + Shown + Copy + Owned, T>(
       and link.size == size
   }
 
-  if @links.any(link => link.name == name) { fail :duplicate_channel(name) }
+  if @channel_names.has(name) { fail :duplicate_channel(name) }
 
   added = Link { name, writer: @number_of(writer), reader: @number_of(reader), item_bytes, size }
-  @check_cap(@links + [added])
+  @free_bytes = bytes_left([added], @free_bytes) else fail :over_memory_cap(@memory_cap)
   id = ChannelId { key: Notify.new() }
   @links.push(added)
   @channel_ids.push(id)
+  @channel_names.add(name)
   Channel { number: @links.size - 1, id }
 }
 
 fn Network.number_of(self, role: Role) -> Size fails LayoutError {
   @roles.find(role) else fail :unknown_stage("{role}")
-}
-
-fn Network.check_cap(self, proposed: [Link]) fails LayoutError {
-  if bytes_left(proposed, @memory_cap) is none { fail :over_memory_cap(@memory_cap) }
 }

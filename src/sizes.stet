@@ -20,7 +20,7 @@ pub fn Network.start_with(edit self, sizes: Sizes) fails LayoutError {
   }
 
   proposed = @links.map(link => Link { ..link, size: sizes.get(link.name) else link.size })
-  @check_cap(proposed)
+  @free_bytes = bytes_left(proposed, @memory_cap) else fail :over_memory_cap(@memory_cap)
   @links = proposed
 }
 
