@@ -17,6 +17,8 @@ pub unique type Stage {
   claim every tally in @tallies { @owns(tally.channel, tally.action) }
 
 fn Stage.new(number: Size, run: Run) -> Stage {
+  claim result.sizes == run.links.map(link => link.size)
+
   var tallies = List<Tally>()
   for channel, link in run.links {
     if link.writer == number { tallies.push(Tally { channel, action: :writing }) }
@@ -66,6 +68,11 @@ pub fn Stage.read_many<T: Copy + Owned>(edit self, channel: Channel<T>, count: S
 // told, since when it found out would depend on timing.
 pub fn Stage.write<T: Copy + Owned>(edit self, channel: Channel<T>, take item: T) fails Stopped
     uses tasks, Buffers, Monitor {
+  claim Stage.write_all<T>.calls.size == 1
+  claim before Stage.write_all<T>(_, output, items) {
+    output == channel and identical(items, [item])
+  }
+
   @write_all(channel, [item])
 }
 
@@ -74,6 +81,15 @@ pub fn Stage.write_all<T: Copy + Owned>(edit self, channel: Channel<T>, items: [
     uses tasks, Buffers, Monitor {
   claim before Buffers<T>.put(number, _, _, _) {
     number == channel.number and (old self).may_use(channel, :writing)
+  }
+
+  // With too small a size it would sleep while there's room, and its reader might never wake it.
+  claim before Buffers<T>.put(_, _, _, size) {
+    if last Monitor.ask(_, _) returned reply {
+      size == reply.size
+    } else {
+      (old @sizes).get(channel.number) == size
+    }
   }
 
   // It offers the buffer just the items that are left, until all are in or their reader has gone.
@@ -149,6 +165,11 @@ fn Stage.record<T: Copy + Owned>(edit self, end: Size, transfer: Transfer) {
 fn Stage.wait(edit self, wait: Wait) -> Bool fails Stopped {
   claim before Monitor.ask(asked, counts) { asked == wait and counts == old @tallies }
   claim if fails { @stopped is not none }
+  claim last Monitor.ask(_, _) returned heard
+    and @sizes.size == old @sizes.size
+    and every channel, was in old @sizes {
+      @sizes[channel] == if channel == wait.channel() { heard.size } else { was }
+    }
 
   reply = Monitor.ask(wait, @tallies)
   @sizes[wait.channel()] = reply.size

@@ -1,4 +1,5 @@
 import kahn { Buffers, Network }
+import tasks
 
 type Role = source | sink
 
@@ -58,4 +59,31 @@ test "channels can carry different types, and the providers can serve a second r
 
 test "a network with no stages ends at once" {
   expect Network<Int>.new([], 0).run(trouble => fail trouble, (role, _) => role) succeeds
+}
+
+test "a writer uses the room that its reader made without the monitor's hearing of it" {
+  var network = Network.new(Role.all, memory_cap: 800)
+  numbers = network.connect<Int>("numbers", :source, :sink, item_bytes: 8, size: 2)
+  done = network.connect<Int>("done", :source, :sink, item_bytes: 8, size: 1)
+  outcome = with Buffers = network.buffers<Int>() {
+    network.run(
+      trouble => fail trouble,
+      (role, edit stage) => match role {
+        :source => {
+          stage.write(numbers, 1)
+          _ = tasks.sleep(2s)
+          stage.write_all(numbers, [2, 3])
+          stage.write(done, 0)
+        }
+        :sink => {
+          _ = tasks.sleep(1s)
+          expect stage.read(numbers) == 1
+          _ = tasks.sleep(2s)
+          expect stage.read(done) == 0
+        }
+      },
+    )
+  }
+
+  expect outcome.sizes.get("numbers") == 2
 }
