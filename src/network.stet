@@ -53,6 +53,8 @@ pub LayoutError is Shown {
 
 // Plans a stage for each role. The channels' sizes, in bytes, never add up to over `memory_cap`.
 pub fn Network.new(roles: [Role], memory_cap: Size) -> Network<Role> fails LayoutError {
+  claim succeeds
+    == (roles.size <= 255 and every later in 0..roles.size { not roles[..later].has(roles[later]) })
   claim if succeeds {
     result.memory_cap == memory_cap and identical(result.roles, roles)
   }
@@ -87,7 +89,7 @@ pub fn Network.connect<Role: Equal + Shown + Copy + Owned, T>(
       and @roles.has(reader)
       and (old @links).all(link => link.name != name)
       and total_bytes(old @links) + size * item_bytes <= @memory_cap)
-  claim @memory_cap == old @memory_cap
+  claim @memory_cap == old @memory_cap and identical(@roles, old @roles)
   claim if fails {
     identical(self, old self)
   } else {

@@ -11,6 +11,7 @@ pub type Sizes = Map<Text, Positive>
 pub fn Network.start_with(edit self, sizes: Sizes) fails LayoutError {
   spec needed = (old @links).sum(link => (sizes.get(link.name) else link.size) * link.item_bytes)
   claim fails == (needed > @memory_cap) and @memory_cap == old @memory_cap
+  claim identical(@roles, old @roles) and @channel_ids == old @channel_ids
   claim if fails {
     identical(self, old self)
   } else {
