@@ -6,9 +6,10 @@
 - **What follows the report of a circle of readers?** We stop the circle's stages, and let the caller choose whether the others go on.
 - **Should a stage stop once nobody reads what it writes?** We let it run, because when it found out would depend on timing. So a stage that writes forever ends only when the run is canceled.
 - **What if a stage runs forever, and never again reads one of its inputs?** That channel's writer stays blocked, at a point that depends on the channel's size. The spec asks both for identical output and for no growth outside a circle, and here we keep to the second. A network whose stages all end isn't affected.
+- **Should a reader get the last part of a block from a writer that was stopped?** Here `read_many` fails and those items are lost, since a short block means that the stream ended. Keeping them would take a new call that reads into the caller's list.
 
 ## Rules that must always hold
-1. I get the same output whatever the timing or the starting sizes, as long as the memory cap suffices. No item is lost, repeated or reordered.
+1. I get the same output whatever the timing or the starting sizes, as long as the memory cap suffices. No item is skipped, repeated or reordered.
 2. A channel grows only when it's full and part of a circular wait, and then only the smallest full one in that circle does.
 3. My stages are never left waiting for one another. A circle of readers is reported, even while other stages keep running, and lack of room is never called a deadlock.
 4. The channels' sizes never add up to more than my memory cap.

@@ -60,7 +60,9 @@ The output doesn't depend on timing or on the starting sizes, as long as the cap
 ## Trouble
 `on_trouble` hears of a `:deadlock`, a circle that is `:out_of_memory`, or a `:stage_failed`. A report prints like `deadlock: ping is reading back, pong is reading there`.
 
-If `on_trouble` fails, the whole run is canceled. If it returns, only the stages in trouble are stopped. Their readers get all that they had written, and then fail with `:starved`, so a stream that was cut short never looks complete. Either way, if a stage's own code failed, so does `run`. A panic in a stage ends the program.
+If `on_trouble` fails, the whole run is canceled. If it returns, only the stages in trouble are stopped. Their readers go on until they ask for more than had been written, and then fail with `:starved`, so a stream that was cut short never looks complete. A `read_many` that fails gives none of its items.
+
+Either way, if a stage's own code failed, so does `run`. Passing on the `Stopped` from a read or a write doesn't count as that. A panic in a stage ends the program.
 
 ## Memory and speed
 A channel grows by what its blocked write has left, but at most doubles each time, and never shrinks. The cap limits the sum of each channel's size times its `item_bytes`, which is taken on trust. A buffer may take an eighth more than that, and may be copied as it grows.

@@ -271,3 +271,25 @@ test "a stop that isn't the stage's own, as from an earlier run's result, is a f
 
   expect Reports.all() == [Trouble.stage_failed("pong")]
 }
+
+test "a starved reader gets each whole block, but not a part of one" {
+  rig = Rig()
+  with Buffers = rig.network.buffers<Int>() {
+    expect simulate(
+      () => rig.network.run(
+        _ => {},
+        (role, edit stage) => match role {
+          :sensor => {
+            stage.write_all(rig.samples, [1, 2, 3])
+            fail Broken { role }
+          }
+          :ping => {
+            expect stage.read_many(rig.samples, 2) == [1, 2]
+            expect stage.read_many(rig.samples, 2) fails :starved
+          }
+          :pong | :logger => {}
+        },
+      )
+    ) fails Broken { role: :sensor }
+  }
+}
