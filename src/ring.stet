@@ -6,10 +6,10 @@
 // A slot isn't made until there's an item for it, since the only way to fill an empty one would be
 // to copy another item, along with all that it owns.
 pub type Ring<T: Copy + Owned> {
-  slots: List<T>,
-  capacity: Size,
   head: Size,
   pub readonly size: Size,
+  slots: List<T>,
+  capacity: Size,
 }
   where (head == 0 or head < capacity)
     and size <= slots.size <= capacity
