@@ -102,9 +102,9 @@ Each proof is about one call of one part. That the parts work together across th
 **A stage's calls** (src/stage.stet) are proved as far as their calls of the buffer and the monitor.
 - They reach a buffer only if the channel is one of the run's, that end of it is the stage's own, and the stage hadn't already stopped.
 - A read comes up short only if the monitor has just said that the stream ended.
-- `write_all` hands the buffer each of its items once, in order, unless it fails or the monitor says that the reader has left.
+- `write_all` hands the buffer each of its items once, in order, unless it fails or the monitor says that the reader has left. It tells the buffer the channel's size as the stage last heard it. `write` calls it once, with its item.
 
-**A network** (src/network.stet, src/sizes.stet) records the ends and sizes that `connect` and `start_with` are given. They refuse sizes exactly when those exceed the cap, and a refusal changes nothing.
+**A network** (src/network.stet, src/sizes.stet) accepts any 255 or fewer different roles, and records the ends and sizes that `connect` and `start_with` are given. They refuse sizes exactly when those exceed the cap, and a refusal changes nothing.
 
 Generic code is proved for the types of item and role that this project's own programs use.
 
@@ -115,15 +115,19 @@ Random networks run both in simulated orders and on real threads, to test:
 - That nothing grows in a rerun from those sizes, and that sleeping stages really wake.
 
 Other tests cover:
-- That `run` passes on the network's cap, channels and stages, that a stage passes on the right sizes and counts, and that a read returns what the buffer gave it.
+- That `run` passes on the network's cap, channels and stages, that a stage passes on the right counts, and that a read returns what the buffer gave it.
 - That reports reach `on_trouble`, once and in order, and name the right stages and channels.
-- What follows a failure or a cancel, including that such a stage never says that it ended.
+- What follows a failure or a cancel, including that such a stage never says that it ended, and which failure a run gives.
+- That a channel grows by no more than its blocked write has left.
+- The memory that the buffers really take, and that other stages' channels don't slow a call.
 
 ## What's checked at run time
 Every read and write panics if:
 - The stage isn't the one at that end of the channel.
 - The channel came from another network, even one that was declared in the same way.
-- The buffers were made before the channel was connected.
+- The channel has no buffer, because the buffers were made before it was connected.
 - The channel already has another buffer in this run, as when `Buffers` is provided inside a stage's work.
+
+The compiler refuses a program that starts a run from inside a stage.
 
 The package isn't proved free of other panics. Some indexes and sums keep their guards.
