@@ -41,19 +41,21 @@ spec fn holds_up(waits: [Wait], stage: Int, links: [Link]) -> Bool {
   any wait in waits { wait.channel() < links.size and wait.waiter(links) == stage }
 }
 
-// One of these waits is for room in this channel, and none is for room in a smaller one, or in one
-// of the same size that was declared before it.
+// One of these waits is for room in this channel, and none is for room in one with fewer bytes, or
+// in one with as many that was declared before it.
 spec fn is_smallest_full(channel: Size, waits: [Wait], links: [Link]) -> Bool {
   channel < links.size
     and (any wait in waits { wait is :for_room(full, _) and full == channel })
     and every wait in waits {
       if wait is :for_room(full, _) {
         full < links.size
-          and links[channel].size <= links[full].size
-          and (links[channel].size < links[full].size or channel <= full)
+          and bytes_of(links[channel]) <= bytes_of(links[full])
+          and (bytes_of(links[channel]) < bytes_of(links[full]) or channel <= full)
       }
     }
 }
+
+spec fn bytes_of(link: Link) -> Int { link.size * link.item_bytes }
 
 // Each of these stages is blocked on a channel that has one of them at its other end.
 spec fn Ledger.is_stuck(self, group: [Size]) -> Bool {

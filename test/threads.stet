@@ -26,7 +26,7 @@ fn check_random_networks() {
       fail Mismatch { what: "a run from the saved sizes of seed {seed}" }
     }
 
-    if run_trial(plan, sizes, trial.sizes.sum()) != trial {
+    if run_trial(plan, sizes, plan.bytes(trial.sizes)) != trial {
       fail Mismatch { what: "a rerun of seed {seed}" }
     }
   }

@@ -81,12 +81,12 @@ fn Model.break_circle(edit self, start: Size) {
   var writes = List<(Int, Size, Size)>()
   for member in circle {
     if @workers[member].steps[0] is :send(channel, count) {
-      writes.push((@sizes[channel], channel, count))
+      writes.push((@sizes[channel] * @plan.pipes[channel].item_bytes, channel, count))
     }
   }
 
   match writes.min() {
-    some((size, channel, count)) => @sizes[channel] += min(size, count)
+    some((_, channel, count)) => @sizes[channel] += min(@sizes[channel], count)
     none => for member in circle { @workers[member].is_stopped = true }
   }
 }

@@ -12,23 +12,27 @@ fn plan_and_sizes(seed: u32) -> (Plan, List<Positive>) {
   (plan, sizes)
 }
 
-// A report has to name a real circle, in order, and any channel that it blames has to be the
-// smallest that's being written. A circle's stages stop, so its channels' sizes are the final ones.
+// A report has to name a real circle, in order, and any channel that it blames has to have the
+// fewest bytes of those being written. A circle's stages stop, so its sizes are the final ones.
 fn expect_true_report(trouble: Trouble, plan: Plan, final_sizes: [Positive]) {
   :deadlock(circle) | :out_of_memory(circle, _) = trouble else return
-  var written = List<(Positive, Int)>()
+  var written = List<(Int, Int)>()
   for at, blocked in circle {
     channel = blocked.channel.to_int() else panic("a channel is named by its number")
-    Pipe { writer, reader } = plan.pipes[channel]
+    Pipe { writer, reader, item_bytes } = plan.pipes[channel]
     (waiter, peer) = if blocked.action is :reading { (reader, writer) } else { (writer, reader) }
     expect blocked.stage == "{waiter}" and circle[(at + 1) % circle.size].stage == "{peer}"
-    if blocked.action is :writing { written.push((final_sizes[channel], channel)) }
+    if blocked.action is :writing { written.push((final_sizes[channel] * item_bytes, channel)) }
   }
 
   match written.min() {
     some((_, smallest)) => expect trouble == :out_of_memory(circle, "{smallest}")
     none => expect trouble is :deadlock(_)
   }
+}
+
+fn pipe_named(name: Str, plan: Plan) -> Pipe {
+  plan.pipes[name.to_int() else panic("a channel is named by its number")]
 }
 
 test "every stage sees what it would with unlimited channels" (seed: u32) {
@@ -53,7 +57,7 @@ test "the channels grow just as they would if the monitor knew everything at onc
 test "the sizes and reports don't depend on timing, and a cap of those sizes suffices" (seed: u32) {
   (plan, sizes) = plan_and_sizes(seed)
   uncapped = run_trial(plan, sizes)
-  expect simulate(() => run_trial(plan, sizes, uncapped.sizes.sum())) == uncapped
+  expect simulate(() => run_trial(plan, sizes, plan.bytes(uncapped.sizes))) == uncapped
 }
 
 test "nothing grows in a run that starts with the last one's sizes" (seed: u32) {
@@ -66,15 +70,17 @@ test "a cap that's too small is kept to and reported, and no stage reads anythin
   seed: u32,
 ) {
   (plan, sizes) = plan_and_sizes(seed)
-  cap = sizes.sum() + Int(seed % 4)
+  cap = plan.bytes(sizes) + Int(seed % 4)
   trial = simulate(() => run_trial(plan, sizes, cap))
   expected = modeled_histories(plan)
-  expect trial.sizes.sum() <= cap
+  expect plan.bytes(trial.sizes) <= cap
   expect trial.histories == expected or trial.troubles.any(each => each is :out_of_memory(_, _))
 
   for trouble in trial.troubles {
     expect_true_report(trouble, plan, trial.sizes)
-    if trouble is :out_of_memory(_, _) { expect trial.sizes.sum() == cap }
+    if trouble is :out_of_memory(_, blamed) {
+      expect plan.bytes(trial.sizes) + pipe_named(blamed, plan).item_bytes > cap
+    }
   }
 
   for stage, history in trial.histories {

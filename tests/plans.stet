@@ -1,9 +1,10 @@
-// Random networks, and a plain model of what they should do. The model uses nothing of the
-// package's: it has one thread, and channels without limits.
+// Random networks, and a plain model of what they should do. The model uses none of the
+// package's code: it has one thread, and channels without limits.
+import kahn { Positive }
 import random
 
 pub type Step = send(channel: Size, count: Size) | receive(channel: Size, count: Size) | crash
-pub data Pipe { writer: Size, reader: Size }
+pub data Pipe { writer: Size, reader: Size, item_bytes: Positive = 1 }
 pub data Plan { pipes: List<Pipe>, programs: List<List<Step>> }
 
 // What each of a stage's reads returned, and "ended" or else the name of what stopped it.
@@ -12,9 +13,11 @@ pub data History { reads: List<List<u32>> = [], ending: Text = "" }
 // Most reads are of items that an earlier step sends, so most circles come from lack of room.
 pub fn random_plan(edit rng: random.Rng, max_stages: Size, step_count: Size) -> Plan {
   stages = 1 + rng.below(max_stages)
+  max_item_bytes = [1, 4, 16][rng.below(3)]
   pipes = List.filled_by(1 + rng.below(2 * stages), _ => Pipe {
     writer: rng.below(stages),
     reader: rng.below(stages),
+    item_bytes: 1 + rng.below(max_item_bytes),
   })
 
   var programs = List.filled(stages, List<Step>()), unread = List.filled(pipes.size, 0)
@@ -36,6 +39,13 @@ pub fn random_plan(edit rng: random.Rng, max_stages: Size, step_count: Size) -> 
   }
 
   Plan { pipes, programs }
+}
+
+// The bytes that the channels take in all, if they have these sizes.
+pub fn Plan.bytes(self, sizes: [Positive]) -> Size {
+  var total = 0
+  for channel, pipe in @pipes { total += sizes[channel] * pipe.item_bytes }
+  total
 }
 
 // What a stage sends at a step. It depends on what the stage read last.

@@ -1,6 +1,6 @@
 // Runs a random network through the package, and records all that its stages saw.
 import kahn { Buffers, Channel, Network, Positive, Stage, Stopped, Trouble }
-import ./plans { History, Plan, Step }
+import ./plans { History, Pipe, Plan, Step }
 
 // `troubles` is sorted, since separate circles may close in any order.
 pub data Trial {
@@ -22,12 +22,12 @@ fn Trial.so_far(self) -> Trial { self }
 
 data Crashed {}
 
-// Each item counts as one byte, so `memory_cap` limits the sum of the sizes.
 pub fn run_trial(plan: Plan, sizes: [Positive], memory_cap: Size = Size.largest()) -> Trial {
   var network = Network.new(List.filled_by(plan.programs.size, stage => stage), memory_cap)
   var channels = List<Channel<u32>>()
   for number, pipe in plan.pipes {
-    channels.push(network.connect<u32>("{number}", pipe.writer, pipe.reader, 1, sizes[number]))
+    Pipe { writer, reader, item_bytes } = pipe
+    channels.push(network.connect<u32>("{number}", writer, reader, item_bytes, sizes[number]))
   }
 
   blank = Trial { histories: List.filled(plan.programs.size, History {}) }
