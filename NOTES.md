@@ -2,7 +2,6 @@
 
 ## Open questions
 - **When does the memory cap "suffice"?** We take it to be at least the bytes of the sizes that the run would end with if it had no cap. That depends on the starting sizes, since channels never shrink.
-- **Is the "smallest" channel the one with the fewest items, or the fewest bytes?** We go by items. Of two equal channels, the one that was declared first grows.
 - **What follows the report of a circle of readers?** We stop the circle's stages, and let the caller choose whether the others go on.
 - **Should a stage stop once nobody reads what it writes?** We let it run, because when it found out would depend on timing. So a stage that writes forever ends only when the run is canceled.
 - **What if a stage runs forever, and never again reads one of its inputs?** That channel's writer stays blocked, at a point that depends on the channel's size. The spec asks both for identical output and for no growth outside a circle, and here we keep to the second. A network whose stages all end isn't affected.
@@ -10,7 +9,7 @@
 
 ## Rules that must always hold
 1. I get the same output whatever the timing or the starting sizes, as long as the memory cap suffices. No item is skipped, repeated or reordered.
-2. A channel grows only when it's full and part of a circular wait, and then only the smallest full one in that circle does.
+2. A channel grows only when it's full and part of a circular wait, and then only the full one in that circle with the fewest bytes does.
 3. My stages are never left waiting for one another. A circle of readers is reported, even while other stages keep running, and lack of room is never called a deadlock.
 4. The channels' sizes never add up to more than my memory cap.
 5. A stream that was cut short never looks like one that ended.

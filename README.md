@@ -65,7 +65,9 @@ If `on_trouble` fails, the whole run is canceled. If it returns, only the stages
 Either way, if a stage's own code failed, so does `run`. Passing on the `Stopped` from a read or a write doesn't count as that. A panic in a stage ends the program.
 
 ## Memory and speed
-A channel grows by what its blocked write has left, but at most doubles each time, and never shrinks. The cap limits the sum of each channel's size times its `item_bytes`, which is taken on trust. A buffer may take an eighth more than that, and may be copied as it grows.
+A channel's bytes are its size times its `item_bytes`, which is taken on trust, and the cap limits their sum. A buffer may take an eighth more than that, and may be copied as it grows. Sizes are given and saved in items.
+
+The smallest channel is the one with the fewest bytes, and of two with equal bytes, the one that was declared first. It grows by what its blocked write has left, but at most doubles each time, and never shrinks.
 
 Buffers keep their memory until their `with` ends. If they serve another run, they free it when that run first uses a channel of their type, and the cap doesn't count it meanwhile. Provide them anew for each run if that matters.
 
@@ -84,7 +86,7 @@ Growing a channel from 1 item to 10 million takes 2 s by single writes, and 0.05
 Each proof is about one call of one part. That the parts work together across threads is only tested.
 
 **The ledger** (src/ledger.stet) makes the monitor's decisions. These go by the counts and waits that the stages have reported, which can be behind:
-- A channel grows only if it's full and part of a circular wait, and no full channel in that circle is smaller. It at most doubles.
+- A channel grows only if it's full and part of a circular wait, and no full channel in that circle has fewer bytes. It at most doubles.
 - Each wait goes on record, and no group of stages is ever left on record as waiting for one another, whatever the others are doing. The search for a circle ends.
 - When a stage blocks, no stage is stopped unless it's in the circle that this closes. What's called a deadlock is a circle made entirely of readers of empty channels.
 - The sizes never exceed the cap that the ledger was given. It calls a circle out of memory only if one more item in its smallest full channel would.

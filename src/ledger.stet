@@ -238,8 +238,8 @@ pub fn Ledger.block(edit self, wait: Wait) -> Resolution {
   :grew(channel)
 }
 
-// Returns the smallest channel that one of these waits for room in, and how many items are pending
-// there. A tie goes by the channels' numbers, since the order of `waits` depends on timing.
+// Returns the channel with the fewest bytes that one of these waits for room in, and how many items
+// are pending there. A tie goes by the channels' numbers, since the waits' order depends on timing.
 fn smallest_full(waits: [Wait], links: [Link]) -> (Size, Positive)? {
   proved require every each in waits { each.channel() < links.size }
   claim match result {
@@ -250,7 +250,8 @@ fn smallest_full(waits: [Wait], links: [Link]) -> (Size, Positive)? {
   var smallest: (Size, Positive)? = none
   for wait in waits {
     :for_room(channel, pending) = wait else continue
-    if smallest is some((best, _)) and (links[best].size, best) < (links[channel].size, channel) {
+    if smallest is some((best, _))
+        and (links[best].bytes(), best) < (links[channel].bytes(), channel) {
       continue
     }
 

@@ -4,6 +4,8 @@ pub type Positive = Int where it >= 1
 
 pub data Link { name: Text, writer: Size, reader: Size, item_bytes: Positive, size: Positive }
 
+pub fn Link.bytes(self) -> Int { @size * @item_bytes }
+
 // Returns the bytes of `memory_cap` that these channels leave, or none if they don't fit in it.
 pub fn bytes_left(links: [Link], memory_cap: Size) -> Size? {
   claim (result is none) == (total_bytes(links) > memory_cap)
