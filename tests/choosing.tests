@@ -122,6 +122,20 @@ test "the channel with the fewest bytes grows, even if its items are the largest
   expect simulate(() => lopsided(203, 3608).run()) == End { spectra: 2, peaks: 200 }
 }
 
+test "a larger channel grows if the cap has no room for the smallest one's item" {
+  expect simulate(() => lopsided(203, 2616).run()) == End { spectra: 1, peaks: 201 }
+}
+
+test "a circle is out of memory if it's a byte short of its smallest item" {
+  expect simulate(() => lopsided(203, 2615).run())
+    == End { spectra: 1, peaks: 200, reports: [spectra_cant_grow] }
+}
+
+test "a circle uses what room there is before it's out of memory" {
+  expect simulate(() => lopsided(204, 2616).run())
+    == End { spectra: 1, peaks: 201, reports: [spectra_cant_grow] }
+}
+
 test "a report names the full channel with the fewest bytes, and not the fewest items" {
   rig = Rig {
     count: 5,
