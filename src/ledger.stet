@@ -182,7 +182,9 @@ pub fn Ledger.block(edit self, wait: Wait) -> Resolution {
   require @answer(wait) == :sleep
   claim terminates
 
-  // Only the smallest full channel of a circle ever grows.
+  // Of a circle's full channels whose next item fits under the cap, only the smallest ever grows.
+  // The circle is out of memory only if there are none.
+  spec spare_bytes = (old @memory_cap) - total_bytes(old @links)
   claim @links.size == old @links.size
   claim every other, link in @links { result == :grew(other) or link == (old @links)[other] }
   claim match result {
@@ -190,13 +192,14 @@ pub fn Ledger.block(edit self, wait: Wait) -> Resolution {
     :grew(grown) => grown < @links.size
       and @links[grown].size > (old @links)[grown].size
       and any found: List<Wait> {
-        (old self).closes_circle(wait, found) and is_smallest_full(grown, found, old @links)
+        (old self).closes_circle(wait, found)
+          and is_smallest_full(grown, found, old @links, max_item_bytes: spare_bytes)
       }
     :deadlock(found) => (old self).closes_circle(wait, found)
       and every each in found { each is :for_items(_) }
     :out_of_memory(found, full) => (old self).closes_circle(wait, found)
-      and is_smallest_full(full, found, @links)
-      and total_bytes(@links) + @links[full].item_bytes > @memory_cap
+      and is_smallest_full(full, found, @links, max_item_bytes: Int.max_value())
+      and none_can_grow(found, @links, spare_bytes)
   }
 
   // The wait goes on record, and no stage is released or stopped except to break its circle.
@@ -243,7 +246,7 @@ pub fn Ledger.block(edit self, wait: Wait) -> Resolution {
 fn smallest_full(waits: [Wait], links: [Link]) -> (Size, Positive)? {
   proved require every each in waits { each.channel() < links.size }
   claim match result {
-    some((found, _)) => is_smallest_full(found, waits, links)
+    some((found, _)) => is_smallest_full(found, waits, links, Int.max_value())
     none => every each in waits { each is :for_items(_) }
   }
 

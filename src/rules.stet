@@ -42,17 +42,28 @@ spec fn holds_up(waits: [Wait], stage: Int, links: [Link]) -> Bool {
 }
 
 // One of these waits is for room in this channel, and none is for room in one with fewer bytes, or
-// in one with as many that was declared before it.
-spec fn is_smallest_full(channel: Size, waits: [Wait], links: [Link]) -> Bool {
+// in one with as many that was declared before it. Channels whose items are over `max_item_bytes`
+// don't count.
+spec fn is_smallest_full(channel: Size, waits: [Wait], links: [Link], max_item_bytes: Int) -> Bool {
   channel < links.size
+    and links[channel].item_bytes <= max_item_bytes
     and (any wait in waits { wait is :for_room(full, _) and full == channel })
     and every wait in waits {
       if wait is :for_room(full, _) {
         full < links.size
-          and bytes_of(links[channel]) <= bytes_of(links[full])
-          and (bytes_of(links[channel]) < bytes_of(links[full]) or channel <= full)
+          and if links[full].item_bytes <= max_item_bytes {
+            bytes_of(links[channel]) <= bytes_of(links[full])
+              and (bytes_of(links[channel]) < bytes_of(links[full]) or channel <= full)
+          }
       }
     }
+}
+
+// None of these waits is for room in a channel whose next item would fit in `spare_bytes`.
+spec fn none_can_grow(waits: [Wait], links: [Link], spare_bytes: Int) -> Bool {
+  every wait in waits {
+    if wait is :for_room(full, _) { full < links.size and links[full].item_bytes > spare_bytes }
+  }
 }
 
 spec fn bytes_of(link: Link) -> Int { link.size * link.item_bytes }

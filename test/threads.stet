@@ -29,6 +29,12 @@ fn check_random_networks() {
     if run_trial(plan, sizes, plan.bytes(trial.sizes)) != trial {
       fail Mismatch { what: "a rerun of seed {seed}" }
     }
+
+    cap = plan.bytes(sizes) + rng.below(32)
+    capped = run_trial(plan, sizes, cap)
+    if modeled_sizes(plan, sizes, cap) is some(expected) and capped.sizes != expected {
+      fail Mismatch { what: "the sizes under a small cap for seed {seed}" }
+    }
   }
 }
 

@@ -1,15 +1,31 @@
-// A plain model of how far the channels should grow with no cap. It uses none of the package's
-// code: it has one thread and exact counts, and looks for a circle only when no stage can move.
+// A plain model of how far the channels should grow. It uses none of the package's code: it has
+// one thread and exact counts, and looks for a circle only when no stage can move.
 import kahn { Positive }
 import ./plans { Plan, Step }
 
 // A stage's `steps` are those that are left, and the first one's count is what's left of it.
 data Worker { steps: List<Step>, is_stopped: Bool = false }
-data Model { plan: Plan, workers: List<Worker>, held: List<Int>, sizes: List<Positive> }
 
-pub fn modeled_sizes(plan: Plan, starting_sizes: [Positive]) -> List<Positive> {
+data Model {
+  plan: Plan,
+  memory_cap: Size,
+  workers: List<Worker>,
+  held: List<Int>,
+  sizes: List<Positive>,
+  has_had_rivals: Bool = false,
+  has_met_cap: Bool = false,
+}
+
+// Returns none if the sizes may depend on timing. That takes a cap that holds a channel back, and
+// two circles at once, which then race for what's left of it.
+pub fn modeled_sizes(
+  plan: Plan,
+  starting_sizes: [Positive],
+  memory_cap: Size = Size.largest(),
+) -> List<Positive>? {
   var model = Model {
     plan,
+    memory_cap,
     workers: plan.programs.map(steps => Worker { steps }),
     held: List.filled(plan.pipes.size, 0),
     sizes: copy starting_sizes,
@@ -24,7 +40,7 @@ pub fn modeled_sizes(plan: Plan, starting_sizes: [Positive]) -> List<Positive> {
     if not has_moved { model.break_circle(first) }
   }
 
-  model.sizes
+  if model.has_had_rivals and model.has_met_cap { none } else { model.sizes }
 }
 
 fn Worker.has_left(self) -> Bool { @is_stopped or @steps.is_empty() }
@@ -66,7 +82,7 @@ fn Model.advance(edit self, stage: Size) -> Bool {
 }
 
 // No stage can move, so the waits from `start` have to lead into a circle.
-fn Model.break_circle(edit self, start: Size) {
+fn Model.circle_from(self, start: Size) -> List<Size> {
   var chain = List<Size>(), stage = start
   while not chain.has(stage) {
     chain.push(stage)
@@ -77,16 +93,30 @@ fn Model.break_circle(edit self, start: Size) {
     }
   }
 
-  circle = chain[(chain.find(stage) else panic("the chain came back to it"))..]
+  chain[(chain.find(stage) else panic("the chain came back to it"))..]
+}
+
+fn Model.break_circle(edit self, start: Size) {
+  circle = @circle_from(start)
+  for stage, worker in @workers {
+    if not worker.has_left() and not @circle_from(stage).has(circle[0]) { @has_had_rivals = true }
+  }
+
+  free_bytes = @memory_cap - @plan.bytes(@sizes)
   var writes = List<(Int, Size, Size)>()
   for member in circle {
-    if @workers[member].steps[0] is :send(channel, count) {
-      writes.push((@sizes[channel] * @plan.pipes[channel].item_bytes, channel, count))
+    :send(channel, count) = @workers[member].steps[0] else continue
+    item_bytes = @plan.pipes[channel].item_bytes
+    wanted = min(@sizes[channel], count)
+    allowed = min(wanted, free_bytes / item_bytes)
+    if allowed < wanted { @has_met_cap = true }
+    if allowed > 0 {
+      writes.push((@sizes[channel] * item_bytes, channel, allowed))
     }
   }
 
   match writes.min() {
-    some((_, channel, count)) => @sizes[channel] += min(@sizes[channel], count)
+    some((_, channel, allowed)) => @sizes[channel] += allowed
     none => for member in circle { @workers[member].is_stopped = true }
   }
 }

@@ -2,7 +2,7 @@
 import kahn { Positive, Trouble }
 import random
 import ./growth { modeled_sizes }
-import ./plans { Pipe, Plan, modeled_histories, random_plan }
+import ./plans { Pipe, Plan, modeled_histories, random_plan, random_ring }
 import ./trials { run_trial }
 
 fn plan_and_sizes(seed: u32) -> (Plan, List<Positive>) {
@@ -66,20 +66,19 @@ test "nothing grows in a run that starts with the last one's sizes" (seed: u32) 
   expect simulate(() => run_trial(plan, first.sizes)) == first
 }
 
-test "a cap that's too small is kept to and reported, and no stage reads anything wrong" (
-  seed: u32,
-) {
-  (plan, sizes) = plan_and_sizes(seed)
-  cap = plan.bytes(sizes) + Int(seed % 4)
+// The cap is kept to, running out of it is reported truly, and no stage reads anything wrong.
+fn expect_true_to_cap(plan: Plan, sizes: [Positive], cap: Size) {
   trial = simulate(() => run_trial(plan, sizes, cap))
   expected = modeled_histories(plan)
   expect plan.bytes(trial.sizes) <= cap
   expect trial.histories == expected or trial.troubles.any(each => each is :out_of_memory(_, _))
+  if modeled_sizes(plan, sizes, cap) is some(modeled) { expect trial.sizes == modeled }
 
   for trouble in trial.troubles {
     expect_true_report(trouble, plan, trial.sizes)
-    if trouble is :out_of_memory(_, blamed) {
-      expect plan.bytes(trial.sizes) + pipe_named(blamed, plan).item_bytes > cap
+    :out_of_memory(circle, _) = trouble else continue
+    for blocked in circle.filter(each => each.action is :writing) {
+      expect plan.bytes(trial.sizes) + pipe_named(blocked.channel, plan).item_bytes > cap
     }
   }
 
@@ -87,6 +86,20 @@ test "a cap that's too small is kept to and reported, and no stage reads anythin
     expect expected[stage].reads.starts_with(history.reads)
     if history.ending is "ended" | "deadlocked" { expect history == expected[stage] }
   }
+}
+
+test "a cap that's too small is kept to and reported, and no stage reads anything wrong" (
+  seed: u32,
+) {
+  (plan, sizes) = plan_and_sizes(seed)
+  expect_true_to_cap(plan, sizes, plan.bytes(sizes) + Int(seed % 4))
+}
+
+test "a circle of writers is out of memory only if none of its channels can grow" (seed: u32) {
+  var rng = random.new(seed)
+  plan = random_ring(edit rng)
+  sizes = plan.pipes.map(_ => Positive(1 + rng.below(4)))
+  expect_true_to_cap(plan, sizes, plan.bytes(sizes) + rng.below(64))
 }
 
 test "the random networks have growth and every kind of ending" {

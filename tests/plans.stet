@@ -41,6 +41,24 @@ pub fn random_plan(edit rng: random.Rng, max_stages: Size, step_count: Size) -> 
   Plan { pipes, programs }
 }
 
+// Each stage writes to the next before it reads, so there's a circle in which every channel is
+// full.
+pub fn random_ring(edit rng: random.Rng) -> Plan {
+  stages = 2 + rng.below(3)
+  counts = List.filled_by(stages, _ => 5 + rng.below(12))
+  Plan {
+    pipes: List.filled_by(stages, stage => Pipe {
+      writer: stage,
+      reader: (stage + 1) % stages,
+      item_bytes: 1 + rng.below(16),
+    }),
+    programs: List.filled_by(stages, stage => {
+      input = (stage + stages - 1) % stages
+      [Step.send(stage, counts[stage]), :receive(input, counts[input])]
+    }),
+  }
+}
+
 // The bytes that the channels take in all, if they have these sizes.
 pub fn Plan.bytes(self, sizes: [Positive]) -> Size {
   var total = 0
