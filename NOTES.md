@@ -9,9 +9,9 @@
 
 ## Rules that must always hold
 1. I get the same output whatever the timing or the starting sizes, as long as the memory cap suffices. No item is skipped, repeated or reordered.
-2. A channel grows only when it's full and part of a circular wait, and then only the full one in that circle with the fewest bytes does.
+2. A channel grows only when it's full and part of a circular wait, and then only the one with the fewest bytes, of that circle's full channels that can grow. One can grow if one more of its items fits under the cap.
 3. My stages are never left waiting for one another. A circle of readers is reported, even while other stages keep running, and lack of room is never called a deadlock.
-4. The channels' sizes never add up to more than my memory cap.
+4. The channels' bytes never add up to more than my memory cap, and I'm never told that a circle is out of memory while one of its full channels could take another item.
 5. A stream that was cut short never looks like one that ended.
 6. If I start from the sizes that a run saved, the same input makes nothing grow.
 7. A stage only ever reads or writes its own ends of its own network's channels.
@@ -21,6 +21,5 @@
 - If trouble has stopped a stage, and it then fails with anything but that stop, `on_trouble` isn't told again. The run fails in that way only if it would otherwise succeed, so an effect never hides its cause.
 - A stage that has been stopped stays stopped, even if it catches that: its reads and writes fail, and it has no result.
 - If a stage's own time limit, or the failure of a task that it started, interrupts its read or write, the whole run is canceled once that stage's work is over. The stage could otherwise learn something about timing. If it has a failure of its own, the run gives that.
-- A circle whose smallest full channel can't grow is out of memory, even if another of its channels has smaller items that would fit.
 - A saved size whose channel no longer exists is ignored, and a channel with no saved size keeps its declared one.
 - A copy of a network shares the channels that were connected before it was made, and no later ones.

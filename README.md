@@ -1,7 +1,7 @@
 # kahn
 Channels that grow when stuck: a Stet package for Kahn process networks.
 
-Each stage runs on its own thread, and blocks when it reads an empty channel or writes a full one. Whenever one blocks, a monitor follows the chain of who waits for whom. If that's a circle with full channels in it, the smallest of them grows. If it's a circle of readers, no amount of room would help, so it's reported at once, even while other stages keep running. You can start every channel small, and needn't know in advance how much a stage will gather.
+Each stage runs on its own thread, and blocks when it reads an empty channel or writes a full one. Whenever one blocks, a monitor follows the chain of who waits for whom. If that's a circle with full channels in it, the smallest of them that can grow does. If it's a circle of readers, no amount of room would help, so it's reported at once, even while other stages keep running. You can start every channel small, and needn't know in advance how much a stage will gather.
 
 ## Using it
 Add it with `stet add DIR tidal/kahn`, where DIR is this folder. Then write `trusted` at the end of its line in your package.stet, since only a trusted package may start threads. It uses no files, network or other programs.
@@ -67,7 +67,7 @@ Either way, if a stage's own code failed, so does `run`. Passing on the `Stopped
 ## Memory and speed
 A channel's bytes are its size times its `item_bytes`, which is taken on trust, and the cap limits their sum. A buffer may take an eighth more than that, and may be copied as it grows. Sizes are given and saved in items.
 
-The smallest channel is the one with the fewest bytes, and of two with equal bytes, the one that was declared first. It grows by what its blocked write has left, but at most doubles each time, and never shrinks.
+A channel can grow if one more of its items fits under the cap. Of a circle's full channels that can, the smallest does. That's the one with the fewest bytes, and of two with equal bytes, the one that was declared first. It grows by what its blocked write has left, but no more than doubles it or than the cap allows, and it never shrinks. If none of them can grow, the circle is out of memory, and the report names the smallest of them.
 
 Buffers keep their memory until their `with` ends. If they serve another run, they free it when that run first uses a channel of their type, and the cap doesn't count it meanwhile. Provide them anew for each run if that matters.
 
@@ -86,10 +86,10 @@ Growing a channel from 1 item to 10 million takes 2 s by single writes, and 0.05
 Each proof is about one call of one part. That the parts work together across threads is only tested.
 
 **The ledger** (src/ledger.stet) makes the monitor's decisions. These go by the counts and waits that the stages have reported, which can be behind:
-- A channel grows only if it's full and part of a circular wait, and no full channel in that circle has fewer bytes. It at most doubles.
+- A channel grows only if it's full and part of a circular wait. Of that circle's full channels that can grow, it has the fewest bytes, and a tie goes to the one that was declared first. It at most doubles.
 - Each wait goes on record, and no group of stages is ever left on record as waiting for one another, whatever the others are doing. The search for a circle ends.
 - When a stage blocks, no stage is stopped unless it's in the circle that this closes. What's called a deadlock is a circle made entirely of readers of empty channels.
-- The sizes never exceed the cap that the ledger was given. It calls a circle out of memory only if one more item in its smallest full channel would.
+- The sizes never exceed the cap that the ledger was given. It calls a circle out of memory only if it has full channels, and one more item in any one of them would exceed it. The channel that it blames is the smallest of those.
 - A reader is told that a stream has ended only if the writer finished and every item was taken. A writer is told to drop items only if its reader has ended or been stopped.
 - A stage that hasn't been stopped is told to sleep exactly when its channel is empty, or full, and the stage at the other end hasn't left.
 

@@ -1,7 +1,8 @@
 // Runs a Kahn process network: stages on threads of their own, which block on small channels.
 //
 // A monitor follows each chain of blocked stages. If full channels cause a circular wait, it
-// enlarges the smallest of them, and if a circle has only readers, it reports a deadlock.
+// enlarges the one with the fewest bytes, of those that the memory cap lets grow. If a circle has
+// only readers, it reports a deadlock.
 
 pub module
 

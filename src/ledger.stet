@@ -176,8 +176,8 @@ pub fn Ledger.answer(self, wait: Wait) -> Answer {
   }
 }
 
-// Records that a stage is blocked. If that closes a circle, this breaks it, by enlarging its
-// smallest full channel or else by stopping its stages.
+// Records that a stage is blocked. If that closes a circle, this breaks it, by enlarging the
+// smallest of its full channels that can grow, or else by stopping its stages.
 pub fn Ledger.block(edit self, wait: Wait) -> Resolution {
   require @answer(wait) == :sleep
   claim terminates
@@ -224,17 +224,17 @@ pub fn Ledger.block(edit self, wait: Wait) -> Resolution {
   circle = circle_from(awaited, stage) else return :no_circle
   waits = circle.map(member => @stages[member].wait() else panic("a circle's stages are blocked"))
   prove (old self).closes_circle(wait, waits)
-  (channel, pending) = smallest_full(waits, @links) else {
+  (smallest, _) = smallest_full(waits, @links) else {
     for member in circle { @stages[member] = :stopped(:deadlocked) }
     return :deadlock(waits)
   }
 
-  step = growth_step(@links[channel], pending, @free_bytes)
-  if step == 0 {
+  (channel, pending) = smallest_full(waits, @links, max_item_bytes: @free_bytes) else {
     for member in circle { @stages[member] = :stopped(:out_of_memory) }
-    return :out_of_memory(waits, channel)
+    return :out_of_memory(waits, smallest)
   }
 
+  step = growth_step(@links[channel], pending, @free_bytes)
   @links[channel].size += step
   @free_bytes -= step * @links[channel].item_bytes
   @stages[@links[channel].writer] = :running
@@ -243,16 +243,22 @@ pub fn Ledger.block(edit self, wait: Wait) -> Resolution {
 
 // Returns the channel with the fewest bytes that one of these waits for room in, and how many items
 // are pending there. A tie goes by the channels' numbers, since the waits' order depends on timing.
-fn smallest_full(waits: [Wait], links: [Link]) -> (Size, Positive)? {
+// It passes over any channel whose items are larger than `max_item_bytes`.
+fn smallest_full(
+  waits: [Wait],
+  links: [Link],
+  max_item_bytes: Int = Int.max_value(),
+) -> (Size, Positive)? {
   proved require every each in waits { each.channel() < links.size }
   claim match result {
-    some((found, _)) => is_smallest_full(found, waits, links, Int.max_value())
-    none => every each in waits { each is :for_items(_) }
+    some((found, _)) => is_smallest_full(found, waits, links, max_item_bytes)
+    none => none_can_grow(waits, links, max_item_bytes)
   }
 
   var smallest: (Size, Positive)? = none
   for wait in waits {
     :for_room(channel, pending) = wait else continue
+    if links[channel].item_bytes > max_item_bytes { continue }
     if smallest is some((best, _))
         and (links[best].bytes(), best) < (links[channel].bytes(), channel) {
       continue

@@ -41,8 +41,7 @@ pub fn random_plan(edit rng: random.Rng, max_stages: Size, step_count: Size) -> 
   Plan { pipes, programs }
 }
 
-// Each stage writes to the next before it reads, so there's a circle in which every channel is
-// full.
+// Each stage writes to the next before it reads, so they form a circle of full channels.
 pub fn random_ring(edit rng: random.Rng) -> Plan {
   stages = 2 + rng.below(3)
   counts = List.filled_by(stages, _ => 5 + rng.below(12))
