@@ -55,7 +55,13 @@ demo/main.stet analyzes a turbine's vibration, and keeps its sizes in a file. Bu
 | `outcome.sizes`, `kahn.current_sizes()` | The sizes to save. The second also works during a run, or after one that failed. |
 | `network.start_with(sizes)` | Has the next run start with saved sizes. |
 
-The output doesn't depend on timing or on the starting sizes, as long as the cap suffices and the stages talk only through their channels.
+The output doesn't depend on timing or on the starting sizes, as long as the cap suffices, the stages talk only through their channels, and none runs forever while it ignores an input.
+
+## Limits
+- The cap suffices if it holds the sizes that the run would end with, from the same starting sizes, if it had no cap. Channels never shrink, so large starting or saved sizes can use up a cap that small ones would have fitted in.
+- A run may still finish under a cap that doesn't suffice. But if two circles compete for the last of it, which one gets it depends on timing.
+- A stage isn't stopped just because nobody reads what it writes. So a source that writes forever keeps running after its reader has left, until the run is canceled.
+- No channel grows outside a circle. So if a stage runs forever and ignores an input, how far that input's writer gets depends on the channel's size.
 
 ## Trouble
 `on_trouble` hears of a `:deadlock`, a circle that is `:out_of_memory`, or a `:stage_failed`. A report prints like `deadlock: ping is reading back, pong is reading there`.
@@ -111,16 +117,17 @@ Each proof is about one call of one part. That the parts work together across th
 Generic code is proved for the types of item and role that this project's own programs use.
 
 ## What's only tested
-Random networks run both in simulated orders and on real threads, to test:
-- That the output is the same for any timing and starting sizes. It's compared with a model that has unlimited channels.
-- That the ledger's circles are real ones, and the final sizes don't depend on timing. They're compared with a model whose counts are never behind.
+Random networks whose stages all end run both in simulated orders and on real threads, to test:
+- That the output is the same for any timing and starting sizes, if the cap suffices. It's compared with a model that has unlimited channels.
+- That the ledger's circles are real ones, and the final sizes don't depend on timing if the cap suffices. They're compared with a model whose counts are never behind, under smaller caps too.
 - That nothing grows in a rerun from those sizes, and that sleeping stages really wake.
 
 Other tests cover:
 - That `run` passes on the network's cap, channels and stages, that a stage passes on the right counts, and that a read returns what the buffer gave it.
 - That reports reach `on_trouble`, once and in order, and name the right stages and channels.
 - What follows a failure or a cancel, including that such a stage never says that it ended, and which failure a run gives.
-- That a channel grows by no more than its blocked write has left.
+- That a channel grows by just what its blocked write has left, if doubling and the cap allow that.
+- What large starting sizes, and stages that run forever, do to a run.
 - The memory that the buffers really take, and that other stages' channels don't slow a call.
 
 ## What's checked at run time

@@ -91,6 +91,14 @@ test "sizes can be saved, and the next run starts with them" {
   expect plan.run().sizes == sizes(12, 1)
 }
 
+test "a large saved size can use up a cap that a small one fits in" {
+  var plan = CountLast(88)
+  expect plan.run().sizes == sizes(10, 1)
+
+  plan.network.start_with(sizes(1, 2))
+  expect plan.run() fails kahn.Trouble.out_of_memory(_, "items")
+}
+
 test "saved sizes that are zero or over the cap are refused" {
   expect json.try_decode<Sizes>(`{"items":0}`) is none
 
