@@ -95,7 +95,7 @@ Each proof is about one call of one part. That the parts work together across th
 - A channel grows only if it's full and part of a circular wait. Of that circle's full channels that can grow, it has the fewest bytes, and a tie goes to the one that was declared first. It at most doubles.
 - Each wait goes on record, and no group of stages is ever left on record as waiting for one another, whatever the others are doing. The search for a circle ends.
 - When a stage blocks, no stage is stopped unless it's in the circle that this closes. What's called a deadlock is a circle made entirely of readers of empty channels.
-- The sizes never exceed the cap that the ledger was given. It calls a circle out of memory only if it has full channels, and one more item in any one of them would exceed it. The channel that it blames is the smallest of those.
+- The sizes never exceed the cap that the ledger was given. It calls a circle out of memory only if it has full channels, and none of them has room under the cap for one more item. The channel that it blames is the smallest of those.
 - A reader is told that a stream has ended only if the writer finished and every item was taken. A writer is told to drop items only if its reader has ended or been stopped.
 - A stage that hasn't been stopped is told to sleep exactly when its channel is empty, or full, and the stage at the other end hasn't left.
 
@@ -119,7 +119,7 @@ Generic code is proved for the types of item and role that this project's own pr
 ## What's only tested
 Random networks whose stages all end run both in simulated orders and on real threads, to test:
 - That the output is the same for any timing and starting sizes, if the cap suffices. It's compared with a model that has unlimited channels.
-- That the ledger's circles are real ones, and the final sizes don't depend on timing if the cap suffices. They're compared with a model whose counts are never behind, under smaller caps too.
+- That the ledger's circles are real ones, and the final sizes don't depend on timing if the cap suffices. They're compared with a model whose counts are never behind. So are the sizes under a smaller cap, unless two circles compete for it.
 - That nothing grows in a rerun from those sizes, and that sleeping stages really wake.
 
 Other tests cover:
