@@ -4,17 +4,24 @@
 None.
 
 ## Rules that must always hold
-1. I get the same output whatever the timing or the starting sizes, as long as the memory cap suffices and no stage runs forever while it ignores an input. No item is skipped, repeated or reordered.
-2. A channel grows only when it's full and part of a circular wait, and then only the one with the fewest bytes, of that circle's full channels that can grow. One can grow if one more of its items fits under the cap.
+1. I get the same output whatever the timing or the starting sizes, as long as the memory cap suffices and no stage runs forever while it ignores an input. Each reader gets just what it would from an unlimited channel of its own, with no item skipped, repeated or reordered.
+2. A channel grows only when it's full and part of a circular wait, and then only the one with the fewest bytes, of that circle's full channels that can grow. One can grow if one more of its items fits under the cap. A reader that's merely slow, or has left, never makes it grow.
 3. My stages are never left waiting for one another. A circle of readers is reported, even while other stages keep running, and lack of room is never called a deadlock.
 4. The channels' bytes never add up to more than my memory cap, and I'm never told that a circle is out of memory while one of its full channels could take another item.
 5. A stream that was cut short never looks like one that ended.
 6. If I start from the sizes that a run saved, the same input makes nothing grow.
 7. A stage only ever reads or writes its own ends of its own network's channels.
+8. However many readers it has, a channel holds each item once, both in real memory and against the cap.
+9. As long as the cap suffices and my stages all end, the final sizes, and who needed the room, don't depend on timing. The room that was added for a channel's readers adds up to its growth.
 
 ## Other rules
 - The cap suffices if it holds the sizes that the run would end with, from the same starting sizes, if it had no cap.
 - A circle of readers is stopped, and the caller chooses whether the others go on.
+- A channel is full when a reader that's still there has as many unread items as its size. Items are dropped only when every reader has left.
+- A blocked writer waits for the first reader in the list, of those that keep the channel full. Any room that's added meanwhile counts for that reader alone, even if others needed it too.
+- A reader that has read everything so far waits for the writer, wherever the other readers are.
+- A list of readers is refused if it's empty, repeats a stage or has an unknown one. The writer may be in it.
+- The room that was added counts from the start of each run, and isn't saved with the sizes.
 - A stage isn't stopped just because nobody reads what it writes.
 - No channel grows outside a circle, even if its reader runs forever and never reads it again.
 - A `read_many` that fails gives none of its items.
