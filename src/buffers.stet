@@ -70,7 +70,7 @@ pub Buffer<T> is Buffers<T> {
 
     is_first_use = @enter(channel, run)
     count = min(wanted, @items.size)
-    @items.pop_into(edit into, count)
+    @items.copy_into(edit into, 0, count)
     @finish_take(count, wanted, is_first_use)
   }
 
@@ -83,7 +83,7 @@ pub Buffer<T> is Buffers<T> {
 
     is_first_use = @enter(channel, run)
     count = min(1, @items.size)
-    (@items.pop(), @finish_take(count, 1, is_first_use))
+    (@items.get(0), @finish_take(count, 1, is_first_use))
   }
 
   fn sweep(edit self, _channel: Int, run: RunId) -> Bool {
@@ -120,6 +120,7 @@ fn Buffer.enter(edit self, channel: Int, run: RunId) -> Bool {
 }
 
 fn Buffer.finish_take(edit self, count: Size, wanted: Size, is_first_use: Bool) -> Transfer {
+  @items.discard(count)
   @is_reader_waiting = count < wanted
   wakes_peer = count > 0 and replace(edit @is_writer_waiting, false)
   Transfer { count, wakes_peer, is_first_use }

@@ -40,32 +40,31 @@ pub fn Ring.push_all(edit self, items: [T]) {
   @size += items.size
 }
 
-pub fn Ring.pop(edit self) -> T? {
-  claim (result is none) == (old @size == 0)
-  claim if result is some(oldest) { identical(oldest, (old @slots)[(old self).slot_of(0)]) }
-  claim @is_rest_of(old self, min(1, old @size))
+// Returns a copy of the item that has `older` items ahead of it.
+pub fn Ring.get(self, older: Size) -> T? {
+  claim (result is none) == (older >= @size)
+  claim if result is some(item) { identical(item, @in_order()[older]) }
 
-  if @size == 0 { return none }
-
-  item = copy @slots[@head]
-  @head = @slot_after(1)
-  @size -= 1
-  item
+  if older >= @size { return none }
+  @slots[@slot_after(older)]
 }
 
-// Moves the `count` oldest items to the end of `into`.
-pub fn Ring.pop_into(edit self, edit into: List<T>, count: Size) {
-  require count <= @size
-  claim into.size == old into.size + count and identical(into[..old into.size], old into)
-  claim every i in 0..count {
-    identical(into[old into.size + i], (old @slots)[(old self).slot_of(i)])
-  }
+// Copies `count` items to the end of `into`, starting at the one that has `older` ahead of it.
+pub fn Ring.copy_into(self, edit into: List<T>, older: Size, count: Size) {
+  require older + count <= @size
+  claim identical(into, old into + @in_order()[older..older + count])
 
+  start = @slot_after(older)
+  before_wrap = min(count, @slots.size - start)
+  into.extend(@slots[start..start + before_wrap])
+  into.extend(@slots[..count - before_wrap])
+}
+
+// Frees the slots of the `count` oldest items.
+pub fn Ring.discard(edit self, count: Size) {
+  require count <= @size
   claim @is_rest_of(old self, count)
 
-  before_wrap = min(count, @slots.size - @head)
-  into.extend(@slots[@head..@head + before_wrap])
-  into.extend(@slots[..count - before_wrap])
   @head = @slot_after(count)
   @size -= count
 }

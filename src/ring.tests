@@ -1,4 +1,9 @@
-type Step = push(List<Text>) | pop(u8) | pop_one
+type Step = push(List<Text>) | pop(u8) | pop_one | look(skip: u8, count: u8)
+
+fn Ring.pop_into(edit self, edit into: List<T>, count: Size) {
+  @copy_into(edit into, 0, count)
+  @discard(count)
+}
 
 test "a ring agrees with a plain list, and has at most an eighth to spare" (steps: List<Step>) {
   var ring = Ring<Text>.new(), pushed = List<Text>(), popped = List<Text>(), most_held = 0
@@ -8,8 +13,18 @@ test "a ring agrees with a plain list, and has at most an eighth to spare" (step
         ring.push_all(items)
         pushed.extend(items)
       }
-      :pop_one => if ring.pop() is some(item) { popped.push(item) }
+      :pop_one => if ring.get(0) is some(item) {
+        popped.push(item)
+        ring.discard(1)
+      }
       :pop(count) => ring.pop_into(edit popped, Int(count) % (ring.size + 1))
+      :look(skip, count) => {
+        older = Int(skip) % (ring.size + 1)
+        newer = pushed[popped.size + older..]
+        var seen = List<Text>()
+        ring.copy_into(edit seen, older, min(Int(count), newer.size))
+        expect seen == newer.first_items(count) and ring.get(older) == newer.first()
+      }
     }
 
     most_held = max(most_held, ring.size)
