@@ -21,8 +21,8 @@ test "a run doesn't see what an earlier one left in a buffer" with Buffers = one
 
 fn begin_ping_pong() {
   channels = [
-    Link { name: "there", writer: 0, reader: 1, item_bytes: 8, size: 1 },
-    Link { name: "back", writer: 1, reader: 0, item_bytes: 8, size: 1 },
+    Link { name: "there", writer: 0, readers: [1], item_bytes: 8, size: 1 },
+    Link { name: "back", writer: 1, readers: [0], item_bytes: 8, size: 1 },
   ]
 
   Monitor.begin(Ledger.new(2, channels, 800), ["ping", "pong"])
@@ -32,25 +32,26 @@ test "the monitor wakes the writer of a channel that grew, and tells it the size
   begin_ping_pong()
   ping = [Tally { channel: 0, action: :writing, total: 1 }]
   pong = [Tally { channel: 1, action: :writing, total: 1 }]
-  expect Monitor.ask(:for_room(0, 1), ping) == Reply { answer: :sleep, size: 1, stages_to_wake: [] }
-  expect Monitor.ask(:for_room(1, 1), pong).stages_to_wake == [0]
-  expect Monitor.ask(:for_room(0, 1), ping) is Reply { answer: :try_again, size: 2, .. }
+  expect Monitor.ask(:for_room(0, 0, 1), ping)
+    == Reply { answer: :sleep, size: 1, stages_to_wake: [] }
+  expect Monitor.ask(:for_room(1, 0, 1), pong).stages_to_wake == [0]
+  expect Monitor.ask(:for_room(0, 0, 1), ping) is Reply { answer: :try_again, size: 2, .. }
   expect not Monitor.has_news()
 }
 
 test "the monitor reports a deadlock once, and wakes its stages" {
   begin_ping_pong()
-  expect Monitor.ask(:for_items(0), []).answer == :sleep
-  reply = Monitor.ask(:for_items(1), [])
+  expect Monitor.ask(:for_items(0, 0), []).answer == :sleep
+  reply = Monitor.ask(:for_items(1, 0), [])
   expect reply.answer == :stop(:deadlocked) and reply.stages_to_wake == [0, 1]
-  expect Monitor.ask(:for_items(0), []).answer == :stop(:deadlocked)
+  expect Monitor.ask(:for_items(0, 0), []).answer == :stop(:deadlocked)
   expect Monitor.next_trouble() is some(:deadlock(_))
   expect Monitor.next_trouble() is none
 }
 
 test "a stage that leaves wakes those that wait for it" {
   begin_ping_pong()
-  _ = Monitor.ask(:for_items(0), [])
+  _ = Monitor.ask(:for_items(0, 0), [])
   expect Monitor.leave(0, none, []) == [1]
 }
 
@@ -72,26 +73,26 @@ test "a stage that returns because it was canceled starves its reader" {
     })) fails Canceled {}
   }
 
-  expect Monitor.ask(:for_items(0), []).answer == :stop(:starved)
+  expect Monitor.ask(:for_items(0, 0), []).answer == :stop(:starved)
 }
 
 test "a stage that has moved on from a wait isn't taken to be in a circle" {
   channels = [
-    Link { name: "there", writer: 0, reader: 1, item_bytes: 8, size: 1 },
-    Link { name: "back", writer: 1, reader: 0, item_bytes: 8, size: 1 },
-    Link { name: "aside", writer: 2, reader: 1, item_bytes: 8, size: 1 },
+    Link { name: "there", writer: 0, readers: [1], item_bytes: 8, size: 1 },
+    Link { name: "back", writer: 1, readers: [0], item_bytes: 8, size: 1 },
+    Link { name: "aside", writer: 2, readers: [1], item_bytes: 8, size: 1 },
   ]
 
   Monitor.begin(Ledger.new(3, channels, 800), ["ping", "pong", "bystander"])
   _ = Monitor.leave(2, none, [])
-  expect Monitor.ask(:for_items(0), []).answer == :sleep
+  expect Monitor.ask(:for_items(0, 0), []).answer == :sleep
 
   // Pong gets its item, and then finds that `aside` has ended, so it doesn't block again.
   pong = [Tally { channel: 0, action: :reading, total: 1 }]
-  expect Monitor.ask(:for_items(2), pong).answer == :peer_has_left
+  expect Monitor.ask(:for_items(2, 0), pong).answer == :peer_has_left
 
   ping = [Tally { channel: 0, action: :writing, total: 1 }]
-  expect Monitor.ask(:for_items(1), ping).answer == :sleep
+  expect Monitor.ask(:for_items(1, 0), ping).answer == :sleep
 }
 
 // What a stage is really doing, which the monitor only hears of late. A stage that `has_missed` has
@@ -105,13 +106,13 @@ fn World.new(edit rng: random.Rng) -> World {
     link = Link {
       name: "{channel}",
       writer: channel % 3,
-      reader: (channel + 1 + rng.below(2)) % 3,
+      readers: [(channel + 1 + rng.below(2)) % 3],
       item_bytes: 1,
       size: 1,
     }
 
     world.actors[link.writer].tallies.push(Tally { channel, action: :writing })
-    world.actors[link.reader].tallies.push(Tally { channel, action: :reading })
+    world.actors[link.readers[0]].tallies.push(Tally { channel, action: :reading })
     world.channels.push(link)
   }
 
@@ -124,7 +125,7 @@ fn World.blocker(self, stage: Size) -> Size? {
   link = @channels[tally.channel]
   match tally.action {
     :reading if @held[tally.channel] == 0 => link.writer
-    :writing if @held[tally.channel] == link.size => link.reader
+    :writing if @held[tally.channel] == link.size => link.readers[0]
     else => none
   }
 }
@@ -153,7 +154,7 @@ fn World.step(edit self, stage: Size, edit rng: random.Rng) -> Bool {
 
   Tally { channel, action, .. } = @actors[stage].tallies[goal]
   if replace(edit @actors[stage].has_missed, false) {
-    wait: Wait = if action is :reading { :for_items(channel) } else { :for_room(channel, 1) }
+    wait: Wait = if action is :reading { :for_items(channel, 0) } else { :for_room(channel, 0, 1) }
     reply = Monitor.ask(wait, @actors[stage].tallies)
     expect reply.stages_to_wake.all(woken => @is_in_circle(woken))
     for number, size in Monitor.sizes().values() { @channels[number].size = size }

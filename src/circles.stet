@@ -1,5 +1,5 @@
-// Finds circular waits. A blocked stage waits for exactly one other, the one at the far end of its
-// channel. So `awaited[stage]` is that stage's number, or none if `stage` isn't blocked.
+// Finds circular waits. A blocked stage waits for exactly one other, at the far end of its channel.
+// So `awaited[stage]` is that stage's number, or none if `stage` isn't blocked.
 
 // Follows the chain of waits from `start`, and returns its stages if it leads back to `start`.
 //

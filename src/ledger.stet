@@ -8,8 +8,11 @@ part rules
 import ./circles { circle_from, is_stuck }
 import ./links { Link, Positive, bytes_left, total_bytes }
 
+// A wait is between a channel's writer and the one reader in `seat`, whichever of them is waiting.
 // `pending` is how many items of the blocked write are left.
-pub type Wait = for_items(channel: Size) | for_room(channel: Size, pending: Positive)
+pub type Wait =
+  | for_items(channel: Size, seat: Size)
+  | for_room(channel: Size, seat: Size, pending: Positive)
 
 // Why a stage can't go on.
 pub type Stopped = deadlocked | out_of_memory | starved | failed | canceled
@@ -44,8 +47,10 @@ pub type Ledger {
   pub readonly links: List<Link>,
   pub readonly stages: List<Status>,
   pub readonly written: List<Int>,
-  pub readonly taken: List<Int>,
+  // By channel, and then by seat.
+  pub readonly taken: List<List<Int>>,
 } where written.size == links.size and taken.size == links.size
+  claim every channel, link in @links { @taken[channel].size == link.readers.size }
   claim total_bytes(@links) <= @memory_cap
   claim @free_bytes == @memory_cap - total_bytes(@links)
   claim every stage, status in @stages {
@@ -69,7 +74,7 @@ pub fn Ledger.new(stage_count: Size, links: [Link], memory_cap: Size) -> Ledger 
   claim result.memory_cap == memory_cap and result.links == links
   claim result.stages.size == stage_count and every status in result.stages { status == :running }
   claim every channel in 0..links.size {
-    result.written[channel] == 0 and result.taken[channel] == 0
+    result.written[channel] == 0 and every count in result.taken[channel] { count == 0 }
   }
 
   Ledger {
@@ -78,35 +83,36 @@ pub fn Ledger.new(stage_count: Size, links: [Link], memory_cap: Size) -> Ledger 
     links: copy links,
     stages: List.filled(stage_count, Status.running),
     written: List.filled(links.size, 0),
-    taken: List.filled(links.size, 0),
+    taken: links.map(link => List.filled(link.readers.size, 0)),
   }
 }
 
-// Records how many items have been written to a channel in all, which may end its reader's wait.
+// Records how many items have been written to a channel in all, which may end its readers' waits.
 pub fn Ledger.note_written(edit self, channel: Size, total: Int) {
   require channel < @links.size, total >= @written[channel]
   claim @taken == old @taken and has_one_change(old @written, @written, channel, total)
   claim @releases_only_ended_waits(old @stages)
 
   @written[channel] = total
-  reader = @links[channel].reader
-  if @stages[reader] == :blocked(:for_items(channel)) and total > @taken[channel] {
-    @stages[reader] = :running
+  for seat, reader in @links[channel].readers {
+    if @stages[reader] == :blocked(:for_items(channel, seat)) and total > @taken[channel][seat] {
+      @stages[reader] = :running
+    }
   }
 }
 
-// Records how many items have been taken from a channel in all, which may end its writer's wait.
-pub fn Ledger.note_taken(edit self, channel: Size, total: Int) {
-  require channel < @links.size, total >= @taken[channel]
-  claim @written == old @written and has_one_change(old @taken, @taken, channel, total)
+// Records how many items one reader has taken from a channel in all, which may end the writer's
+// wait for it. If another reader still keeps the channel full, the writer will block again.
+pub fn Ledger.note_taken(edit self, channel: Size, seat: Size, total: Int) {
+  require channel < @links.size, seat < @taken[channel].size, total >= @taken[channel][seat]
+  claim @written == old @written and has_one_seat_changed(old @taken, @taken, channel, seat, total)
   claim @releases_only_ended_waits(old @stages)
 
-  @taken[channel] = total
+  @taken[channel][seat] = total
   writer = @links[channel].writer
+  :blocked(:for_room(output, awaited, _)) = @stages[writer] else return
   has_room = @written[channel] - total < @links[channel].size
-  if @stages[writer] is :blocked(:for_room(wanted, _)) and wanted == channel and has_room {
-    @stages[writer] = :running
-  }
+  if output == channel and awaited == seat and has_room { @stages[writer] = :running }
 }
 
 // Records that a stage is awake. Items reach it without the ledger's knowing, so it may still be
@@ -131,16 +137,16 @@ pub fn Ledger.leave(edit self, stage: Size, stopped: Stopped?) {
 }
 
 pub fn Ledger.answer(self, wait: Wait) -> Answer {
-  require wait.channel() < @links.size
+  require wait.is_on(@links)
 
   // A stream ends only if its writer finished, and every item has been taken.
-  claim if wait is :for_items(input) and result == :peer_has_left {
-    @stages[@links[input].writer] == :ended and @taken[input] >= @written[input]
+  claim if wait is :for_items(input, reader) and result == :peer_has_left {
+    @stages[@links[input].writer] == :ended and @taken[input][reader] >= @written[input]
   }
 
-  // A writer drops items only if its reader has really left.
-  claim if wait is :for_room(output, _) and result == :peer_has_left {
-    @stages[@links[output].reader] is :ended | :stopped(_)
+  // A writer gives up on a reader only if that one has really left.
+  claim if wait is :for_room(output, reader, _) and result == :peer_has_left {
+    @stages[@links[output].readers[reader]] is :ended | :stopped(_)
   }
 
   // Along with the first claim, this allows just one answer.
@@ -155,15 +161,15 @@ pub fn Ledger.answer(self, wait: Wait) -> Answer {
       :sleep => is_held_up and peer is :running | :blocked(_)
       :peer_has_left => is_held_up and peer is :ended | :stopped(_)
       :stop(reason) =>
-        is_held_up and reason == :starved and wait is :for_items(_) and peer is :stopped(_)
+        is_held_up and reason == :starved and wait is :for_items(_, _) and peer is :stopped(_)
     }
   }
 
   if @stages[wait.waiter(@links)] is :stopped(why) { return :stop(why) }
 
   can_go_on = match wait {
-    :for_items(channel) => @written[channel] > @taken[channel]
-    :for_room(channel, _) => @written[channel] - @taken[channel] < @links[channel].size
+    :for_items(channel, seat) => @written[channel] > @taken[channel][seat]
+    :for_room(channel, seat, _) => @written[channel] - @taken[channel][seat] < @links[channel].size
   }
 
   if can_go_on { return :try_again }
@@ -171,8 +177,8 @@ pub fn Ledger.answer(self, wait: Wait) -> Answer {
   match @stages[wait.peer(@links)] {
     :running | :blocked(_) => :sleep
     :ended => :peer_has_left
-    // A writer goes on without its reader, as it would have if the channel had been larger.
-    :stopped(_) => if wait is :for_items(_) { :stop(:starved) } else { :peer_has_left }
+    // A writer goes on without that reader, as it would have if the channel had been larger.
+    :stopped(_) => if wait is :for_items(_, _) { :stop(:starved) } else { :peer_has_left }
   }
 }
 
@@ -196,7 +202,7 @@ pub fn Ledger.block(edit self, wait: Wait) -> Resolution {
           and is_smallest_full(grown, found, old @links, max_item_bytes: spare_bytes)
       }
     :deadlock(found) => (old self).closes_circle(wait, found)
-      and every each in found { each is :for_items(_) }
+      and every each in found { each is :for_items(_, _) }
     :out_of_memory(found, full) => (old self).closes_circle(wait, found)
       and is_smallest_full(full, found, @links, max_item_bytes: Int.max_value())
       and none_can_grow(found, @links, spare_bytes)
@@ -257,7 +263,7 @@ fn smallest_full(
 
   var smallest: (Size, Positive)? = none
   for wait in waits {
-    :for_room(channel, pending) = wait else continue
+    :for_room(channel, _, pending) = wait else continue
     if links[channel].item_bytes > max_item_bytes { continue }
     if smallest is some((best, _))
         and (links[best].bytes(), best) < (links[channel].bytes(), channel) {
@@ -286,36 +292,44 @@ pub fn Status.awaited(self, links: [Link]) -> Size? { (try @wait()).peer(links) 
 
 // The stage that waits.
 pub fn Wait.waiter(self, links: [Link]) -> Size {
-  require @channel() < links.size
+  require @is_on(links)
   claim never panics
 
   // The ledger's claims call this and `peer`, so they wouldn't notice a slip in either.
-  claim if self is :for_items(input) { result == links[input].reader }
-  claim if self is :for_room(output, _) { result == links[output].writer }
+  claim if self is :for_items(input, reader) { result == links[input].readers[reader] }
+  claim if self is :for_room(output, _, _) { result == links[output].writer }
 
   match self {
-    :for_items(channel) => links[channel].reader
-    :for_room(channel, _) => links[channel].writer
+    :for_items(channel, seat) => links[channel].readers[seat]
+    :for_room(channel, _, _) => links[channel].writer
   }
 }
 
 // The stage that it waits for.
 pub fn Wait.peer(self, links: [Link]) -> Size {
-  require @channel() < links.size
+  require @is_on(links)
   claim never panics
-  claim if self is :for_items(input) { result == links[input].writer }
-  claim if self is :for_room(output, _) { result == links[output].reader }
+  claim if self is :for_items(input, _) { result == links[input].writer }
+  claim if self is :for_room(output, reader, _) { result == links[output].readers[reader] }
 
   match self {
-    :for_items(channel) => links[channel].writer
-    :for_room(channel, _) => links[channel].reader
+    :for_items(channel, _) => links[channel].writer
+    :for_room(channel, seat, _) => links[channel].readers[seat]
+  }
+}
+
+// Whether its channel is one of these, and has its seat.
+pub fn Wait.is_on(self, links: [Link]) -> Bool {
+  match self {
+    :for_items(channel, seat) | :for_room(channel, seat, _) =>
+      channel < links.size and seat < links[channel].readers.size
   }
 }
 
 pub fn Wait.channel(self) -> Size {
-  claim self is :for_items(named) | :for_room(named, _) and result == named
+  claim self is :for_items(named, _) | :for_room(named, _, _) and result == named
 
   match self {
-    :for_items(channel) | :for_room(channel, _) => channel
+    :for_items(channel, _) | :for_room(channel, _, _) => channel
   }
 }

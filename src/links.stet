@@ -2,7 +2,14 @@
 
 pub type Positive = Int where it >= 1
 
-pub data Link { name: Text, writer: Size, reader: Size, item_bytes: Positive, size: Positive }
+// A reader's position in `readers` is called its seat.
+pub data Link {
+  name: Text,
+  writer: Size,
+  readers: List<Size>,
+  item_bytes: Positive,
+  size: Positive,
+}
 
 pub fn Link.bytes(self) -> Int { @size * @item_bytes }
 

@@ -1,5 +1,5 @@
 fn link(item_bytes: Positive, size: Positive) -> Link {
-  Link { name: "", writer: 0, reader: 0, item_bytes, size }
+  Link { name: "", writer: 0, readers: [0], item_bytes, size }
 }
 
 expect bytes_left([link(8, 2), link(3, 1)], 19) == 0

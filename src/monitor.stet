@@ -23,7 +23,8 @@ pub port Monitor {
 }
 
 // How many items a stage has written to one of its outputs in all, or taken from one of its inputs.
-internal data Tally { channel: Size, action: Action, total: Int = 0 }
+// Only a reader has a `seat`.
+internal data Tally { channel: Size, action: Action, seat: Size = 0, total: Int = 0 }
 
 // `size` is that of the channel that the stage asked about.
 internal data Reply { answer: Answer, size: Positive, stages_to_wake: List<Size> }
@@ -118,11 +119,13 @@ fn MonitorState.note(edit self, tallies: [Tally]) {
   for tally in tallies {
     invariant every channel in 0..@ledger.links.size {
       @ledger.written[channel] >= (old @ledger.written)[channel]
-        and @ledger.taken[channel] >= (old @ledger.taken)[channel]
+        and every seat, count in @ledger.taken[channel] {
+          count >= taken_by(old @ledger, channel, seat)
+        }
     }
 
     match tally.action {
-      :reading => @ledger.note_taken(tally.channel, tally.total)
+      :reading => @ledger.note_taken(tally.channel, tally.seat, tally.total)
       :writing => @ledger.note_written(tally.channel, tally.total)
     }
   }

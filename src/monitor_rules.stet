@@ -4,31 +4,42 @@ part of kahn
 // The ledger has caught up with each of the tallies, and its counts have changed in no other way.
 spec fn has_counts(after: Ledger, before: Ledger, tallies: [Tally]) -> Bool {
   after.links.size == before.links.size
-    and (every tally in tallies { count_of(after, tally.channel, tally.action) >= tally.total })
-    and every channel in 0..after.links.size {
-      every action: Action {
-        count = count_of(after, channel, action)
-        count == count_of(before, channel, action) or any tally in tallies {
-          tally.channel == channel and tally.action == action and tally.total == count
+    and (every tally in tallies {
+      match tally.action {
+        :reading => taken_by(after, tally.channel, tally.seat) >= tally.total
+        :writing => written_to(after, tally.channel) >= tally.total
+      }
+    })
+    and (every channel, count in after.written {
+      count == written_to(before, channel) or any tally in tallies {
+        tally.channel == channel and tally.action == :writing and tally.total == count
+      }
+    })
+    and every channel, counts in after.taken {
+      every seat, count in counts {
+        count == taken_by(before, channel, seat) or any tally in tallies {
+          tally.channel == channel
+            and tally.action == :reading
+            and tally.seat == seat
+            and tally.total == count
         }
       }
     }
 }
 
-spec fn count_of(counts: Ledger, channel: Int, action: Action) -> Int {
-  if action is :reading {
-    counts.taken.get(channel) else 0
-  } else {
-    counts.written.get(channel) else 0
-  }
+spec fn written_to(counts: Ledger, channel: Int) -> Int { counts.written.get(channel) else 0 }
+
+spec fn taken_by(counts: Ledger, channel: Int, seat: Int) -> Int {
+  seats = counts.taken.get(channel) else return 0
+  seats.get(seat) else 0
 }
 
 // The stage at the far end has now written the item, or made the room, that this wait was for.
 spec fn is_relieved(after: Ledger, before: Ledger, wait: Wait) -> Bool {
   match wait {
-    :for_items(channel) => count_of(after, channel, :writing) > count_of(before, channel, :reading)
-    :for_room(channel, _) => before.links.get(channel) is some(link)
-      and count_of(before, channel, :writing) - count_of(after, channel, :reading) < link.size
+    :for_items(channel, seat) => written_to(after, channel) > taken_by(before, channel, seat)
+    :for_room(channel, seat, _) => before.links.get(channel) is some(link)
+      and written_to(before, channel) - taken_by(after, channel, seat) < link.size
   }
 }
 

@@ -101,7 +101,8 @@ pub fn Network.connect<Role: Equal + Shown + Copy + Owned, T>(
 
   claim if succeeds and @links.last() is some(link) {
     @roles.get(link.writer) == writer
-      and @roles.get(link.reader) == reader
+      and link.readers.size == 1
+      and @roles.get(link.readers[0]) == reader
       and link.name == name
       and link.item_bytes == item_bytes
       and link.size == size
@@ -109,7 +110,7 @@ pub fn Network.connect<Role: Equal + Shown + Copy + Owned, T>(
 
   if @channel_names.has(name) { fail :duplicate_channel(name) }
 
-  added = Link { name, writer: @number_of(writer), reader: @number_of(reader), item_bytes, size }
+  added = Link { name, writer: @number_of(writer), readers: [@number_of(reader)], item_bytes, size }
   @free_bytes = bytes_left([added], @free_bytes) else fail :over_memory_cap(@memory_cap)
   id = ChannelId { key: Notify.new() }
   @links.push(added)

@@ -1,15 +1,16 @@
 // The terms that the ledger's claims are written in. None of this is compiled.
 part of ledger
 
-// By the ledger's counts, this stage reads a channel that's empty, or writes one that's full.
+// By the ledger's counts, this stage has read all that's in a channel, or writes one that the
+// reader it waits for keeps full.
 spec fn Ledger.must_wait(self, stage: Int, wait: Wait) -> Bool {
-  match wait {
-    :for_items(channel) => channel < @links.size
-      and @links[channel].reader == stage
-      and @written[channel] <= @taken[channel]
-    :for_room(channel, _) => channel < @links.size
-      and @links[channel].writer == stage
-      and @written[channel] - @taken[channel] >= @links[channel].size
+  wait.is_on(@links) and match wait {
+    :for_items(channel, seat) => @links[channel].readers[seat] == stage
+      and @taken[channel].get(seat) is some(count)
+      and @written[channel] <= count
+    :for_room(channel, seat, _) => @links[channel].writer == stage
+      and @taken[channel].get(seat) is some(count)
+      and @written[channel] - count >= @links[channel].size
   }
 }
 
@@ -19,7 +20,7 @@ spec fn Ledger.closes_circle(self, newest: Wait, circle: [Wait]) -> Bool {
   circle.size > 0
     and circle[0] == newest
     and (every wait in circle {
-      wait.channel() < @links.size
+      wait.is_on(@links)
         and @must_wait(wait.waiter(@links), wait)
         and (wait == newest or @stages.get(wait.waiter(@links)) == :blocked(wait))
     })
@@ -38,7 +39,7 @@ spec fn Ledger.status_after(self, newest: Wait, resolution: Resolution, stage: I
 }
 
 spec fn holds_up(waits: [Wait], stage: Int, links: [Link]) -> Bool {
-  any wait in waits { wait.channel() < links.size and wait.waiter(links) == stage }
+  any wait in waits { wait.is_on(links) and wait.waiter(links) == stage }
 }
 
 // One of these waits is for room in this channel, and none is for room in one with fewer bytes, or
@@ -47,9 +48,9 @@ spec fn holds_up(waits: [Wait], stage: Int, links: [Link]) -> Bool {
 spec fn is_smallest_full(channel: Size, waits: [Wait], links: [Link], max_item_bytes: Int) -> Bool {
   channel < links.size
     and links[channel].item_bytes <= max_item_bytes
-    and (any wait in waits { wait is :for_room(full, _) and full == channel })
+    and (any wait in waits { wait is :for_room(full, _, _) and full == channel })
     and every wait in waits {
-      if wait is :for_room(full, _) {
+      if wait is :for_room(full, _, _) {
         full < links.size
           and if links[full].item_bytes <= max_item_bytes {
             bytes_of(links[channel]) <= bytes_of(links[full])
@@ -62,20 +63,22 @@ spec fn is_smallest_full(channel: Size, waits: [Wait], links: [Link], max_item_b
 // None of these waits is for room in a channel whose next item would fit in `spare_bytes`.
 spec fn none_can_grow(waits: [Wait], links: [Link], spare_bytes: Int) -> Bool {
   every wait in waits {
-    if wait is :for_room(full, _) { full < links.size and links[full].item_bytes > spare_bytes }
+    if wait is :for_room(full, _, _) { full < links.size and links[full].item_bytes > spare_bytes }
   }
 }
 
 spec fn bytes_of(link: Link) -> Int { link.size * link.item_bytes }
 
-// Each of these stages is blocked on a channel that has one of them at its other end.
+// Each of these stages is blocked on a channel, and waits for one of them at its other end.
 spec fn Ledger.is_stuck(self, group: [Size]) -> Bool {
   group.size > 0 and every stage in group {
-    stage < @stages.size and match @stages[stage] {
-      :blocked(:for_items(channel)) => channel < @links.size and group.has(@links[channel].writer)
-      :blocked(:for_room(channel, _)) => channel < @links.size and group.has(@links[channel].reader)
-      else => false
-    }
+    stage < @stages.size
+      and @stages[stage] is :blocked(wait)
+      and wait.is_on(@links)
+      and match wait {
+        :for_items(channel, _) => group.has(@links[channel].writer)
+        :for_room(channel, seat, _) => group.has(@links[channel].readers[seat])
+      }
   }
 }
 
@@ -83,6 +86,23 @@ spec fn Ledger.is_stuck(self, group: [Size]) -> Bool {
 spec fn has_one_change(before: [Int], after: [Int], channel: Int, total: Int) -> Bool {
   after.size == before.size and every other, count in after {
     count == if other == channel { total } else { before[other] }
+  }
+}
+
+// `after` has `total` for this seat of this channel, and what `before` did for all the others.
+spec fn has_one_seat_changed(
+  before: [List<Int>],
+  after: [List<Int>],
+  channel: Int,
+  seat: Int,
+  total: Int,
+) -> Bool {
+  after.size == before.size and every other, counts in after {
+    if other == channel {
+      has_one_change(before[other], counts, seat, total)
+    } else {
+      counts == before[other]
+    }
   }
 }
 

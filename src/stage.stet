@@ -22,7 +22,9 @@ fn Stage.new(number: Size, run: Run) -> Stage {
   var tallies = List<Tally>()
   for channel, link in run.links {
     if link.writer == number { tallies.push(Tally { channel, action: :writing }) }
-    if link.reader == number { tallies.push(Tally { channel, action: :reading }) }
+    if link.readers.find(number) is some(seat) {
+      tallies.push(Tally { channel, action: :reading, seat })
+    }
   }
 
   Stage { number, run, tallies, sizes: run.links.map(link => link.size) }
@@ -42,7 +44,7 @@ pub fn Stage.read<T: Copy + Owned>(edit self, channel: Channel<T>) -> T? fails S
     (item, transfer) = Buffers<T>.take_one(channel.number, @run.id)
     @record<T>(end, transfer)
     if item is not none { return item }
-    if not @wait(:for_items(channel.number)) { return none }
+    if not @wait(:for_items(channel.number, 0)) { return none }
   }
 }
 
@@ -60,7 +62,7 @@ pub fn Stage.read_many<T: Copy + Owned>(edit self, channel: Channel<T>, count: S
   var items = List<T>()
   loop {
     @record<T>(end, Buffers<T>.take_many(channel.number, @run.id, edit items, count - items.size))
-    if items.size == count or not @wait(:for_items(channel.number)) { return items }
+    if items.size == count or not @wait(:for_items(channel.number, 0)) { return items }
   }
 }
 
@@ -101,7 +103,7 @@ pub fn Stage.write_all<T: Copy + Owned>(edit self, channel: Channel<T>, items: [
 
   claim if succeeds and count_put<T>() != items.size {
     last Monitor.ask(asked, _) returned reply
-      and asked is :for_room(output, _)
+      and asked is :for_room(output, _, _)
       and output == channel.number
       and reply.answer == :peer_has_left
   }
@@ -114,7 +116,7 @@ pub fn Stage.write_all<T: Copy + Owned>(edit self, channel: Channel<T>, items: [
     transfer = Buffers<T>.put(channel.number, @run.id, items[sent..], @sizes[channel.number])
     @record<T>(end, transfer)
     sent += transfer.count
-    if sent == items.size or not @wait(:for_room(channel.number, items.size - sent)) { return }
+    if sent == items.size or not @wait(:for_room(channel.number, 0, items.size - sent)) { return }
   }
 }
 
@@ -155,7 +157,7 @@ fn Stage.record<T: Copy + Owned>(edit self, end: Size, transfer: Transfer) {
   tally.total += transfer.count
   if transfer.wakes_peer {
     link = @run.links[tally.channel]
-    @run.wakes[if tally.action is :reading { link.writer } else { link.reader }].wake_all()
+    @run.wakes[if tally.action is :reading { link.writer } else { link.readers[0] }].wake_all()
   }
 }
 
@@ -203,7 +205,7 @@ fn Stage.leave(edit self, stopped: Stopped?) {
 // This stage was connected as the channel's reader, or as its writer.
 spec fn Stage.owns(self, channel: Int, action: Action) -> Bool {
   @run.links.get(channel) is some(link)
-    and @number == if action is :reading { link.reader } else { link.writer }
+    and if action is :reading { link.readers.has(@number) } else { link.writer == @number }
 }
 
 // This stage hasn't been stopped, the channel is its network's, and that end of it is its own.
@@ -216,7 +218,7 @@ spec fn Stage.may_use<T>(self, channel: Channel<T>, action: Action) -> Bool {
 // The monitor's latest answer was that this channel's stream has ended.
 spec fn has_heard_end(channel: Size) -> Bool {
   last Monitor.ask(asked, _) returned reply
-    and asked == :for_items(channel)
+    and asked == :for_items(channel, 0)
     and reply.answer == :peer_has_left
 }
 
