@@ -17,9 +17,9 @@ part src/sizes
 
 import cores
 import tasks { Notify }
+import ./src/backlog { Backlog }
 import ./src/ledger { Answer, Ledger, Wait }
 import ./src/links { Link, bytes_left, total_bytes }
-import ./src/ring { Ring }
 import ./src/trouble { name_circle }
 
 pub type Positive = links.Positive

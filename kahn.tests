@@ -1,22 +1,37 @@
 // Tests of the providers' own operations. The tests in tests/ use the package as a program would.
 import random
 
-fn one_buffer() -> Buffer<Int> { Buffer { channel: 0, items: Ring.new() } }
+fn one_buffer() -> Buffer<Int> { Buffer { channel: 0, items: Backlog.new(0) } }
 
 test "a buffer takes only what fits, and asks once to wake a peer that came up short"
     with Buffers = one_buffer() {
   run = RunId { key: Notify.new() }
   var items = List<Int>()
-  expect Buffers<Int>.take_one(0, run).0 is none
-  expect Buffers<Int>.put(0, run, [1], 2) == Transfer { count: 1, wakes_peer: true }
-  expect Buffers<Int>.put(0, run, [2, 3], 2) == Transfer { count: 1, wakes_peer: false }
-  expect Buffers<Int>.take_many(0, run, edit items, 5) == Transfer { count: 2, wakes_peer: true }
+  expect Buffers<Int>.take_one(0, run, 1, 0).0 is none
+  expect Buffers<Int>.put(0, run, 1, [1], 2) == Put { count: 1, seats_to_wake: [0] }
+  expect Buffers<Int>.put(0, run, 1, [2, 3], 2) == Put { count: 1, awaited_seat: 0 }
+  expect Buffers<Int>.take_many(0, run, 1, 0, edit items, 5)
+    == Taken { count: 2, wakes_writer: true }
   expect items == [1, 2]
 }
 
+test "a buffer has its writer wait for one reader at a time, and wakes just those that wait"
+    with Buffers = one_buffer() {
+  run = RunId { key: Notify.new() }
+  expect Buffers<Int>.take_one(0, run, 3, seat: 1).0 is none
+  expect Buffers<Int>.put(0, run, 3, [7, 8], 1)
+    == Put { count: 1, seats_to_wake: [1], awaited_seat: 0 }
+  expect Buffers<Int>.take_one(0, run, 3, seat: 1) == (7, Taken { count: 1, wakes_writer: false })
+  expect Buffers<Int>.take_one(0, run, 3, seat: 0) == (7, Taken { count: 1, wakes_writer: true })
+  expect Buffers<Int>.put(0, run, 3, [8], 1) == Put { count: 0, awaited_seat: 2 }
+
+  Buffers<Int>.vacate(0, seat: 2)
+  expect Buffers<Int>.put(0, run, 3, [8], 1) == Put { count: 1 }
+}
+
 test "a run doesn't see what an earlier one left in a buffer" with Buffers = one_buffer() {
-  _ = Buffers<Int>.put(0, RunId { key: Notify.new() }, [1], 2)
-  expect Buffers<Int>.take_one(0, RunId { key: Notify.new() }).0 is none
+  _ = Buffers<Int>.put(0, RunId { key: Notify.new() }, 1, [1], 2)
+  expect Buffers<Int>.take_one(0, RunId { key: Notify.new() }, 1, 0).0 is none
 }
 
 fn begin_ping_pong() {

@@ -1,4 +1,4 @@
-// Where items wait between stages. Each channel has its own lock, which only its two stages take.
+// Where items wait between stages. Each channel has its own lock, which only its own stages take.
 part of kahn
 
 // Holds the items of a network's channels of type T. Provide it with `Network.buffers`.
@@ -6,9 +6,22 @@ part of kahn
 // An operation says whom to wake, and leaves that to its caller. Waking a thread with the lock
 // held made a pipeline of 16 stages four times slower.
 pub port Buffers<T: Copy> {
-  internal put(channel: Int, run: RunId, items: [T], size: Positive) -> Transfer
-  internal take_many(channel: Int, run: RunId, edit into: List<T>, wanted: Size) -> Transfer
-  internal take_one(channel: Int, run: RunId) -> (T?, Transfer)
+  // `seats` is how many readers the channel has.
+  internal put(channel: Int, run: RunId, seats: Size, items: [T], size: Positive) -> Put
+
+  internal take_many(
+    channel: Int,
+    run: RunId,
+    seats: Size,
+    seat: Size,
+    edit into: List<T>,
+    wanted: Size,
+  ) -> Taken
+
+  internal take_one(channel: Int, run: RunId, seats: Size, seat: Size) -> (T?, Taken)
+
+  // Stops holding items for a reader that has left.
+  internal vacate(channel: Int, seat: Size)
 
   // Frees the memory that an earlier run left. Returns false if it was already asked in this run.
   internal sweep(channel: Int, run: RunId) -> Bool
@@ -17,82 +30,117 @@ pub port Buffers<T: Copy> {
 // Tells one run from another. Nothing waits on it, but no two Notify keys are equal.
 internal type RunId { key: Notify }
 
-// How many items an operation moved, and whether the stage at the other end was waiting for that.
-// `is_first_use` says that nothing had used this buffer before in the run.
-internal type Transfer { count: Size, wakes_peer: Bool, is_first_use: Bool = false }
+// How many items a buffer accepted, and which readers were waiting for that. If some didn't fit,
+// `awaited_seat` has the first reader that keeps it full. `is_first_use` says that nothing had used
+// this buffer before in the run.
+internal type Put {
+  count: Size,
+  seats_to_wake: List<Size> = [],
+  awaited_seat: Size? = none,
+  is_first_use: Bool = false,
+}
 
-// One channel's items. It's emptied when it's first used in a run.
+// How many items a reader took, and whether the writer was waiting for that.
+internal type Taken { count: Size, wakes_writer: Bool, is_first_use: Bool = false }
+
+// One channel's items, each held once for all its readers. It's emptied when it's first used in a
+// run.
 //
 // The fields that every transfer changes come first, which measured about a fifth faster.
 pub locked type Buffer<T: Copy + Owned> {
-  is_reader_waiting: Bool = false,
-  is_writer_waiting: Bool = false,
-  items: Ring<T>,
+  awaited_seat: Size? = none,
+  waiting_seats: List<Size> = [],
+  items: Backlog<T>,
   channel: Size,
   run: RunId? = none,
   swept_in: RunId? = none,
 }
 
 // Returns the provider of `Buffers` for the channels of type T. Call it after the last `connect`,
-// and provide it around the whole run, since a channel's two stages have to share its buffer.
+// and provide it around the whole run, since a channel's stages have to share its buffer.
 pub fn Network.buffers<Role: Equal + Shown + Copy + Owned, T: Copy + Owned>(
   self,
 ) -> List<Buffer<T>> {
   // A list of providers can't be empty.
-  List.filled_by(max(@links.size, 1), channel => Buffer<T> { channel, items: Ring.new() })
+  List.filled_by(max(@links.size, 1), channel => Buffer<T> { channel, items: Backlog.new(0) })
 }
 
 pub Buffer<T> is Buffers<T> {
-  fn put(edit self, channel: Int, run: RunId, items: [T], size: Positive) -> Transfer {
-    // It adds as many of the items as fit, in order, and no more.
-    claim result.count <= items.size
-      and identical(@held(run), (old self).held(run) + items[..result.count])
-    claim @held(run).size <= size and (result.count == items.size or @held(run).size == size)
+  fn put(edit self, channel: Int, run: RunId, seats: Size, items: [T], size: Positive) -> Put {
+    // Each reader that's still there gets the items that it accepts, in order, and they fit.
+    claim result.count <= items.size and @serves_as(old self, run, seats)
+    claim every seat in 0..seats {
+      if @serves(run, seat) {
+        identical(@unread(run, seat), (old self).unread(run, seat) + items[..result.count])
+          and @unread(run, seat).size <= size
+      }
+    }
+
+    // It accepts them all unless a reader keeps it full, and then the writer waits for the first.
+    claim @awaited_seat == result.awaited_seat and match result.awaited_seat {
+      none => result.count == items.size
+      some(full) => @unread(run, full).size == size
+        and every earlier in 0..full { @unread(run, earlier).size < size }
+    }
 
     // A reader that came up short is remembered until there's an item to wake it for.
-    claim if old @is_reader_waiting {
-      if result.count > 0 { result.wakes_peer } else { @is_reader_waiting }
+    claim if old @run == run {
+      old @waiting_seats == if result.count > 0 { result.seats_to_wake } else { @waiting_seats }
     }
 
-    claim if result.count < items.size { @is_writer_waiting }
-
-    is_first_use = @enter(channel, run)
-    count = min(items.size, size - @items.size)
-    @items.push_all(items[..count])
-    @is_writer_waiting = count < items.size
-    wakes_peer = count > 0 and replace(edit @is_reader_waiting, false)
-    Transfer { count, wakes_peer, is_first_use }
+    is_first_use = @enter(channel, run, seats)
+    (count, awaited_seat) = @items.offer(items, size)
+    @awaited_seat = awaited_seat
+    seats_to_wake = if count > 0 { replace(edit @waiting_seats, []) } else { List<Size>() }
+    Put { count, seats_to_wake, awaited_seat, is_first_use }
   }
 
-  fn take_many(edit self, channel: Int, run: RunId, edit into: List<T>, wanted: Size) -> Transfer {
-    claim @has_given(old self, run, wanted, result)
-    claim identical(into, old into + (old self).held(run).first_items(wanted))
+  fn take_many(
+    edit self,
+    channel: Int,
+    run: RunId,
+    seats: Size,
+    seat: Size,
+    edit into: List<T>,
+    wanted: Size,
+  ) -> Taken {
+    claim @has_given(old self, run, seats, seat, wanted, result)
+    claim identical(into, old into + (old self).unread(run, seat).first_items(wanted))
 
-    is_first_use = @enter(channel, run)
-    count = min(wanted, @items.size)
-    @items.copy_into(edit into, 0, count)
-    @finish_take(count, wanted, is_first_use)
+    is_first_use = @enter(channel, run, seats)
+    count = @items.take_many(seat, edit into, wanted)
+    @finish_take(seat, count, wanted, is_first_use)
   }
 
-  fn take_one(edit self, channel: Int, run: RunId) -> (T?, Transfer) {
-    claim @has_given(old self, run, 1, result.1)
+  fn take_one(edit self, channel: Int, run: RunId, seats: Size, seat: Size) -> (T?, Taken) {
+    spec waiting = (old self).unread(run, seat)
+    claim @has_given(old self, run, seats, seat, 1, result.1)
     claim match result.0 {
-      some(item) => (old self).held(run).size > 0 and identical(item, (old self).held(run)[0])
-      none => (old self).held(run).size == 0
+      some(oldest) => waiting.size > 0 and identical(oldest, waiting[0])
+      none => waiting.size == 0
     }
 
-    is_first_use = @enter(channel, run)
-    count = min(1, @items.size)
-    (@items.get(0), @finish_take(count, 1, is_first_use))
+    is_first_use = @enter(channel, run, seats)
+    item = @items.take_one(seat)
+    count = Int(item is not none)
+    (item, @finish_take(seat, count, 1, is_first_use))
+  }
+
+  fn vacate(edit self, _channel: Int, seat: Size) {
+    // The other readers lose nothing.
+    claim not @items.serves(seat) and @items.keeps_others(old @items, seat)
+    claim @run == old @run and @waiting_seats == old @waiting_seats
+
+    @items.vacate(seat)
   }
 
   fn sweep(edit self, _channel: Int, run: RunId) -> Bool {
     // It loses none of this run's items or waits.
-    claim identical(@held(run), (old self).held(run))
-    claim @is_reader_waiting == old @is_reader_waiting
-    claim @is_writer_waiting == old @is_writer_waiting
+    claim @run == old @run and if @run == run { identical(@items, old @items) }
+    claim @waiting_seats == old @waiting_seats
+    claim @awaited_seat == old @awaited_seat
 
-    if @run != run { @items = Ring.new() }
+    if @run != run { @items = Backlog.new(0) }
     replace(edit @swept_in, run) != run
   }
 }
@@ -106,7 +154,7 @@ fn sweep_buffers<T: Copy + Owned>(run: RunId) {
 }
 
 // Returns whether this is the buffer's first use in the run.
-fn Buffer.enter(edit self, channel: Int, run: RunId) -> Bool {
+fn Buffer.enter(edit self, channel: Int, run: RunId, seats: Size) -> Bool {
   // A port's key wraps around its list of providers, which would mix up two channels' items.
   if channel != @channel {
     panic("the buffers were made before this channel was connected")
@@ -115,35 +163,59 @@ fn Buffer.enter(edit self, channel: Int, run: RunId) -> Bool {
   if @run == run { return false }
 
   @run = run
-  @items = Ring.new()
+  @items = Backlog.new(seats)
+  @waiting_seats = []
   true
 }
 
-fn Buffer.finish_take(edit self, count: Size, wanted: Size, is_first_use: Bool) -> Transfer {
-  @items.discard(count)
-  @is_reader_waiting = count < wanted
-  wakes_peer = count > 0 and replace(edit @is_writer_waiting, false)
-  Transfer { count, wakes_peer, is_first_use }
+fn Buffer.finish_take(
+  edit self,
+  seat: Size,
+  count: Size,
+  wanted: Size,
+  is_first_use: Bool,
+) -> Taken {
+  if count < wanted { @waiting_seats.push_unique(seat) }
+  wakes_writer = count > 0 and @awaited_seat == seat
+  if wakes_writer { @awaited_seat = none }
+  Taken { count, wakes_writer, is_first_use }
 }
 
-// The items that are waiting in this run, oldest first.
-spec fn Buffer.held(self, run: RunId) -> [T] {
-  if @run == run { @items.in_order() } else { [] }
+// This seat hasn't been vacated in this run.
+spec fn Buffer.serves(self, run: RunId, seat: Int) -> Bool { @run != run or @items.serves(seat) }
+
+spec fn Buffer.serves_as(self, before: Buffer<T>, run: RunId, seats: Int) -> Bool {
+  every seat in 0..seats { @serves(run, seat) == before.serves(run, seat) }
 }
 
-// The buffer has given up its `wanted` oldest items, or else all of them. A stage that came up
-// short is remembered until there's something to wake it for.
+// The items that are waiting for one reader in this run, oldest first.
+spec fn Buffer.unread(self, run: RunId, seat: Int) -> [T] {
+  if @run == run { @items.unread(seat) } else { [] }
+}
+
+// The buffer has given one reader its `wanted` oldest items, or else all of them, and the others
+// have lost nothing. A stage that came up short is remembered until there's something to wake it
+// for.
 spec fn Buffer.has_given(
   self,
   before: Buffer<T>,
   run: RunId,
+  seats: Size,
+  seat: Size,
   wanted: Int,
-  transfer: Transfer,
+  taken: Taken,
 ) -> Bool {
-  transfer.count == min(wanted, before.held(run).size)
-    and identical(@held(run), before.held(run)[transfer.count..])
-    and (transfer.count == wanted or @is_reader_waiting)
-    and if before.is_writer_waiting {
-      if transfer.count > 0 { transfer.wakes_peer } else { @is_writer_waiting }
+  taken.count == min(wanted, before.unread(run, seat).size)
+    and identical(@unread(run, seat), before.unread(run, seat)[taken.count..])
+    and @serves_as(before, run, seats)
+    and (every other in 0..seats {
+      other == seat or identical(@unread(run, other), before.unread(run, other))
+    })
+    and (taken.count == wanted or @waiting_seats.has(seat))
+    and (before.run != run or every other in before.waiting_seats { @waiting_seats.has(other) })
+    and if before.awaited_seat == seat and taken.count > 0 {
+      taken.wakes_writer
+    } else {
+      @awaited_seat == before.awaited_seat
     }
 }

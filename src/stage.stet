@@ -14,7 +14,10 @@ pub unique type Stage {
   sizes: List<Positive>,
   stopped: Stopped? = none,
 }
-  claim every tally in @tallies { @owns(tally.channel, tally.action) }
+  claim every tally in @tallies {
+    @owns(tally.channel, tally.action)
+      and if tally.action is :reading { @has_seat(tally.channel, tally.seat) }
+  }
 
 fn Stage.new(number: Size, run: Run) -> Stage {
   claim result.sizes == run.links.map(link => link.size)
@@ -30,21 +33,24 @@ fn Stage.new(number: Size, run: Run) -> Stage {
   Stage { number, run, tallies, sizes: run.links.map(link => link.size) }
 }
 
-// Waits for the next item. Returns none once the writer has ended and every item has been read.
+// Waits for the next item. Returns none once the writer has ended and this stage has read all.
 pub fn Stage.read<T: Copy + Owned>(edit self, channel: Channel<T>) -> T? fails Stopped
     uses tasks, Buffers, Monitor {
-  claim before Buffers<T>.take_one(number, _) {
-    number == channel.number and (old self).may_use(channel, :reading)
+  claim before Buffers<T>.take_one(number, _, _, reader) {
+    number == channel.number
+      and (old self).may_use(channel, :reading)
+      and (old self).has_seat(number, reader)
   }
 
-  claim if succeeds and result is none { has_heard_end(channel.number) }
+  claim if succeeds and result is none { (old self).has_heard_end(channel.number) }
 
   end = @open(channel, :reading)
+  seat = @tallies[end].seat
   loop {
-    (item, transfer) = Buffers<T>.take_one(channel.number, @run.id)
-    @record<T>(end, transfer)
+    (item, taken) = Buffers<T>.take_one(channel.number, @run.id, @seats(channel), seat)
+    @record_take<T>(end, taken)
     if item is not none { return item }
-    if not @wait(:for_items(channel.number, 0)) { return none }
+    if not @wait(:for_items(channel.number, seat)) { return none }
   }
 }
 
@@ -52,21 +58,26 @@ pub fn Stage.read<T: Copy + Owned>(edit self, channel: Channel<T>) -> T? fails S
 // if the writer has ended.
 pub fn Stage.read_many<T: Copy + Owned>(edit self, channel: Channel<T>, count: Size) -> List<T>
     fails Stopped uses tasks, Buffers, Monitor {
-  claim before Buffers<T>.take_many(number, _, _, _) {
-    number == channel.number and (old self).may_use(channel, :reading)
+  claim before Buffers<T>.take_many(number, _, _, reader, _, _) {
+    number == channel.number
+      and (old self).may_use(channel, :reading)
+      and (old self).has_seat(number, reader)
   }
 
-  claim if succeeds and result.size != count { has_heard_end(channel.number) }
+  claim if succeeds and result.size != count { (old self).has_heard_end(channel.number) }
 
   end = @open(channel, :reading)
+  seat = @tallies[end].seat
   var items = List<T>()
   loop {
-    @record<T>(end, Buffers<T>.take_many(channel.number, @run.id, edit items, count - items.size))
-    if items.size == count or not @wait(:for_items(channel.number, 0)) { return items }
+    wanted = count - items.size
+    taken = Buffers<T>.take_many(channel.number, @run.id, @seats(channel), seat, edit items, wanted)
+    @record_take<T>(end, taken)
+    if items.size == count or not @wait(:for_items(channel.number, seat)) { return items }
   }
 }
 
-// Waits for room, and adds an item. If the reader has left, the item is dropped. The writer isn't
+// Waits for room, and adds an item. If every reader has left, the item is dropped. The writer isn't
 // told, since when it found out would depend on timing.
 pub fn Stage.write<T: Copy + Owned>(edit self, channel: Channel<T>, take item: T) fails Stopped
     uses tasks, Buffers, Monitor {
@@ -81,12 +92,12 @@ pub fn Stage.write<T: Copy + Owned>(edit self, channel: Channel<T>, take item: T
 // Writes each of the items, which needn't fit in the channel at once.
 pub fn Stage.write_all<T: Copy + Owned>(edit self, channel: Channel<T>, items: [T]) fails Stopped
     uses tasks, Buffers, Monitor {
-  claim before Buffers<T>.put(number, _, _, _) {
+  claim before Buffers<T>.put(number, _, _, _, _) {
     number == channel.number and (old self).may_use(channel, :writing)
   }
 
   // With too small a size it would sleep while there's room, and its reader might never wake it.
-  claim before Buffers<T>.put(_, _, _, size) {
+  claim before Buffers<T>.put(_, _, _, _, size) {
     if last Monitor.ask(_, _) returned reply {
       size == reply.size
     } else {
@@ -94,17 +105,29 @@ pub fn Stage.write_all<T: Copy + Owned>(edit self, channel: Channel<T>, items: [
     }
   }
 
-  // It offers the buffer just the items that are left, until all are in or their reader has gone.
-  claim before Buffers<T>.put(_, _, offered, _) {
+  // It offers the buffer just the items that are left, until it has accepted them all.
+  claim before Buffers<T>.put(_, _, _, offered, _) {
     offered.size <= items.size
       and items.size - offered.size == count_put<T>()
       and identical(offered, items[items.size - offered.size..])
   }
 
-  claim if succeeds and count_put<T>() != items.size {
-    last Monitor.ask(asked, _) returned reply
-      and asked is :for_room(output, _, _)
+  claim if succeeds { count_put<T>() == items.size }
+
+  // It waits for the reader that the buffer named, and gives up on one only if that has left.
+  claim before Monitor.ask(asked, _) {
+    last Buffers<T>.put returned refusal
+      and asked is :for_room(output, reader, _)
       and output == channel.number
+      and refusal.awaited_seat == reader
+  }
+
+  claim before Buffers<T>.vacate(number, vacated) {
+    number == channel.number
+      and last Monitor.ask(asked, _) returned reply
+      and asked is :for_room(output, reader, _)
+      and output == number
+      and reader == vacated
       and reply.answer == :peer_has_left
   }
 
@@ -113,12 +136,30 @@ pub fn Stage.write_all<T: Copy + Owned>(edit self, channel: Channel<T>, items: [
   loop {
     invariant sent == count_put<T>()
 
-    transfer = Buffers<T>.put(channel.number, @run.id, items[sent..], @sizes[channel.number])
-    @record<T>(end, transfer)
-    sent += transfer.count
-    if sent == items.size or not @wait(:for_room(channel.number, 0, items.size - sent)) { return }
+    put = Buffers<T>.put(
+      channel.number,
+      @run.id,
+      @seats(channel),
+      items[sent..],
+      @sizes[channel.number],
+    )
+    @record<T>(end, put.count, put.is_first_use)
+    for seat in put.seats_to_wake {
+      @run.wakes[@run.links[channel.number].readers[seat]].wake_all()
+    }
+
+    sent += put.count
+    if sent == items.size { return }
+
+    // The buffer says whom to wait for, since the monitor's counts for a running reader are behind.
+    awaited = put.awaited_seat else panic("only a reader can keep a buffer full")
+    if not @wait(:for_room(channel.number, awaited, items.size - sent)) {
+      Buffers<T>.vacate(channel.number, awaited)
+    }
   }
 }
+
+fn Stage.seats<T>(self, channel: Channel<T>) -> Size { @run.links[channel.number].readers.size }
 
 // Checks that this stage may read or write a channel now, and returns the position of its tally.
 fn Stage.open<T>(edit self, channel: Channel<T>, action: Action) -> Size fails Stopped {
@@ -142,26 +183,29 @@ fn Stage.open<T>(edit self, channel: Channel<T>, action: Action) -> Size fails S
     else panic("a stage used an end of a channel that isn't its own")
 }
 
-fn Stage.record<T: Copy + Owned>(edit self, end: Size, transfer: Transfer) {
+fn Stage.record<T: Copy + Owned>(edit self, end: Size, count: Size, is_first_use: Bool) {
   claim @tallies.size == old @tallies.size and every at, was in old @tallies {
-    @tallies[at].total == was.total + if at == end { transfer.count } else { 0 }
+    @tallies[at].total == was.total + if at == end { count } else { 0 }
   }
 
   edit tally = @tallies[end]
-  if transfer.is_first_use and not Monitor.add_buffer(tally.channel) {
+  if is_first_use and not Monitor.add_buffer(tally.channel) {
     panic("a channel was given two buffers, so provide Buffers outside the run")
   }
 
-  if transfer.is_first_use { sweep_buffers<T>(@run.id) }
+  if is_first_use { sweep_buffers<T>(@run.id) }
 
-  tally.total += transfer.count
-  if transfer.wakes_peer {
-    link = @run.links[tally.channel]
-    @run.wakes[if tally.action is :reading { link.writer } else { link.readers[0] }].wake_all()
+  tally.total += count
+}
+
+fn Stage.record_take<T: Copy + Owned>(edit self, end: Size, taken: Taken) {
+  @record<T>(end, taken.count, taken.is_first_use)
+  if taken.wakes_writer {
+    @run.wakes[@run.links[@tallies[end].channel].writer].wake_all()
   }
 }
 
-// Waits until it's worth trying a channel again, or returns false if its other stage has left.
+// Waits until it's worth trying a channel again, or returns false if the awaited stage has left.
 //
 // Nothing may wait between the caller's try and the sleep here, or a wake could be missed.
 fn Stage.wait(edit self, wait: Wait) -> Bool fails Stopped {
@@ -202,7 +246,12 @@ fn Stage.leave(edit self, stopped: Stopped?) {
   @run.news.wake_all()
 }
 
-// This stage was connected as the channel's reader, or as its writer.
+// This stage is at that position in the channel's list of readers.
+spec fn Stage.has_seat(self, channel: Int, seat: Int) -> Bool {
+  @run.links.get(channel) is some(link) and link.readers.get(seat) == @number
+}
+
+// This stage was connected as one of the channel's readers, or as its writer.
 spec fn Stage.owns(self, channel: Int, action: Action) -> Bool {
   @run.links.get(channel) is some(link)
     and if action is :reading { link.readers.has(@number) } else { link.writer == @number }
@@ -215,10 +264,12 @@ spec fn Stage.may_use<T>(self, channel: Channel<T>, action: Action) -> Bool {
     and @owns(channel.number, action)
 }
 
-// The monitor's latest answer was that this channel's stream has ended.
-spec fn has_heard_end(channel: Size) -> Bool {
+// The monitor's latest answer was that this channel's stream has ended for this stage.
+spec fn Stage.has_heard_end(self, channel: Size) -> Bool {
   last Monitor.ask(asked, _) returned reply
-    and asked == :for_items(channel, 0)
+    and asked is :for_items(input, seat)
+    and input == channel
+    and @has_seat(channel, seat)
     and reply.answer == :peer_has_left
 }
 
