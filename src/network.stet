@@ -51,6 +51,14 @@ pub LayoutError is Shown {
   }
 }
 
+// A channel was given an empty list of readers. This isn't a case of LayoutError, since programs
+// that match all of that type's cases would no longer build.
+pub data NoReaders { channel: Text }
+
+pub NoReaders is Shown {
+  fn text(self) -> Text { "channel {@channel} has no readers" }
+}
+
 // Plans a stage for each role. The channels' sizes, in bytes, never add up to over `memory_cap`.
 pub fn Network.new(roles: [Role], memory_cap: Size) -> Network<Role> fails LayoutError {
   claim succeeds
@@ -90,15 +98,7 @@ pub fn Network.connect<Role: Equal + Shown + Copy + Owned, T>(
       and (old @links).all(link => link.name != name)
       and total_bytes(old @links) + size * item_bytes <= @memory_cap)
   claim @memory_cap == old @memory_cap and identical(@roles, old @roles)
-  claim if fails {
-    identical(self, old self)
-  } else {
-    result.number == old @links.size
-      and @links.size == result.number + 1
-      and @links[..result.number] == old @links
-      and @channel_ids == old @channel_ids + [result.id]
-  }
-
+  claim if fails { identical(self, old self) } else { @has_added(old self, result) }
   claim if succeeds and @links.last() is some(link) {
     @roles.get(link.writer) == writer
       and link.readers.size == 1
@@ -110,15 +110,81 @@ pub fn Network.connect<Role: Equal + Shown + Copy + Owned, T>(
 
   if @channel_names.has(name) { fail :duplicate_channel(name) }
 
-  added = Link { name, writer: @number_of(writer), readers: [@number_of(reader)], item_bytes, size }
+  @add_link<T>(Link {
+    name,
+    writer: @number_of(writer),
+    readers: [@number_of(reader)],
+    item_bytes,
+    size,
+  })
+}
+
+// Like `connect`, but each of the `readers` gets every item, and the channel holds it only once.
+// They have to be one or more different stages, and the writer may be among them. A blocked writer
+// waits for the first in the list, of those that keep the channel full.
+pub fn Network.connect_many<Role: Equal + Shown + Copy + Owned, T>(
+  edit self,
+  name: Str,
+  writer: Role,
+  readers: [Role],
+  item_bytes: Positive,
+  size: Positive = 64,
+) -> Channel<T> fails LayoutError | NoReaders uses tasks {
+  claim succeeds
+    == (@roles.has(writer)
+      and readers.size > 0
+      and (every at, role in readers { @roles.has(role) and not readers[..at].has(role) })
+      and (old @links).all(link => link.name != name)
+      and total_bytes(old @links) + size * item_bytes <= @memory_cap)
+  claim @memory_cap == old @memory_cap and identical(@roles, old @roles)
+  claim if fails { identical(self, old self) } else { @has_added(old self, result) }
+  claim if succeeds and @links.last() is some(link) {
+    @roles.get(link.writer) == writer
+      and link.readers.size == readers.size
+      and (every at, role in readers { @roles.get(link.readers[at]) == role })
+      and link.name == name
+      and link.item_bytes == item_bytes
+      and link.size == size
+  }
+
+  if @channel_names.has(name) { fail LayoutError.duplicate_channel(name) }
+  if readers.is_empty() { fail NoReaders { channel: name } }
+
+  var added = Link { name, writer: @number_of(writer), readers: [], item_bytes, size }
+  for seat, reader in readers {
+    if readers[..seat].has(reader) { fail LayoutError.duplicate_stage("{reader}") }
+    added.readers.push(@number_of(reader))
+  }
+
+  @add_link<T>(added)
+}
+
+fn Network.add_link<Role: Equal + Shown + Copy + Owned, T>(
+  edit self,
+  take added: Link,
+) -> Channel<T> fails LayoutError {
+  proved require not @channel_names.has(added.name)
+
   @free_bytes = bytes_left([added], @free_bytes) else fail :over_memory_cap(@memory_cap)
   id = ChannelId { key: Notify.new() }
-  @links.push(added)
   @channel_ids.push(id)
-  @channel_names.add(name)
+  @channel_names.add(added.name)
+  @links.push(added)
   Channel { number: @links.size - 1, id }
 }
 
 fn Network.number_of(self, role: Role) -> Size fails LayoutError {
   @roles.find(role) else fail :unknown_stage("{role}")
+}
+
+// This network has the channels that `before` had, and then this one.
+spec fn Network.has_added<Role: Equal + Shown + Copy + Owned, T>(
+  self,
+  before: Network<Role>,
+  channel: Channel<T>,
+) -> Bool {
+  channel.number == before.links.size
+    and @links.size == channel.number + 1
+    and @links[..channel.number] == before.links
+    and @channel_ids == before.channel_ids + [channel.id]
 }

@@ -58,6 +58,22 @@ test "only a channel's writer can write to it, and only its reader can read it" 
   }
 }
 
+test "a stage that isn't among a channel's several readers can't read it" {
+  caller = each(Role.all)
+  call = each(Call.read, Call.read_many)
+  var network = Network.new(Role.all, memory_cap: 8000)
+  numbers = network.connect_many<Int>("numbers", :source, [:sink, :bystander], 8)
+  message = panic_of(() => with Buffers = network.buffers<Int>() {
+    run_one_call(network, caller, call, numbers)
+  })
+
+  if caller is :source {
+    expect message == "a stage used an end of a channel that isn't its own"
+  } else {
+    expect message is none
+  }
+}
+
 test "a channel of another network is refused, even if the two were declared alike" {
   call = each(Call.all)
   var network = Network.new(Role.all, 8000), other = Network.new(Role.all, 8000)

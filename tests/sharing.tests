@@ -1,0 +1,306 @@
+// A channel with several readers.
+import kahn { Buffers, Channel, LayoutError, Network, NoReaders, Outcome, Positive, Stage, Stopped }
+import tasks
+
+type Role = sensor | a | b | c | stranger
+
+// `samples` goes from the sensor to several readers.
+data Rig { network: Network<Role>, samples: Channel<Int> }
+
+data Broken {}
+
+locked port Reports = ReportList { add, all }
+type ReportList { reports: List<Text> = [] }
+fn ReportList.add(edit self, take report: Text) { @reports.push(report) }
+fn ReportList.all(self) -> List<Text> { @reports }
+
+with Reports = ReportList {}, Buffers = buffers_for_any_rig()
+
+// A `with` in `Rig.run` wouldn't reach the closures that it's given.
+fn buffers_for_any_rig() -> List<kahn.Buffer<Int>> {
+  var rig = Rig([:a])
+  for n in 0..3 { _ = rig.connect("{n}", :sensor, :a) }
+  rig.network.buffers<Int>()
+}
+
+fn new_network(memory_cap: Size) -> Network<Role> {
+  Network.new([Role.sensor, :a, :b, :c], memory_cap)
+}
+
+fn Rig.new(readers: [Role], memory_cap: Size = 1_048_576, size: Positive = 1) -> Rig {
+  var network = new_network(memory_cap)
+  samples = network.connect_many<Int>("samples", :sensor, readers, item_bytes: 8, size)
+  Rig { network, samples }
+}
+
+fn Rig.connect(edit self, name: Str, writer: Role, reader: Role) -> Channel<Int> {
+  @network.connect<Int>(name, writer, reader, item_bytes: 8, size: 1)
+}
+
+// Runs the stages in many orders, and lets the others go on after any trouble.
+fn Rig.run<E: Copy>(
+  self,
+  work: concurrent fn(Role, edit Stage) fails E | Stopped,
+) -> Outcome<Role, ()> {
+  simulate(() => @network.run(trouble => Reports.add("{trouble}"), work))
+}
+
+fn expect_only_samples_at(expected: Positive) {
+  for name, size in kahn.current_sizes() {
+    expect size == if name == "samples" { expected } else { 1 }
+  }
+}
+
+fn ramp(count: Size) -> List<Int> { List.filled_by(count, n => n) }
+
+// Reads the samples from `first` up to `end` one by one.
+fn Rig.read_each(self, edit stage: Stage, first: Int, end: Int) {
+  for n in first..end {
+    // Inside the `expect`, a stop would fail the test.
+    sample = stage.read(@samples)
+    expect sample == n
+  }
+}
+
+fn Rig.read_to_end(self, edit stage: Stage, count: Size) {
+  expect stage.read_many(@samples, count) == ramp(count)
+  expect stage.read(@samples) is none
+}
+
+fn send_revolution(rig: Rig, counts: [Channel<Int>], length: Size) -> Outcome<Role, ()> {
+  rig.run((role, edit stage) => if role is :sensor {
+    stage.write_all(rig.samples, ramp(length))
+    for count in counts { stage.write(count, length) }
+  } else if counts.get(Int(role) - 1) is some(count) {
+    expect stage.read(count) == length
+    rig.read_to_end(edit stage, length)
+  })
+}
+
+test "three readers share one copy of a revolution, and a rerun grows nothing" {
+  var rig = Rig([:a, :b, :c], memory_cap: 1_600_024)
+  counts = [Role.a, :b, :c].map(role => rig.connect("count {role}", :sensor, role))
+  first = send_revolution(rig, counts, 200_000)
+  expect_only_samples_at(200_000)
+
+  rig.network.start_with(first.sizes)
+  second = send_revolution(rig, counts, 200_000)
+  expect second.sizes == first.sizes and Reports.all() == []
+}
+
+// Stage b can't start until a has read all 100 samples.
+fn run_b_after_a(memory_cap: Size, count_for_c: Size) -> Outcome<Role, ()> {
+  var rig = Rig([:a, :b, :c], memory_cap)
+  done = rig.connect("done", :a, :b)
+  rig.run((role, edit stage) => match role {
+    :sensor => stage.write_all(rig.samples, ramp(100))
+    :a => {
+      rig.read_each(edit stage, 0, 100)
+      stage.write(done, 0)
+    }
+    :b => {
+      _ = stage.read(done)
+      rig.read_to_end(edit stage, 100)
+    }
+    else => {
+      rig.read_each(edit stage, 0, count_for_c)
+      next = stage.read(rig.samples)
+      expect next is none
+    }
+  })
+}
+
+test "a reader that has read everything waits for the writer, though the channel is full" {
+  _ = run_b_after_a(1_048_576, count_for_c: 100)
+  expect Reports.all() == []
+  expect_only_samples_at(100)
+}
+
+test "a report may name a channel twice, and a reader outside the circle gets all that was written" {
+  outcome = run_b_after_a(408, count_for_c: 50)
+  expect Reports.all() == [
+    "the memory cap keeps samples from growing: "
+      + "sensor is writing samples, b is reading done, a is reading samples",
+  ]
+  for role in [Role.sensor, :a, :b] { expect outcome.result(role) fails :out_of_memory }
+  expect outcome.result(:c) fails :starved
+  expect_only_samples_at(50)
+}
+
+test "a channel grows for one reader, and then for another" {
+  var rig = Rig([:a, :b])
+  for_a = rig.connect("count a", :sensor, :a)
+  for_b = rig.connect("count b", :sensor, :b)
+  _ = rig.run((role, edit stage) => match role {
+    :sensor => {
+      for n in 0..10 { stage.write(rig.samples, n) }
+      stage.write(for_a, 10)
+      for n in 10..40 { stage.write(rig.samples, n) }
+      stage.write(for_b, 30)
+    }
+    :a => {
+      expect stage.read(for_a) == 10
+      rig.read_to_end(edit stage, 40)
+    }
+    :b => {
+      rig.read_each(edit stage, 0, 10)
+      expect stage.read(for_b) == 30
+      rig.read_each(edit stage, 10, 40)
+    }
+    else => {}
+  })
+
+  expect Reports.all() == []
+  expect_only_samples_at(30)
+}
+
+test "a channel grows once for two readers that need the same room" {
+  readers = each([Role.a, :b], [Role.b, :a])
+  var rig = Rig(readers)
+  counts = [Role.a, :b].map(role => rig.connect("count {role}", :sensor, role))
+  _ = send_revolution(rig, counts, 100)
+  expect Reports.all() == []
+  expect_only_samples_at(100)
+}
+
+type AfterPause = ends | reads | breaks
+
+test "a circle closes when the reader that the writer waited for ends, reads or fails" {
+  next = each(AfterPause.all)
+  var rig = Rig([:a, :b])
+  count = rig.connect("count", :sensor, :b)
+  _ = rig.run((role, edit stage) => match role {
+    :sensor => {
+      stage.write_all(rig.samples, ramp(10))
+      stage.write(count, 10)
+    }
+    :a => {
+      expect tasks.sleep(1h) == :woke
+      expect_only_samples_at(1)
+      if next is :reads { rig.read_each(edit stage, 0, 10) }
+      if next is :breaks { fail Broken {} }
+    }
+    :b => {
+      expect stage.read(count) == 10
+      rig.read_to_end(edit stage, 10)
+    }
+    else => {}
+  }) catch Broken(_) {
+    expect next is :breaks
+  }
+
+  expect Reports.all() == if next is :breaks { ["stage a failed"] } else { [] }
+  expect_only_samples_at(10)
+}
+
+test "readers that are deadlocked hold nothing back from the others" {
+  var rig = Rig([:a, :b, :c])
+  there = rig.connect("there", :a, :b)
+  back = rig.connect("back", :b, :a)
+  _ = rig.run((role, edit stage) => match role {
+    :sensor => stage.write_all(rig.samples, ramp(1000))
+    :a => _ = stage.read(back)
+    :b => _ = stage.read(there)
+    else => rig.read_to_end(edit stage, 1000)
+  })
+
+  expect Reports.all() == ["deadlock: a is reading back, b is reading there"]
+  expect_only_samples_at(1)
+}
+
+test "a reader is starved only when it has itself read all that was written" {
+  rig = Rig([:a, :b], size: 8)
+  expect rig.run((role, edit stage) => match role {
+    :sensor => {
+      stage.write_all(rig.samples, ramp(5))
+      fail Broken {}
+    }
+    :a => expect stage.read_many(rig.samples, 5) == ramp(5)
+    :b => {
+      rig.read_each(edit stage, 0, 5)
+      expect stage.read(rig.samples) fails :starved
+    }
+    else => {}
+  }) fails Broken {}
+
+  expect Reports.all() == ["stage sensor failed"]
+  expect_only_samples_at(8)
+}
+
+test "a writer can be among its channel's readers, and refused lists use up nothing" {
+  var network = new_network(memory_cap: each(80, 1_048_576))
+  expect network.connect_many<Int>("samples", :sensor, [], 8, 1) fails NoReaders {
+    channel: "samples",
+  }
+
+  expect network.connect_many<Int>(
+    "samples",
+    :sensor,
+    [:a, :a],
+    8,
+    1,
+  ) fails LayoutError.duplicate_stage("a")
+  expect network.connect_many<Int>(
+    "samples",
+    :sensor,
+    [:a, :stranger],
+    8,
+    1,
+  ) fails LayoutError.unknown_stage("stranger")
+
+  samples = network.connect_many<Int>("samples", :sensor, [:a, :sensor], 8, 1)
+  rig = Rig { network, samples }
+  _ = rig.run((role, edit stage) => match role {
+    :sensor => {
+      stage.write_all(samples, ramp(10))
+      expect stage.read_many(samples, 10) == ramp(10)
+    }
+    :a => rig.read_to_end(edit stage, 10)
+    else => {}
+  })
+
+  expect Reports.all() == []
+  expect_only_samples_at(10)
+}
+
+test "a circle is broken at once, though an earlier reader made room without the monitor's knowing" {
+  a_delay = each(1h, 3h)
+  var rig = Rig([:a, :b])
+  count = rig.connect("count", :sensor, :b)
+  _ = rig.run((role, edit stage) => match role {
+    :sensor => {
+      stage.write(rig.samples, 0)
+      expect tasks.sleep(2h) == :woke
+      stage.write(rig.samples, 1)
+      stage.write(count, 2)
+    }
+    // It reads before the sensor blocks or after, and never blocks itself.
+    :a => {
+      expect tasks.sleep(a_delay) == :woke
+      rig.read_each(edit stage, 0, 1)
+      expect tasks.sleep(5h) == :woke
+      expect_only_samples_at(2)
+    }
+    :b => {
+      expect stage.read(count) == 2
+      rig.read_to_end(edit stage, 2)
+    }
+    else => {}
+  })
+}
+
+test "buffers serve every reader of a run, whoever left or waited in the one before" {
+  with Buffers = Rig([:a]).network.buffers<Int>() {
+    for count in [3, 1, 2, 3] {
+      rig = Rig([Role.c, :b, :a].last_items(count))
+      _ = rig.network.run(
+        trouble => fail trouble,
+        (role, edit stage) => match role {
+          :sensor => stage.write_all(rig.samples, ramp(5))
+          :a => rig.read_to_end(edit stage, 5)
+          else => {}
+        },
+      )
+    }
+  }
+}
