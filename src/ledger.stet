@@ -47,10 +47,13 @@ pub type Ledger {
   pub readonly links: List<Link>,
   pub readonly stages: List<Status>,
   pub readonly written: List<Int>,
-  // By channel, and then by seat.
+  // These two go by channel, and then by seat.
   pub readonly taken: List<List<Int>>,
-} where written.size == links.size and taken.size == links.size
-  claim every channel, link in @links { @taken[channel].size == link.readers.size }
+  pub readonly room_added: List<List<Int>>,
+} where written.size == links.size and taken.size == links.size and room_added.size == links.size
+  claim every channel, link in @links {
+    @taken[channel].size == link.readers.size and @room_added[channel].size == link.readers.size
+  }
   claim total_bytes(@links) <= @memory_cap
   claim @free_bytes == @memory_cap - total_bytes(@links)
   claim every stage, status in @stages {
@@ -62,7 +65,7 @@ pub type Ledger {
 
   // The cap never moves, only `block` changes a channel, and a stage that's stopped stays stopped.
   claim every method { @memory_cap == old @memory_cap }
-  claim every method except [block] { @links == old @links }
+  claim every method except [block] { @links == old @links and @room_added == old @room_added }
   claim every method {
     @stages.size == old @stages.size and every stage, status in old @stages {
       if status is :stopped(_) { @stages[stage] == status }
@@ -77,13 +80,19 @@ pub fn Ledger.new(stage_count: Size, links: [Link], memory_cap: Size) -> Ledger 
     result.written[channel] == 0 and every count in result.taken[channel] { count == 0 }
   }
 
+  claim every counts in result.room_added {
+    every count in counts { count == 0 }
+  }
+
+  zeros = links.map(link => List.filled(link.readers.size, 0))
   Ledger {
     memory_cap,
     free_bytes: bytes_left(links, memory_cap) else panic("the channels fit in the cap"),
     links: copy links,
     stages: List.filled(stage_count, Status.running),
     written: List.filled(links.size, 0),
-    taken: links.map(link => List.filled(link.readers.size, 0)),
+    taken: zeros,
+    room_added: zeros,
   }
 }
 
@@ -218,6 +227,13 @@ pub fn Ledger.block(edit self, wait: Wait) -> Resolution {
       and @links[grown].size <= 2 * (old @links)[grown].size
   }
 
+  // All of that room counts for the reader that the writer was waiting for, and none for any other.
+  claim if result is :grew(grown) {
+    (old self).counts_room(wait, grown, @links[grown].size, @room_added)
+  } else {
+    @room_added == old @room_added
+  }
+
   claim @written == old @written and @taken == old @taken
 
   stage = wait.waiter(@links)
@@ -230,47 +246,49 @@ pub fn Ledger.block(edit self, wait: Wait) -> Resolution {
   circle = circle_from(awaited, stage) else return :no_circle
   waits = circle.map(member => @stages[member].wait() else panic("a circle's stages are blocked"))
   prove (old self).closes_circle(wait, waits)
-  (smallest, _) = smallest_full(waits, @links) else {
+  (smallest, _, _) = smallest_full(waits, @links) else {
     for member in circle { @stages[member] = :stopped(:deadlocked) }
     return :deadlock(waits)
   }
 
-  (channel, pending) = smallest_full(waits, @links, max_item_bytes: @free_bytes) else {
+  (channel, seat, pending) = smallest_full(waits, @links, max_item_bytes: @free_bytes) else {
     for member in circle { @stages[member] = :stopped(:out_of_memory) }
     return :out_of_memory(waits, smallest)
   }
 
   step = growth_step(@links[channel], pending, @free_bytes)
   @links[channel].size += step
+  @room_added[channel][seat] += step
   @free_bytes -= step * @links[channel].item_bytes
   @stages[@links[channel].writer] = :running
   :grew(channel)
 }
 
-// Returns the channel with the fewest bytes that one of these waits for room in, and how many items
-// are pending there. A tie goes by the channels' numbers, since the waits' order depends on timing.
-// It passes over any channel whose items are larger than `max_item_bytes`.
+// Returns the channel with the fewest bytes that one of these waits for room in, with that wait's
+// seat and pending items. A tie goes by the channels' numbers, since the waits' order depends on
+// timing. It passes over any channel whose items are larger than `max_item_bytes`.
 fn smallest_full(
   waits: [Wait],
   links: [Link],
   max_item_bytes: Int = Int.max_value(),
-) -> (Size, Positive)? {
+) -> (Size, Size, Positive)? {
   proved require every each in waits { each.channel() < links.size }
   claim match result {
-    some((found, _)) => is_smallest_full(found, waits, links, max_item_bytes)
+    some((found, reader, left)) => is_smallest_full(found, waits, links, max_item_bytes)
+      and waits.has(:for_room(found, reader, left))
     none => none_can_grow(waits, links, max_item_bytes)
   }
 
-  var smallest: (Size, Positive)? = none
+  var smallest: (Size, Size, Positive)? = none
   for wait in waits {
-    :for_room(channel, _, pending) = wait else continue
+    :for_room(channel, seat, pending) = wait else continue
     if links[channel].item_bytes > max_item_bytes { continue }
-    if smallest is some((best, _))
+    if smallest is some((best, _, _))
         and (links[best].bytes(), best) < (links[channel].bytes(), channel) {
       continue
     }
 
-    smallest = (channel, pending)
+    smallest = (channel, seat, pending)
   }
 
   smallest

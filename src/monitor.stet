@@ -20,6 +20,7 @@ pub port Monitor {
   internal has_news() readonly -> Bool
   internal next_trouble() -> Trouble?
   internal sizes() readonly -> Sizes
+  internal room_added() readonly -> RoomAdded
 }
 
 // How many items a stage has written to one of its outputs in all, or taken from one of its inputs.
@@ -106,6 +107,18 @@ MonitorState is Monitor {
   fn next_trouble(edit self) -> Trouble? { @troubles.pop_front() }
 
   fn sizes(self) -> Sizes { Map.of(@ledger.links, link => (link.name, link.size)) }
+
+  fn room_added(self) -> RoomAdded {
+    var added: RoomAdded = Map()
+    for channel, link in @ledger.links {
+      added[link.name] = List.filled_by(link.readers.size, seat => Need {
+        reader: @stage_names[link.readers[seat]],
+        items: @ledger.room_added[channel][seat],
+      })
+    }
+
+    added
+  }
 }
 
 fn MonitorState.is_over(self) -> Bool {

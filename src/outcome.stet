@@ -4,6 +4,7 @@ part of kahn
 pub type Outcome<Role: Equal + Shown + Owned, R: Copy + Owned> {
   // The size that each channel had at the end.
   pub readonly sizes: Sizes,
+  pub readonly room_added: RoomAdded,
   roles: List<Role>,
   endings: List<Ending<R>>,
 }

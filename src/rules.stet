@@ -38,6 +38,21 @@ spec fn Ledger.status_after(self, newest: Wait, resolution: Resolution, stage: I
   }
 }
 
+// `after` is what `room_added` has to be, once the wait `newest` has made a channel grow to `size`.
+spec fn Ledger.counts_room(
+  self,
+  newest: Wait,
+  channel: Size,
+  size: Int,
+  after: [List<Int>],
+) -> Bool {
+  link = @links[channel]
+  @status_after(newest, :no_circle, link.writer) is :blocked(:for_room(output, seat, _))
+    and output == channel
+    and @room_added[channel].get(seat) is some(so_far)
+    and has_one_seat_changed(@room_added, after, channel, seat, so_far + size - link.size)
+}
+
 spec fn holds_up(waits: [Wait], stage: Int, links: [Link]) -> Bool {
   any wait in waits { wait.is_on(links) and wait.waiter(links) == stage }
 }

@@ -52,7 +52,7 @@ pub fn Network.run<Role: Equal + Shown + Copy + Owned, R: Copy + Owned, E: Copy>
     }
   })
 
-  Outcome { sizes: Monitor.sizes(), roles: @roles, endings }
+  Outcome { sizes: Monitor.sizes(), room_added: Monitor.room_added(), roles: @roles, endings }
 }
 
 // `work` may return none only if its stage has been stopped.

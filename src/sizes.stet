@@ -1,4 +1,4 @@
-// Carrying the channels' sizes from one run to the next.
+// Carrying the channels' sizes from one run to the next, and saying who needed them.
 part of kahn
 
 // How many items each channel has room for, by its name. Any format can save this, such as JSON.
@@ -27,3 +27,13 @@ pub fn Network.start_with(edit self, sizes: Sizes) fails LayoutError {
 
 // Returns the sizes in the latest run, even if that's still going, failed or was canceled.
 pub fn current_sizes() -> Sizes uses Monitor { Monitor.sizes() }
+
+// Who needed the room in each channel, by its name. It has every reader, in the order of the
+// channel's list, and their items add up to the channel's growth in the run.
+pub type RoomAdded = Map<Text, List<Need>>
+
+// How many items of room were added to a channel while its writer was waiting for this reader.
+pub data Need { reader: Text, items: Size }
+
+// Returns the room added in the latest run, even if that's still going, failed or was canceled.
+pub fn current_room_added() -> RoomAdded uses Monitor { Monitor.room_added() }

@@ -41,12 +41,14 @@ test "the channel responsible grows to just what's needed, under a cap with no b
   plan = CountLast(88)
   outcome = simulate(() => plan.run())
   expect outcome.result(:sink) == 55 and outcome.sizes == sizes(10, 1)
+  expect outcome.room_added["items"] == [kahn.Need { reader: "sink", items: 9 }]
 }
 
 test "a cap that's one byte short is reported as that, and not as a deadlock" {
   plan = CountLast(87)
   expect simulate(() => plan.run()) fails kahn.Trouble.out_of_memory(_, "items")
   expect kahn.current_sizes() == sizes(9, 1)
+  expect kahn.current_room_added()["items"] == [kahn.Need { reader: "sink", items: 8 }]
 }
 
 test "a slow reader makes nothing grow" {

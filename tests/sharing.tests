@@ -45,9 +45,16 @@ fn Rig.run<E: Copy>(
   simulate(() => @network.run(trouble => Reports.add("{trouble}"), work))
 }
 
-fn expect_only_samples_at(expected: Positive) {
+// Checks that only `samples` has grown. `needs` has each of its readers, and the room added for it.
+fn expect_growth(final_size: Positive, needs: Str) {
+  added = kahn.current_room_added()
+  expect added["samples"].map(need => "{need.reader} {need.items}").join(", ") == needs
   for name, size in kahn.current_sizes() {
-    expect size == if name == "samples" { expected } else { 1 }
+    if name == "samples" {
+      expect size == final_size
+    } else {
+      expect size == 1 and added[name].map(need => need.items) == [0]
+    }
   }
 }
 
@@ -81,11 +88,14 @@ test "three readers share one copy of a revolution, and a rerun grows nothing" {
   var rig = Rig([:a, :b, :c], memory_cap: 1_600_024)
   counts = [Role.a, :b, :c].map(role => rig.connect("count {role}", :sensor, role))
   first = send_revolution(rig, counts, 200_000)
-  expect_only_samples_at(200_000)
+  expect_growth(200_000, "a 199999, b 0, c 0")
 
   rig.network.start_with(first.sizes)
   second = send_revolution(rig, counts, 200_000)
   expect second.sizes == first.sizes and Reports.all() == []
+  expect_growth(200_000, "a 0, b 0, c 0")
+  expect second.room_added == kahn.current_room_added()
+  expect first.room_added["samples"][0] == kahn.Need { reader: "a", items: 199_999 }
 }
 
 // Stage b can't start until a has read all 100 samples.
@@ -113,7 +123,7 @@ fn run_b_after_a(memory_cap: Size, count_for_c: Size) -> Outcome<Role, ()> {
 test "a reader that has read everything waits for the writer, though the channel is full" {
   _ = run_b_after_a(1_048_576, count_for_c: 100)
   expect Reports.all() == []
-  expect_only_samples_at(100)
+  expect_growth(100, "a 0, b 99, c 0")
 }
 
 test "a report may name a channel twice, and a reader outside the circle gets all that was written" {
@@ -124,7 +134,7 @@ test "a report may name a channel twice, and a reader outside the circle gets al
   ]
   for role in [Role.sensor, :a, :b] { expect outcome.result(role) fails :out_of_memory }
   expect outcome.result(:c) fails :starved
-  expect_only_samples_at(50)
+  expect_growth(50, "a 0, b 49, c 0")
 }
 
 test "a channel grows for one reader, and then for another" {
@@ -151,16 +161,16 @@ test "a channel grows for one reader, and then for another" {
   })
 
   expect Reports.all() == []
-  expect_only_samples_at(30)
+  expect_growth(30, "a 9, b 20")
 }
 
-test "a channel grows once for two readers that need the same room" {
+test "room that two readers need counts for the first in the list" {
   readers = each([Role.a, :b], [Role.b, :a])
   var rig = Rig(readers)
   counts = [Role.a, :b].map(role => rig.connect("count {role}", :sensor, role))
   _ = send_revolution(rig, counts, 100)
   expect Reports.all() == []
-  expect_only_samples_at(100)
+  expect_growth(100, "{readers[0]} 99, {readers[1]} 0")
 }
 
 type AfterPause = ends | reads | breaks
@@ -176,7 +186,7 @@ test "a circle closes when the reader that the writer waited for ends, reads or 
     }
     :a => {
       expect tasks.sleep(1h) == :woke
-      expect_only_samples_at(1)
+      expect_growth(1, "a 0, b 0")
       if next is :reads { rig.read_each(edit stage, 0, 10) }
       if next is :breaks { fail Broken {} }
     }
@@ -190,7 +200,7 @@ test "a circle closes when the reader that the writer waited for ends, reads or 
   }
 
   expect Reports.all() == if next is :breaks { ["stage a failed"] } else { [] }
-  expect_only_samples_at(10)
+  expect_growth(10, "a 0, b 9")
 }
 
 test "readers that are deadlocked hold nothing back from the others" {
@@ -205,7 +215,7 @@ test "readers that are deadlocked hold nothing back from the others" {
   })
 
   expect Reports.all() == ["deadlock: a is reading back, b is reading there"]
-  expect_only_samples_at(1)
+  expect_growth(1, "a 0, b 0, c 0")
 }
 
 test "a reader is starved only when it has itself read all that was written" {
@@ -224,7 +234,7 @@ test "a reader is starved only when it has itself read all that was written" {
   }) fails Broken {}
 
   expect Reports.all() == ["stage sensor failed"]
-  expect_only_samples_at(8)
+  expect_growth(8, "a 0, b 0")
 }
 
 test "a writer can be among its channel's readers, and refused lists use up nothing" {
@@ -260,7 +270,7 @@ test "a writer can be among its channel's readers, and refused lists use up noth
   })
 
   expect Reports.all() == []
-  expect_only_samples_at(10)
+  expect_growth(10, "a 0, sensor 9")
 }
 
 test "a circle is broken at once, though an earlier reader made room without the monitor's knowing" {
@@ -279,7 +289,7 @@ test "a circle is broken at once, though an earlier reader made room without the
       expect tasks.sleep(a_delay) == :woke
       rig.read_each(edit stage, 0, 1)
       expect tasks.sleep(5h) == :woke
-      expect_only_samples_at(2)
+      expect_growth(2, "a 0, b 1")
     }
     :b => {
       expect stage.read(count) == 2
