@@ -110,40 +110,43 @@ test "a stage that has moved on from a wait isn't taken to be in a circle" {
   expect Monitor.ask(:for_items(1, 0), ping).answer == :sleep
 }
 
-// What a stage is really doing, which the monitor only hears of late. A stage that `has_missed` has
-// found its channel empty or full, and is about to ask the monitor.
-data Actor { tallies: List<Tally> = [], goal: Size? = none, has_missed: Bool = false }
-data World { actors: List<Actor>, channels: List<Link>, held: List<Int> }
+// What a stage is really doing, which the monitor only hears of late. A stage that has `missed` has
+// found its channel empty or full, and is about to ask the monitor about that wait.
+data Actor { tallies: List<Tally> = [], goal: Size? = none, missed: Wait? = none }
+data World { actors: List<Actor>, channels: List<Link>, unread: List<List<Int>> }
 
-fn World.new(edit rng: random.Rng) -> World {
-  var world = World { actors: List.filled(3, Actor {}), channels: [], held: List.filled(5, 0) }
+fn World.new(edit rng: random.Rng, max_readers: Size) -> World {
+  var world = World { actors: List.filled(3, Actor {}), channels: [], unread: [] }
   for channel in 0..5 {
-    link = Link {
-      name: "{channel}",
-      writer: channel % 3,
-      readers: [(channel + 1 + rng.below(2)) % 3],
-      item_bytes: 1,
-      size: 1,
-    }
+    var readers: List<Size> = [(channel + 1) % 3, (channel + 2) % 3]
+    rng.shuffle(edit readers)
+    readers.truncate(1 + rng.below(max_readers))
+    link = Link { name: "{channel}", writer: channel % 3, readers, item_bytes: 1, size: 1 }
 
     world.actors[link.writer].tallies.push(Tally { channel, action: :writing })
-    world.actors[link.readers[0]].tallies.push(Tally { channel, action: :reading })
+    for seat, reader in link.readers {
+      world.actors[reader].tallies.push(Tally { channel, action: :reading, seat })
+    }
+
+    world.unread.push(List.filled(link.readers.size, 0))
     world.channels.push(link)
   }
 
   world
 }
 
-// The stage that this one really can't go on without.
-fn World.blocker(self, stage: Size) -> Size? {
-  tally = @actors[stage].tallies[try @actors[stage].goal]
-  link = @channels[tally.channel]
-  match tally.action {
-    :reading if @held[tally.channel] == 0 => link.writer
-    :writing if @held[tally.channel] == link.size => link.readers[0]
-    else => none
+// What this stage really has to wait for.
+fn World.wait(self, stage: Size) -> Wait? {
+  Tally { channel, action, seat, .. } = @actors[stage].tallies[try @actors[stage].goal]
+  match action {
+    :reading if @unread[channel][seat] > 0 => none
+    :reading => Wait.for_items(channel, seat)
+    :writing => Wait.for_room(channel, try @unread[channel].find(@channels[channel].size), 1)
   }
 }
+
+// The stage that this one really can't go on without.
+fn World.blocker(self, stage: Size) -> Size? { (try @wait(stage)).peer(@channels) }
 
 fn World.is_in_circle(self, start: Size) -> Bool {
   var stage = start
@@ -167,18 +170,21 @@ fn World.step(edit self, stage: Size, edit rng: random.Rng) -> Bool {
     return true
   }
 
-  Tally { channel, action, .. } = @actors[stage].tallies[goal]
-  if replace(edit @actors[stage].has_missed, false) {
-    wait: Wait = if action is :reading { :for_items(channel, 0) } else { :for_room(channel, 0, 1) }
+  Tally { channel, action, seat, .. } = @actors[stage].tallies[goal]
+  if @actors[stage].missed.take() is some(wait) {
     reply = Monitor.ask(wait, @actors[stage].tallies)
     expect reply.stages_to_wake.all(woken => @is_in_circle(woken))
     for number, size in Monitor.sizes().values() { @channels[number].size = size }
     return reply.answer is not :stop(_)
   }
 
-  @actors[stage].has_missed = @blocker(stage) is not none
-  if not @actors[stage].has_missed {
-    @held[channel] += if action is :reading { -1 } else { 1 }
+  @actors[stage].missed = @wait(stage)
+  if @actors[stage].missed is none {
+    match action {
+      :reading => @unread[channel][seat] -= 1
+      :writing => for edit count in @unread[channel] { count += 1 }
+    }
+
     @actors[stage].tallies[goal].total += 1
     @actors[stage].goal = none
   }
@@ -187,7 +193,7 @@ fn World.step(edit self, stage: Size, edit rng: random.Rng) -> Bool {
 }
 
 test "the monitor acts only on circles that are real, however late its news is" {
-  var rng = random.new(each(0..300)), world = World(edit rng)
+  var rng = random.new(each(0..300)), world = World(edit rng, max_readers: each(1, 2))
   Monitor.begin(Ledger.new(3, world.channels, 10_000), ["a", "b", "c"])
   var stage = 0
   for _ in 0..2000 {

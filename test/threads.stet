@@ -2,38 +2,39 @@
 // don't hold up a report.
 import kahn { Buffers, Channel, Network, Positive, Trouble }
 import random
-import ../tests/growth { modeled_sizes }
+import ../tests/growth { modeled_growth }
 import ../tests/plans { modeled_histories, random_plan }
 import ../tests/trials { run_trial }
 
 data Mismatch { what: Text }
 
-fn check_random_networks() {
+fn check_random_networks(max_readers: Size) {
   for seed in 0..5000 {
+    name = "seed {seed}, with up to {max_readers} readers"
     var rng = random.new(seed)
-    plan = random_plan(edit rng, 8, 200)
+    plan = random_plan(edit rng, 8, 200, max_readers)
     sizes = plan.pipes.map(_ => Positive(1 + rng.below(8)))
     trial = run_trial(plan, sizes)
     if trial.histories != modeled_histories(plan) {
-      fail Mismatch { what: "the output for seed {seed}" }
+      fail Mismatch { what: "the output for {name}" }
     }
 
-    if trial.sizes != modeled_sizes(plan, sizes) {
-      fail Mismatch { what: "the sizes for seed {seed}" }
+    if trial.growth() != modeled_growth(plan, sizes) {
+      fail Mismatch { what: "the sizes for {name}" }
     }
 
-    if run_trial(plan, trial.sizes) != trial {
-      fail Mismatch { what: "a run from the saved sizes of seed {seed}" }
+    if run_trial(plan, trial.sizes) != trial.as_rerun() {
+      fail Mismatch { what: "a run from the saved sizes of {name}" }
     }
 
     if run_trial(plan, sizes, plan.bytes(trial.sizes)) != trial {
-      fail Mismatch { what: "a rerun of seed {seed}" }
+      fail Mismatch { what: "a rerun of {name}" }
     }
 
     cap = plan.bytes(sizes) + rng.below(32)
     capped = run_trial(plan, sizes, cap)
-    if modeled_sizes(plan, sizes, cap) is some(expected) and capped.sizes != expected {
-      fail Mismatch { what: "the sizes under a small cap for seed {seed}" }
+    if modeled_growth(plan, sizes, cap) is some(expected) and capped.growth() != expected {
+      fail Mismatch { what: "the sizes under a small cap for {name}" }
     }
   }
 }
@@ -91,7 +92,7 @@ fn check_report_beside_endless_stream() {
 }
 
 fn main() {
-  check_random_networks()
+  for max_readers in [1, 5] { check_random_networks(max_readers) }
   check_largest_ring()
   check_report_beside_endless_stream()
 }

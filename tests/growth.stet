@@ -1,7 +1,7 @@
 // A plain model of how far the channels should grow. It uses none of the package's code: it has
 // one thread and exact counts, and looks for a circle only when no stage can move.
 import kahn { Positive }
-import ./plans { Plan, Step }
+import ./plans { Growth, Plan, Step }
 
 // A stage's `steps` are those that are left, and the first one's count is what's left of it.
 data Worker { steps: List<Step>, is_stopped: Bool = false }
@@ -10,25 +10,29 @@ data Model {
   plan: Plan,
   memory_cap: Size,
   workers: List<Worker>,
-  held: List<Int>,
   sizes: List<Positive>,
+  // These two go by channel, and then by stage.
+  unread: List<List<Int>>,
+  room_added: List<List<Int>>,
   has_had_rivals: Bool = false,
   has_met_cap: Bool = false,
 }
 
 // Returns none if the sizes may depend on timing. That takes a cap that holds a channel back, and
 // two circles at once, which then race for what's left of it.
-pub fn modeled_sizes(
+pub fn modeled_growth(
   plan: Plan,
   starting_sizes: [Positive],
   memory_cap: Size = Size.largest(),
-) -> List<Positive>? {
+) -> Growth? {
+  zeros = List.filled(plan.pipes.size, List.filled(plan.programs.size, 0))
   var model = Model {
     plan,
     memory_cap,
     workers: plan.programs.map(steps => Worker { steps }),
-    held: List.filled(plan.pipes.size, 0),
     sizes: copy starting_sizes,
+    unread: zeros,
+    room_added: zeros,
   }
 
   while model.workers.find_where(worker => not worker.has_left()) is some(first) {
@@ -40,10 +44,27 @@ pub fn modeled_sizes(
     if not has_moved { model.break_circle(first) }
   }
 
-  if model.has_had_rivals and model.has_met_cap { none } else { model.sizes }
+  if model.has_had_rivals and model.has_met_cap { return none }
+
+  room_added = List.filled_by(
+    plan.pipes.size,
+    channel => plan.pipes[channel].readers.map(reader => Size(model.room_added[channel][reader])),
+  )
+  Growth { sizes: model.sizes, room_added }
 }
 
 fn Worker.has_left(self) -> Bool { @is_stopped or @steps.is_empty() }
+
+fn Model.remaining_readers(self, channel: Size) -> List<Size> {
+  @plan.pipes[channel].readers.filter(reader => not @workers[reader].has_left())
+}
+
+// The first in the list, of the readers that keep a full channel so.
+fn Model.awaited_reader(self, channel: Size) -> Size {
+  readers = @remaining_readers(channel)
+  readers.first_where(reader => @unread[channel][reader] == @sizes[channel])
+    else panic("the channel is full")
+}
 
 // Does what it can of a stage's next step, and returns whether that was anything.
 fn Model.advance(edit self, stage: Size) -> Bool {
@@ -52,21 +73,26 @@ fn Model.advance(edit self, stage: Size) -> Bool {
   match @workers[stage].steps[0] {
     :crash => @workers[stage].is_stopped = true
     :send(channel, count) => {
-      moved = min(count, @sizes[channel] - @held[channel])
+      readers = @remaining_readers(channel)
+      var moved: Int = count
+      for reader in readers {
+        moved = min(moved, @sizes[channel] - @unread[channel][reader])
+      }
+
       if moved > 0 {
-        @held[channel] += moved
+        for reader in readers { @unread[channel][reader] += moved }
         @workers[stage].steps[0] = :send(channel, count - moved)
-      } else if count == 0 or @workers[@plan.pipes[channel].reader].has_left() {
+      } else if count == 0 {
         _ = @workers[stage].steps.remove(0)
       } else {
         return false
       }
     }
     :receive(channel, count) => {
-      moved = min(count, @held[channel])
+      moved = min(count, @unread[channel][stage])
       writer = @plan.pipes[channel].writer
       if moved > 0 {
-        @held[channel] -= moved
+        @unread[channel][stage] -= moved
         @workers[stage].steps[0] = :receive(channel, count - moved)
       } else if count == 0 or @workers[writer].steps.is_empty() {
         _ = @workers[stage].steps.remove(0)
@@ -87,7 +113,7 @@ fn Model.circle_from(self, start: Size) -> List<Size> {
   while not chain.has(stage) {
     chain.push(stage)
     stage = match @workers[stage].steps[0] {
-      :send(channel, _) => @plan.pipes[channel].reader
+      :send(channel, _) => @awaited_reader(channel)
       :receive(channel, _) => @plan.pipes[channel].writer
       :crash => panic("a stage can always crash")
     }
@@ -116,7 +142,11 @@ fn Model.break_circle(edit self, start: Size) {
   }
 
   match writes.min() {
-    some((_, channel, allowed)) => @sizes[channel] += allowed
+    some((_, channel, allowed)) => {
+      reader = @awaited_reader(channel)
+      @room_added[channel][reader] += allowed
+      @sizes[channel] += allowed
+    }
     none => for member in circle { @workers[member].is_stopped = true }
   }
 }

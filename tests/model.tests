@@ -1,13 +1,13 @@
 // Random networks, in many orders of their threads.
 import kahn { Positive, Trouble }
 import random
-import ./growth { modeled_sizes }
+import ./growth { modeled_growth }
 import ./plans { Pipe, Plan, modeled_histories, random_plan, random_ring }
 import ./trials { run_trial }
 
-fn plan_and_sizes(seed: u32) -> (Plan, List<Positive>) {
+fn plan_and_sizes(seed: u32, max_readers: Size) -> (Plan, List<Positive>) {
   var rng = random.new(seed)
-  plan = random_plan(edit rng, 4, 24)
+  plan = random_plan(edit rng, 4, 24, max_readers)
   sizes = plan.pipes.map(_ => Positive(1 + rng.below(4)))
   (plan, sizes)
 }
@@ -19,9 +19,10 @@ fn expect_true_report(trouble: Trouble, plan: Plan, final_sizes: [Positive]) {
   var written = List<(Int, Int)>()
   for at, blocked in circle {
     channel = blocked.channel.to_int() else panic("a channel is named by its number")
-    Pipe { writer, reader, item_bytes } = plan.pipes[channel]
-    (waiter, peer) = if blocked.action is :reading { (reader, writer) } else { (writer, reader) }
-    expect blocked.stage == "{waiter}" and circle[(at + 1) % circle.size].stage == "{peer}"
+    Pipe { writer, readers, item_bytes } = plan.pipes[channel]
+    next = circle[(at + 1) % circle.size]
+    (from, to) = if blocked.action is :reading { (next, blocked) } else { (blocked, next) }
+    expect from.stage == "{writer}" and readers.any(reader => to.stage == "{reader}")
     if blocked.action is :writing { written.push((final_sizes[channel] * item_bytes, channel)) }
   }
 
@@ -36,7 +37,7 @@ fn pipe_named(name: Str, plan: Plan) -> Pipe {
 }
 
 test "every stage sees what it would with unlimited channels" (seed: u32) {
-  (plan, sizes) = plan_and_sizes(seed)
+  (plan, sizes) = plan_and_sizes(seed, max_readers: each(1, 3))
   trial = simulate(() => run_trial(plan, sizes))
   expect trial.histories == modeled_histories(plan)
   for trouble in trial.troubles { expect_true_report(trouble, plan, trial.sizes) }
@@ -50,20 +51,20 @@ test "every stage sees what it would with unlimited channels" (seed: u32) {
 }
 
 test "the channels grow just as they would if the monitor knew everything at once" (seed: u32) {
-  (plan, sizes) = plan_and_sizes(seed)
-  expect simulate(() => run_trial(plan, sizes)).sizes == modeled_sizes(plan, sizes)
+  (plan, sizes) = plan_and_sizes(seed, max_readers: each(1, 3))
+  expect simulate(() => run_trial(plan, sizes)).growth() == modeled_growth(plan, sizes)
 }
 
 test "the sizes and reports don't depend on timing, and a cap of those sizes suffices" (seed: u32) {
-  (plan, sizes) = plan_and_sizes(seed)
+  (plan, sizes) = plan_and_sizes(seed, max_readers: each(1, 3))
   uncapped = run_trial(plan, sizes)
   expect simulate(() => run_trial(plan, sizes, plan.bytes(uncapped.sizes))) == uncapped
 }
 
 test "nothing grows in a run that starts with the last one's sizes" (seed: u32) {
-  (plan, sizes) = plan_and_sizes(seed)
+  (plan, sizes) = plan_and_sizes(seed, max_readers: each(1, 3))
   first = run_trial(plan, sizes)
-  expect simulate(() => run_trial(plan, first.sizes)) == first
+  expect simulate(() => run_trial(plan, first.sizes)) == first.as_rerun()
 }
 
 // The cap is kept to, running out of it is reported truly, and no stage reads anything wrong.
@@ -72,7 +73,7 @@ fn expect_true_to_cap(plan: Plan, sizes: [Positive], cap: Size) {
   expected = modeled_histories(plan)
   expect plan.bytes(trial.sizes) <= cap
   expect trial.histories == expected or trial.troubles.any(each => each is :out_of_memory(_, _))
-  if modeled_sizes(plan, sizes, cap) is some(modeled) { expect trial.sizes == modeled }
+  if modeled_growth(plan, sizes, cap) is some(modeled) { expect trial.growth() == modeled }
 
   for trouble in trial.troubles {
     expect_true_report(trouble, plan, trial.sizes)
@@ -91,7 +92,7 @@ fn expect_true_to_cap(plan: Plan, sizes: [Positive], cap: Size) {
 test "a cap that's too small is kept to and reported, and no stage reads anything wrong" (
   seed: u32,
 ) {
-  (plan, sizes) = plan_and_sizes(seed)
+  (plan, sizes) = plan_and_sizes(seed, max_readers: each(1, 3))
   expect_true_to_cap(plan, sizes, plan.bytes(sizes) + Int(seed % 4))
 }
 
@@ -103,21 +104,24 @@ test "a circle of writers is out of memory only if none of its channels can grow
 }
 
 test "the random networks have growth and every kind of ending" {
-  var endings = Set<Text>(), grown = 0
+  max_readers = each(1, 3)
+  var endings = Set<Text>(), grown = 0, grown_for_later = 0
   for seed in 0..40 {
-    (plan, sizes) = plan_and_sizes(u32(seed))
+    (plan, sizes) = plan_and_sizes(u32(seed), max_readers)
     trial = run_trial(plan, sizes)
     endings.extend(trial.histories.map(history => history.ending))
     grown += Int(trial.sizes != sizes)
+    grown_for_later += Int(trial.room_added.any(needs => needs[1..].any(items => items > 0)))
   }
 
   expect endings.keys().sorted() == ["deadlocked", "ended", "failed", "starved"]
   expect grown >= 20
+  expect max_readers == 1 or grown_for_later >= 10
 }
 
 test "a stage that fails just before it would close a circle starves the other" {
   plan = Plan {
-    pipes: [Pipe { writer: 0, reader: 1 }, Pipe { writer: 1, reader: 0 }],
+    pipes: [Pipe { writer: 0, readers: [1] }, Pipe { writer: 1, readers: [0] }],
     programs: [[:crash, :receive(1, 1)], [:receive(0, 1)]],
   }
 
@@ -129,9 +133,9 @@ test "a stage that fails just before it would close a circle starves the other" 
 test "a report follows the circle from its first stage, and blames its smallest full channel" {
   plan = Plan {
     pipes: [
-      Pipe { writer: 0, reader: 2 },
-      Pipe { writer: 2, reader: 1 },
-      Pipe { writer: 0, reader: 1 },
+      Pipe { writer: 0, readers: [2] },
+      Pipe { writer: 2, readers: [1] },
+      Pipe { writer: 0, readers: [1] },
     ],
     programs: [[:send(0, 9)], [:receive(2, 1)], [:send(1, 9)]],
   }

@@ -1,44 +1,61 @@
 // Random networks, and a plain model of what they should do. The model uses none of the
-// package's code: it has one thread, and channels without limits.
+// package's code: it has one thread, and a channel without limits for each reader.
 import kahn { Positive }
 import random
 
 pub type Step = send(channel: Size, count: Size) | receive(channel: Size, count: Size) | crash
-pub data Pipe { writer: Size, reader: Size, item_bytes: Positive = 1 }
+pub data Pipe { writer: Size, readers: List<Size>, item_bytes: Positive = 1 }
 pub data Plan { pipes: List<Pipe>, programs: List<List<Step>> }
 
 // What each of a stage's reads returned, and "ended" or else the name of what stopped it.
 pub data History { reads: List<List<u32>> = [], ending: Text = "" }
 
+// Each channel's final size, and the room that was added for each of its readers.
+pub data Growth { sizes: List<Positive>, room_added: List<List<Size>> }
+
 // Most reads are of items that an earlier step sends, so most circles come from lack of room.
-pub fn random_plan(edit rng: random.Rng, max_stages: Size, step_count: Size) -> Plan {
+pub fn random_plan(
+  edit rng: random.Rng,
+  max_stages: Size,
+  step_count: Size,
+  max_readers: Size,
+) -> Plan {
   stages = 1 + rng.below(max_stages)
   max_item_bytes = [1, 4, 16][rng.below(3)]
   pipes = List.filled_by(1 + rng.below(2 * stages), _ => Pipe {
     writer: rng.below(stages),
-    reader: rng.below(stages),
+    readers: random_readers(edit rng, stages, max_readers),
     item_bytes: 1 + rng.below(max_item_bytes),
   })
 
-  var programs = List.filled(stages, List<Step>()), unread = List.filled(pipes.size, 0)
+  var programs = List.filled(stages, List<Step>())
+  var unread = pipes.map(pipe => List.filled(pipe.readers.size, 0))
   for _ in 0..step_count {
     channel = rng.below(pipes.size)
     pipe = pipes[channel]
+    seat = rng.below(pipe.readers.size)
     is_greedy = rng.below(step_count) < 2
     if rng.below(6 * step_count) == 0 {
       programs[pipe.writer].push(:crash)
-    } else if is_greedy or (unread[channel] > 0 and rng.below(2) == 0) {
-      count = 1 + rng.below(if is_greedy { 20 } else { unread[channel] })
-      programs[pipe.reader].push(:receive(channel, count))
-      unread[channel] -= count
+    } else if is_greedy or (unread[channel][seat] > 0 and rng.below(1 + pipe.readers.size) > 0) {
+      count = 1 + rng.below(if is_greedy { 20 } else { unread[channel][seat] })
+      programs[pipe.readers[seat]].push(:receive(channel, count))
+      unread[channel][seat] -= count
     } else {
       count = 1 + rng.below(6)
       programs[pipe.writer].push(:send(channel, count))
-      unread[channel] += count
+      for edit each in unread[channel] { each += count }
     }
   }
 
   Plan { pipes, programs }
+}
+
+fn random_readers(edit rng: random.Rng, stages: Size, max_readers: Size) -> List<Size> {
+  var readers = List.filled_by(stages, stage => Size(stage))
+  rng.shuffle(edit readers)
+  readers.truncate(1 + rng.below(max_readers))
+  readers
 }
 
 // Each stage writes to the next before it reads, so they form a circle of full channels.
@@ -48,7 +65,7 @@ pub fn random_ring(edit rng: random.Rng) -> Plan {
   Plan {
     pipes: List.filled_by(stages, stage => Pipe {
       writer: stage,
-      reader: (stage + 1) % stages,
+      readers: [(stage + 1) % stages],
       item_bytes: 1 + rng.below(16),
     }),
     programs: List.filled_by(stages, stage => {
@@ -77,7 +94,8 @@ pub fn History.items_to_send(self, step: Size, count: Size) -> List<u32> {
 
 pub fn modeled_histories(plan: Plan) -> List<History> {
   var histories = List.filled(plan.programs.size, History {}), next = List.filled(histories.size, 0)
-  var queues = List.filled(plan.pipes.size, List<u32>()), has_moved = true
+  var queues = List.filled(plan.pipes.size, List.filled(histories.size, List<u32>()))
+  var has_moved = true
   while replace(edit has_moved, false) {
     for stage, program in plan.programs {
       if histories[stage].ending != "" { continue }
@@ -85,15 +103,16 @@ pub fn modeled_histories(plan: Plan) -> List<History> {
       match program.get(next[stage]) {
         none => histories[stage].ending = "ended"
         some(:crash) => histories[stage].ending = "failed"
-        some(:send(channel, count)) =>
-          queues[channel].extend(histories[stage].items_to_send(next[stage], count))
+        some(:send(channel, count)) => for reader in plan.pipes[channel].readers {
+          queues[channel][reader].extend(histories[stage].items_to_send(next[stage], count))
+        }
         some(:receive(channel, count)) => {
-          items = copy queues[channel].first_items(count)
+          items = copy queues[channel][stage].first_items(count)
           if items.size < count and histories[plan.pipes[channel].writer].ending != "ended" {
             continue
           }
 
-          queues[channel].remove_range(0, items.size)
+          queues[channel][stage].remove_range(0, items.size)
           histories[stage].reads.push(items)
         }
       }

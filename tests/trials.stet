@@ -1,12 +1,20 @@
 // Runs a random network through the package, and records all that its stages saw.
 import kahn { Buffers, Channel, Network, Positive, Stage, Stopped, Trouble }
-import ./plans { History, Pipe, Plan, Step }
+import ./plans { Growth, History, Pipe, Plan, Step }
 
 // `troubles` is sorted, since separate circles may close in any order.
 pub data Trial {
   histories: List<History>,
   troubles: List<Trouble> = [],
   sizes: List<Positive> = [],
+  room_added: List<List<Size>> = [],
+}
+
+pub fn Trial.growth(self) -> Growth { Growth { sizes: @sizes, room_added: @room_added } }
+
+// What a rerun from this one's sizes should give, which is the same but with no room added.
+pub fn Trial.as_rerun(self) -> Trial {
+  Trial { ..self, room_added: @room_added.map(needs => needs.map(_ => Size(0))) }
 }
 
 locked port Recorder = Trial { set_history, add_trouble, so_far }
@@ -26,8 +34,16 @@ pub fn run_trial(plan: Plan, sizes: [Positive], memory_cap: Size = Size.largest(
   var network = Network.new(List.filled_by(plan.programs.size, stage => stage), memory_cap)
   var channels = List<Channel<u32>>()
   for number, pipe in plan.pipes {
-    Pipe { writer, reader, item_bytes } = pipe
-    channels.push(network.connect<u32>("{number}", writer, reader, item_bytes, sizes[number]))
+    Pipe { writer, readers, item_bytes } = pipe
+
+    // A sole reader is declared in both ways, which have to behave alike.
+    channels.push(
+      if readers is [reader] and number % 2 == 0 {
+        network.connect<u32>("{number}", writer, reader, item_bytes, sizes[number])
+      } else {
+        network.connect_many<u32>("{number}", writer, readers, item_bytes, sizes[number])
+      }
+    )
   }
 
   blank = Trial { histories: List.filled(plan.programs.size, History {}) }
@@ -41,7 +57,8 @@ pub fn run_trial(plan: Plan, sizes: [Positive], memory_cap: Size = Size.largest(
       },
     ) catch Crashed(_) {}
 
-    Trial { ..Recorder.so_far(), sizes: kahn.current_sizes().values() }
+    room_added = kahn.current_room_added().map((_, needs) => needs.map(need => need.items))
+    Trial { ..Recorder.so_far(), sizes: kahn.current_sizes().values(), room_added }
   }
 }
 
