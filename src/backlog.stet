@@ -18,6 +18,9 @@ pub fn Backlog.new(seats: Size) -> Backlog<T> {
   Backlog { ring: Ring.new(), taken: List.filled(seats, some(Size(0))) }
 }
 
+// How many items it has memory for.
+pub fn Backlog.capacity(self) -> Size { @ring.capacity }
+
 // Adds as many of the items as fit in `size`, and returns that count. If some are left over, it
 // also returns the first seat whose reader keeps it full. With no readers, it drops them all.
 pub fn Backlog.offer(edit self, items: [T], size: Int) -> (Size, Size?) {

@@ -30,13 +30,14 @@ pub port Buffers<T: Copy> {
 // Tells one run from another. Nothing waits on it, but no two Notify keys are equal.
 internal type RunId { key: Notify }
 
-// How many items a buffer accepted, and which readers were waiting for that. If some didn't fit,
-// `awaited_seat` has the first reader that keeps it full. `is_first_use` says that nothing had used
-// this buffer before in the run.
+// How many items a buffer accepted, and which readers were waiting for that.
 internal type Put {
   count: Size,
   seats_to_wake: List<Size> = [],
+  // If some items didn't fit, this has the first reader that keeps the buffer full.
   awaited_seat: Size? = none,
+  has_taken_memory: Bool = false,
+  // Nothing had used this buffer before in the run.
   is_first_use: Bool = false,
 }
 
@@ -89,10 +90,12 @@ pub Buffer<T> is Buffers<T> {
     }
 
     is_first_use = @enter(channel, run, seats)
+    capacity = @items.capacity()
     (count, awaited_seat) = @items.offer(items, size)
     @awaited_seat = awaited_seat
     seats_to_wake = if count > 0 { replace(edit @waiting_seats, []) } else { List<Size>() }
-    Put { count, seats_to_wake, awaited_seat, is_first_use }
+    has_taken_memory = @items.capacity() > capacity
+    Put { count, seats_to_wake, awaited_seat, has_taken_memory, is_first_use }
   }
 
   fn take_many(

@@ -1,5 +1,5 @@
-// Shares the ledger between threads. A stage calls on it only to start a channel, to block or to
-// leave, so its lock is out of the way while items flow.
+// Shares the ledger between threads. A stage calls on it only to start a channel, to block, to
+// leave, or when a buffer has taken more memory. So its lock is out of the way while items flow.
 part of kahn
 
 // Watches over one run at a time. A program has no need of more, since only `main`'s own task can
@@ -15,6 +15,9 @@ pub port Monitor {
 
   // Records that a stage has ended or stopped, and returns the stages to wake.
   internal leave(stage: Size, stopped: Stopped?, tallies: [Tally]) -> List<Size>
+
+  // The seats of a channel's readers that have ended or been stopped.
+  internal departed(channel: Size) readonly -> List<Size>
 
   // Whether there's trouble to report, or else there will be no more.
   internal has_news() readonly -> Bool
@@ -100,6 +103,21 @@ MonitorState is Monitor {
     @ledger.leave(stage, stopped)
     if stopped == :failed { @troubles.push_back(:stage_failed(@stage_names[stage])) }
     @stages_waiting_for(stage)
+  }
+
+  fn departed(self, channel: Size) -> List<Size> {
+    claim every each: Size {
+      result.has(each)
+        == (@ledger.links[channel].readers.get(each) is some(stage)
+          and @ledger.stages.get(stage) is some(:ended | :stopped(_)))
+    }
+
+    var seats = List<Size>()
+    for seat, reader in @ledger.links[channel].readers {
+      if @ledger.stages[reader] is :ended | :stopped(_) { seats.push(seat) }
+    }
+
+    seats
   }
 
   fn has_news(self) -> Bool { not @troubles.is_empty() or @is_over() }

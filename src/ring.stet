@@ -9,7 +9,7 @@ pub type Ring<T: Copy + Owned> {
   head: Size,
   pub readonly size: Size,
   slots: List<T>,
-  capacity: Size,
+  pub readonly capacity: Size,
 }
   where (head == 0 or head < capacity)
     and size <= slots.size <= capacity

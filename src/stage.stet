@@ -124,11 +124,9 @@ pub fn Stage.write_all<T: Copy + Owned>(edit self, channel: Channel<T>, items: [
 
   claim before Buffers<T>.vacate(number, vacated) {
     number == channel.number
-      and last Monitor.ask(asked, _) returned reply
-      and asked is :for_room(output, reader, _)
+      and last Monitor.departed(output) returned gone
       and output == number
-      and reader == vacated
-      and reply.answer == :peer_has_left
+      and gone.has(vacated)
   }
 
   end = @open(channel, :writing)
@@ -148,15 +146,24 @@ pub fn Stage.write_all<T: Copy + Owned>(edit self, channel: Channel<T>, items: [
       @run.wakes[@run.links[channel.number].readers[seat]].wake_all()
     }
 
+    // Otherwise it would keep what the others have taken for a reader that has left, until it's
+    // full.
+    if put.has_taken_memory and @seats(channel) > 1 { vacate_departed<T>(channel.number) }
+
     sent += put.count
     if sent == items.size { return }
 
     // The buffer says whom to wait for, since the monitor's counts for a running reader are behind.
     awaited = put.awaited_seat else panic("only a reader can keep a buffer full")
     if not @wait(:for_room(channel.number, awaited, items.size - sent)) {
-      Buffers<T>.vacate(channel.number, awaited)
+      vacate_departed<T>(channel.number)
     }
   }
+}
+
+// The writer does this, since a stage that's leaving doesn't know its inputs' types of item.
+fn vacate_departed<T: Copy + Owned>(channel: Size) {
+  for seat in Monitor.departed(channel) { Buffers<T>.vacate(channel, seat) }
 }
 
 fn Stage.seats<T>(self, channel: Channel<T>) -> Size { @run.links[channel.number].readers.size }

@@ -79,8 +79,54 @@ fn check_random_runs() {
   }
 }
 
+// The revolution takes nearly the whole cap, and none of its four readers starts until it's all in.
+fn check_one_copy() {
+  readers = [1, 2, 3, 4]
+  var network = Network.new([0, 1, 2, 3, 4], memory_cap)
+  samples = network.connect_many<F64>("samples", 0, readers, 8, size: 1)
+  counts = network.connect_many<Size>("counts", 0, readers, 8, size: 1)
+  block = List.filled(1000, 0.0)
+
+  _ = with Buffers = network.buffers<F64>(), Buffers = network.buffers<Size>() {
+    network.run(
+      trouble => fail trouble,
+      (number, edit stage) => if number == 0 {
+        for _ in 0..2000 { stage.write_all(samples, block) }
+        check_memory("four readers of one revolution")
+        stage.write(counts, 2000)
+      } else if stage.read(counts) is some(count) {
+        for _ in 0..count { _ = stage.read_many(samples, block.size) }
+      },
+    )
+  }
+}
+
+// The channel is so large that its writer never has to wait for the reader that has left.
+fn check_departed_reader() {
+  var network = Network.new([0, 1], 8 * memory_cap)
+  samples = network.connect_many<F64>("samples", 0, [1, 0], 8, size: 10_000_000)
+  farewell = network.connect<F64>("farewell", 1, 0, 8)
+  block = List.filled(1000, 0.0)
+
+  _ = with Buffers = network.buffers<F64>() {
+    network.run(
+      trouble => fail trouble,
+      (number, edit stage) => if number == 0 and stage.read(farewell) is none {
+        for _ in 0..9000 {
+          stage.write_all(samples, block)
+          _ = stage.read_many(samples, block.size)
+        }
+
+        check_memory("a reader that has left")
+      },
+    )
+  }
+}
+
 fn main() {
   check_long_first_line()
   check_reused_buffers()
   check_random_runs()
+  check_one_copy()
+  check_departed_reader()
 }
