@@ -19,7 +19,7 @@ import cores
 import tasks { Notify }
 import ./src/backlog { Backlog }
 import ./src/ledger { Answer, Ledger, Wait }
-import ./src/links { Link, bytes_left, total_bytes }
+import ./src/links { Link, bytes_left, channels_by_stage, total_bytes }
 import ./src/trouble { name_circle }
 
 pub type Positive = links.Positive

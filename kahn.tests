@@ -79,6 +79,7 @@ test "a stage that returns because it was canceled starves its reader" {
     id: RunId { key: Notify.new() },
     links: [],
     channel_ids: [],
+    channels_by_stage: [[], []],
     wakes: [Notify.new(), Notify.new()],
     news: Notify.new(),
   }

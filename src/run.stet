@@ -7,6 +7,7 @@ type Run {
   id: RunId,
   links: List<Link>,
   channel_ids: List<ChannelId>,
+  channels_by_stage: List<List<Size>>,
   wakes: List<Notify>,
   news: Notify,
 }
@@ -39,6 +40,7 @@ pub fn Network.run<Role: Equal + Shown + Copy + Owned, R: Copy + Owned, E: Copy>
     id: RunId { key: Notify.new() },
     links: @links,
     channel_ids: @channel_ids,
+    channels_by_stage: channels_by_stage(@links, @roles.size),
     wakes: @roles.map(_ => Notify.new()),
     news: Notify.new(),
   }

@@ -23,7 +23,8 @@ fn Stage.new(number: Size, run: Run) -> Stage {
   claim result.sizes == run.links.map(link => link.size)
 
   var tallies = List<Tally>()
-  for channel, link in run.links {
+  for channel in run.channels_by_stage[number] {
+    link = run.links[channel]
     if link.writer == number { tallies.push(Tally { channel, action: :writing }) }
     if link.readers.find(number) is some(seat) {
       tallies.push(Tally { channel, action: :reading, seat })
