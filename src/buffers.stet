@@ -20,6 +20,10 @@ pub port Buffers<T: Copy> {
 
   internal take_one(channel: Int, run: RunId, seats: Size, seat: Size) -> (T?, Taken)
 
+  // Returns the readers that have come up short, and forgets them. A list in `put`'s own result
+  // would slow every write.
+  internal take_waiting(channel: Int) -> List<Size>
+
   // Stops holding items for a reader that has left.
   internal vacate(channel: Int, seat: Size)
 
@@ -30,10 +34,10 @@ pub port Buffers<T: Copy> {
 // Tells one run from another. Nothing waits on it, but no two Notify keys are equal.
 internal type RunId { key: Notify }
 
-// How many items a buffer accepted, and which readers were waiting for that.
+// How many items a buffer accepted, and whether any reader was waiting for that.
 internal type Put {
   count: Size,
-  seats_to_wake: List<Size> = [],
+  wakes_readers: Bool = false,
   // If some items didn't fit, this has the first reader that keeps the buffer full.
   awaited_seat: Size? = none,
   has_taken_memory: Bool = false,
@@ -49,11 +53,12 @@ internal type Taken { count: Size, wakes_writer: Bool, is_first_use: Bool = fals
 //
 // The fields that every transfer changes come first, which measured about a fifth faster.
 pub locked type Buffer<T: Copy + Owned> {
+  is_reader_waiting: Bool = false,
   awaited_seat: Size? = none,
-  waiting_seats: List<Size> = [],
   items: Backlog<T>,
   channel: Size,
   run: RunId? = none,
+  waiting_seats: List<Size> = [],
   swept_in: RunId? = none,
 }
 
@@ -85,17 +90,18 @@ pub Buffer<T> is Buffers<T> {
     }
 
     // A reader that came up short is remembered until there's an item to wake it for.
-    claim if old @run == run {
-      old @waiting_seats == if result.count > 0 { result.seats_to_wake } else { @waiting_seats }
+    claim if old @run == run { @waiting_seats == old @waiting_seats }
+    claim if old @is_reader_waiting {
+      if result.count > 0 { result.wakes_readers } else { @is_reader_waiting }
     }
 
     is_first_use = @enter(channel, run, seats)
     capacity = @items.capacity()
     (count, awaited_seat) = @items.offer(items, size)
     @awaited_seat = awaited_seat
-    seats_to_wake = if count > 0 { replace(edit @waiting_seats, []) } else { List<Size>() }
+    wakes_readers = count > 0 and replace(edit @is_reader_waiting, false)
     has_taken_memory = @items.capacity() > capacity
-    Put { count, seats_to_wake, awaited_seat, has_taken_memory, is_first_use }
+    Put { count, wakes_readers, awaited_seat, has_taken_memory, is_first_use }
   }
 
   fn take_many(
@@ -129,10 +135,16 @@ pub Buffer<T> is Buffers<T> {
     (item, @finish_take(seat, count, 1, is_first_use))
   }
 
+  fn take_waiting(edit self, _channel: Int) -> List<Size> {
+    claim result == old @waiting_seats and identical(self, Buffer { ..old self, waiting_seats: [] })
+
+    replace(edit @waiting_seats, [])
+  }
+
   fn vacate(edit self, _channel: Int, seat: Size) {
     // The other readers lose nothing.
     claim not @items.serves(seat) and @items.keeps_others(old @items, seat)
-    claim @run == old @run and @waiting_seats == old @waiting_seats
+    claim identical(self, Buffer { ..old self, items: @items })
 
     @items.vacate(seat)
   }
@@ -140,7 +152,7 @@ pub Buffer<T> is Buffers<T> {
   fn sweep(edit self, _channel: Int, run: RunId) -> Bool {
     // It loses none of this run's items or waits.
     claim @run == old @run and if @run == run { identical(@items, old @items) }
-    claim @waiting_seats == old @waiting_seats
+    claim @is_reader_waiting == old @is_reader_waiting and @waiting_seats == old @waiting_seats
     claim @awaited_seat == old @awaited_seat
 
     if @run != run { @items = Backlog.new(0) }
@@ -178,7 +190,11 @@ fn Buffer.finish_take(
   wanted: Size,
   is_first_use: Bool,
 ) -> Taken {
-  if count < wanted { @waiting_seats.push_unique(seat) }
+  if count < wanted {
+    @is_reader_waiting = true
+    @waiting_seats.push_unique(seat)
+  }
+
   wakes_writer = count > 0 and @awaited_seat == seat
   if wakes_writer { @awaited_seat = none }
   Taken { count, wakes_writer, is_first_use }
@@ -214,7 +230,8 @@ spec fn Buffer.has_given(
     and (every other in 0..seats {
       other == seat or identical(@unread(run, other), before.unread(run, other))
     })
-    and (taken.count == wanted or @waiting_seats.has(seat))
+    and (taken.count == wanted or (@is_reader_waiting and @waiting_seats.has(seat)))
+    and (@is_reader_waiting or not before.is_reader_waiting)
     and (before.run != run or every other in before.waiting_seats { @waiting_seats.has(other) })
     and if before.awaited_seat == seat and taken.count > 0 {
       taken.wakes_writer

@@ -26,7 +26,7 @@ pub type Network<Role: Equal + Shown + Copy + Owned> {
 
 // Refers to a channel whose items are of type T. Using it in a run of another network is a panic,
 // unless that network is a copy that was made after the channel was connected.
-pub type Channel<T> { number: Size, id: ChannelId }
+pub type Channel<T> { number: Size, id: ChannelId, seats: Size }
 
 // Tells apart channels that have the same number. One id for a whole network wouldn't do, since two
 // copies of it can go on to connect different channels. No two Notify keys are equal.
@@ -167,10 +167,11 @@ fn Network.add_link<Role: Equal + Shown + Copy + Owned, T>(
 
   @free_bytes = bytes_left([added], @free_bytes) else fail :over_memory_cap(@memory_cap)
   id = ChannelId { key: Notify.new() }
+  seats = added.readers.size
   @channel_ids.push(id)
   @channel_names.add(added.name)
   @links.push(added)
-  Channel { number: @links.size - 1, id }
+  Channel { number: @links.size - 1, id, seats }
 }
 
 fn Network.number_of(self, role: Role) -> Size fails LayoutError {
@@ -186,5 +187,6 @@ spec fn Network.has_added<Role: Equal + Shown + Copy + Owned, T>(
   channel.number == before.links.size
     and @links.size == channel.number + 1
     and @links[..channel.number] == before.links
+    and channel.seats == @links[channel.number].readers.size
     and @channel_ids == before.channel_ids + [channel.id]
 }

@@ -48,7 +48,7 @@ pub fn Stage.read<T: Copy + Owned>(edit self, channel: Channel<T>) -> T? fails S
   end = @open(channel, :reading)
   seat = @tallies[end].seat
   loop {
-    (item, taken) = Buffers<T>.take_one(channel.number, @run.id, @seats(channel), seat)
+    (item, taken) = Buffers<T>.take_one(channel.number, @run.id, channel.seats, seat)
     @record_take<T>(end, taken)
     if item is not none { return item }
     if not @wait(:for_items(channel.number, seat)) { return none }
@@ -72,7 +72,7 @@ pub fn Stage.read_many<T: Copy + Owned>(edit self, channel: Channel<T>, count: S
   var items = List<T>()
   loop {
     wanted = count - items.size
-    taken = Buffers<T>.take_many(channel.number, @run.id, @seats(channel), seat, edit items, wanted)
+    taken = Buffers<T>.take_many(channel.number, @run.id, channel.seats, seat, edit items, wanted)
     @record_take<T>(end, taken)
     if items.size == count or not @wait(:for_items(channel.number, seat)) { return items }
   }
@@ -138,19 +138,11 @@ pub fn Stage.write_all<T: Copy + Owned>(edit self, channel: Channel<T>, items: [
     put = Buffers<T>.put(
       channel.number,
       @run.id,
-      @seats(channel),
+      channel.seats,
       items[sent..],
       @sizes[channel.number],
     )
-    @record<T>(end, put.count, put.is_first_use)
-    for seat in put.seats_to_wake {
-      @run.wakes[@run.links[channel.number].readers[seat]].wake_all()
-    }
-
-    // Otherwise it would keep what the others have taken for a reader that has left, until it's
-    // full.
-    if put.has_taken_memory and @seats(channel) > 1 { vacate_departed<T>(channel.number) }
-
+    @record_put(end, channel, put)
     sent += put.count
     if sent == items.size { return }
 
@@ -166,8 +158,6 @@ pub fn Stage.write_all<T: Copy + Owned>(edit self, channel: Channel<T>, items: [
 fn vacate_departed<T: Copy + Owned>(channel: Size) {
   for seat in Monitor.departed(channel) { Buffers<T>.vacate(channel, seat) }
 }
-
-fn Stage.seats<T>(self, channel: Channel<T>) -> Size { @run.links[channel.number].readers.size }
 
 // Checks that this stage may read or write a channel now, and returns the position of its tally.
 fn Stage.open<T>(edit self, channel: Channel<T>, action: Action) -> Size fails Stopped {
@@ -206,6 +196,22 @@ fn Stage.record<T: Copy + Owned>(edit self, end: Size, count: Size, is_first_use
   tally.total += count
 }
 
+fn Stage.record_put<T: Copy + Owned>(edit self, end: Size, channel: Channel<T>, put: Put) {
+  @record<T>(end, put.count, put.is_first_use)
+  if channel.seats == 1 {
+    if put.wakes_readers { @run.wake(@run.links[channel.number].readers) }
+    return
+  }
+
+  if put.wakes_readers {
+    readers = @run.links[channel.number].readers
+    for seat in Buffers<T>.take_waiting(channel.number) { @run.wakes[readers[seat]].wake_all() }
+  }
+
+  // Otherwise items would pile up for a reader that has left, until the channel was full.
+  if put.has_taken_memory { vacate_departed<T>(channel.number) }
+}
+
 fn Stage.record_take<T: Copy + Owned>(edit self, end: Size, taken: Taken) {
   @record<T>(end, taken.count, taken.is_first_use)
   if taken.wakes_writer {
@@ -227,7 +233,11 @@ fn Stage.wait(edit self, wait: Wait) -> Bool fails Stopped {
 
   reply = Monitor.ask(wait, @tallies)
   @sizes[wait.channel()] = reply.size
-  @run.wake(reply.stages_to_wake)
+
+  // A writer whose own wait made its channel grow is awake already.
+  is_awake = reply.answer is :try_again and reply.stages_to_wake == [@number]
+  if not is_awake { @run.wake(reply.stages_to_wake) }
+
   match reply.answer {
     :try_again => {}
     :sleep => if @run.wakes[@number].wait() is not :woke { @stop(:canceled) }
