@@ -55,6 +55,10 @@ fn Backlog.taken_by(self, seat: Size) -> Size {
 
 // Moves one reader on, and discards the items that no reader needs any longer.
 fn Backlog.set_taken(edit self, seat: Size, position: Size?) {
+  proved require if position is some(count) { @serves(seat) and count <= @ring.size }
+  claim @keeps_others(old self, seat) and @serves(seat) == (position is not none)
+  claim if position is some(count) { identical(@unread(seat), (old @ring).in_order()[count..]) }
+
   // A sole reader's count stays at 0, so that its thread and the writer's only ever read the list.
   if @taken.size == 1 and position is some(count) { return @ring.discard(count) }
 
@@ -62,14 +66,24 @@ fn Backlog.set_taken(edit self, seat: Size, position: Size?) {
   if @taken.has(0) { return }
 
   var least = @ring.size
-  for each in @taken {
+  for at, each in @taken {
+    invariant every earlier in 0..at {
+      if @taken[earlier] is some(its) { least <= its }
+    }
+
+    invariant @taken.has(least)
+      or (least == @ring.size and every earlier in 0..at { @taken[earlier] is none })
+
     if each is some(count) { least = min(least, count) }
   }
 
+  spec slowest = @taken.find(least)
   @ring.discard(least)
   for edit each in @taken {
     if each is some(count) { each = count - least }
   }
+
+  prove if slowest is some(at) { @taken[at] == 0 }
 }
 
 pub spec fn Backlog.serves(self, seat: Int) -> Bool { @taken.get(seat) is some(some(_)) }

@@ -104,6 +104,13 @@ pub fn Ledger.note_written(edit self, channel: Size, total: Int) {
 
   @written[channel] = total
   for seat, reader in @links[channel].readers {
+    invariant @releases_only_ended_waits(old @stages)
+    invariant every status in @stages {
+      if status is :blocked(:for_items(input, earlier)) and input == channel and earlier < seat {
+        total <= @taken[channel][earlier]
+      }
+    }
+
     if @stages[reader] == :blocked(:for_items(channel, seat)) and total > @taken[channel][seat] {
       @stages[reader] = :running
     }
@@ -234,6 +241,19 @@ pub fn Ledger.block(edit self, wait: Wait) -> Resolution {
     @room_added == old @room_added
   }
 
+  // No room is added for a reader that's merely slow or has left, and none goes uncounted.
+  claim every number, link in old @links {
+    every at, reader in link.readers {
+      @room_added[number][at] == (old @room_added)[number][at]
+        or reader == wait.waiter(old @links)
+        or (old @stages).get(reader) is some(:blocked(_))
+    }
+  }
+
+  claim every number, link in old @links {
+    @room_added[number].sum() - (old @room_added)[number].sum() == @links[number].size - link.size
+  }
+
   claim @written == old @written and @taken == old @taken
 
   stage = wait.waiter(@links)
@@ -245,6 +265,11 @@ pub fn Ledger.block(edit self, wait: Wait) -> Resolution {
 
   circle = circle_from(awaited, stage) else return :no_circle
   waits = circle.map(member => @stages[member].wait() else panic("a circle's stages are blocked"))
+  prove every at, member in circle {
+    waits[at].is_on(@links) and waits[at].waiter(@links) == member
+  }
+
+  prove every member in 0..@stages.size { circle.has(member) == holds_up(waits, member, @links) }
   prove (old self).closes_circle(wait, waits)
   (smallest, _, _) = smallest_full(waits, @links) else {
     for member in circle { @stages[member] = :stopped(:deadlocked) }
@@ -256,11 +281,22 @@ pub fn Ledger.block(edit self, wait: Wait) -> Resolution {
     return :out_of_memory(waits, smallest)
   }
 
+  prove @stages[@links[channel].writer] == :blocked(:for_room(channel, seat, pending))
+  prove circle.has(@links[channel].writer)
+  prove every group: List<Size> {
+    if @is_stuck(group) { group.has(@links[channel].writer) }
+  }
+
+  spec stuck = self
   step = growth_step(@links[channel], pending, @free_bytes)
   @links[channel].size += step
   @room_added[channel][seat] += step
   @free_bytes -= step * @links[channel].item_bytes
   @stages[@links[channel].writer] = :running
+  prove every group: List<Size> {
+    if @is_stuck(group) { stuck.is_stuck(group) }
+  }
+
   :grew(channel)
 }
 

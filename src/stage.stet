@@ -37,8 +37,9 @@ fn Stage.new(number: Size, run: Run) -> Stage {
 // Waits for the next item. Returns none once the writer has ended and this stage has read all.
 pub fn Stage.read<T: Copy + Owned>(edit self, channel: Channel<T>) -> T? fails Stopped
     uses tasks, Buffers, Monitor {
-  claim before Buffers<T>.take_one(number, _, _, reader) {
+  claim before Buffers<T>.take_one(number, _, seats, reader) {
     number == channel.number
+      and seats == channel.seats
       and (old self).may_use(channel, :reading)
       and (old self).has_seat(number, reader)
   }
@@ -59,8 +60,9 @@ pub fn Stage.read<T: Copy + Owned>(edit self, channel: Channel<T>) -> T? fails S
 // if the writer has ended.
 pub fn Stage.read_many<T: Copy + Owned>(edit self, channel: Channel<T>, count: Size) -> List<T>
     fails Stopped uses tasks, Buffers, Monitor {
-  claim before Buffers<T>.take_many(number, _, _, reader, _, _) {
+  claim before Buffers<T>.take_many(number, _, seats, reader, _, _) {
     number == channel.number
+      and seats == channel.seats
       and (old self).may_use(channel, :reading)
       and (old self).has_seat(number, reader)
   }
@@ -93,8 +95,8 @@ pub fn Stage.write<T: Copy + Owned>(edit self, channel: Channel<T>, take item: T
 // Writes each of the items, which needn't fit in the channel at once.
 pub fn Stage.write_all<T: Copy + Owned>(edit self, channel: Channel<T>, items: [T]) fails Stopped
     uses tasks, Buffers, Monitor {
-  claim before Buffers<T>.put(number, _, _, _, _) {
-    number == channel.number and (old self).may_use(channel, :writing)
+  claim before Buffers<T>.put(number, _, seats, _, _) {
+    number == channel.number and seats == channel.seats and (old self).may_use(channel, :writing)
   }
 
   // With too small a size it would sleep while there's room, and its reader might never wake it.
