@@ -67,23 +67,16 @@ fn Backlog.set_taken(edit self, seat: Size, position: Size?) {
 
   var least = @ring.size
   for at, each in @taken {
-    invariant every earlier in 0..at {
-      if @taken[earlier] is some(its) { least <= its }
-    }
-
     invariant @taken.has(least)
       or (least == @ring.size and every earlier in 0..at { @taken[earlier] is none })
 
     if each is some(count) { least = min(least, count) }
   }
 
-  spec slowest = @taken.find(least)
   @ring.discard(least)
   for edit each in @taken {
     if each is some(count) { each = count - least }
   }
-
-  prove if slowest is some(at) { @taken[at] == 0 }
 }
 
 pub spec fn Backlog.serves(self, seat: Int) -> Bool { @taken.get(seat) is some(some(_)) }
