@@ -1,4 +1,4 @@
-// Times a pipeline, and a channel that has to grow to hold one long revolution.
+// Times a pipeline, a channel with several readers, and one that has to hold a long revolution.
 import kahn { Buffers, Channel, Network, Positive }
 
 fn time_pipeline(stages: Size, size: Positive, block: Positive, blocks: Positive) {
@@ -21,6 +21,25 @@ fn time_pipeline(stages: Size, size: Positive, block: Positive, blocks: Positive
   }
 
   print_rate("{stages} stages, channels of {size}, blocks of {block}", block * blocks, start)
+}
+
+fn time_readers(readers: Size, size: Positive, block: Positive, blocks: Positive) {
+  stages = List.filled_by(1 + readers, n => n)
+  var network = Network.new(stages, memory_cap: 1 << 30)
+  samples = network.connect_many<F64>("samples", 0, stages[1..], 8, size)
+  ones = List.filled(block, 1.0)
+
+  start = Clock.monotonic()
+  _ = with Buffers = network.buffers<F64>() {
+    network.run(
+      trouble => fail trouble,
+      (n, edit stage) => for _ in 0..blocks {
+        if n == 0 { stage.write_all(samples, ones) } else { _ = stage.read_many(samples, block) }
+      },
+    )
+  }
+
+  print_rate("{readers} readers, a channel of {size}, blocks of {block}", block * blocks, start)
 }
 
 fn time_growth(block: Positive, blocks: Positive) {
@@ -57,6 +76,12 @@ fn main() {
     time_pipeline(stages, size: 256, block: 128, blocks: 50_000)
     time_pipeline(stages, size: 8192, block: 4096, blocks: 25_000)
   }
+
+  time_readers(3, size: 1, block: 1, blocks: 20_000)
+  time_readers(3, size: 64, block: 1, blocks: 1_000_000)
+  time_readers(3, size: 256, block: 128, blocks: 50_000)
+  time_readers(3, size: 8192, block: 4096, blocks: 25_000)
+  time_readers(254, size: 8192, block: 4096, blocks: 500)
 
   time_growth(block: 1, blocks: 10_000_000)
   time_growth(block: 1000, blocks: 10_000)

@@ -70,6 +70,34 @@ fn check_largest_ring() {
   }
 }
 
+// Every stage of the largest possible network reads one channel. Its writer is last in the list,
+// and writes it all first, so it has to wait for each of the others before it may grow for itself.
+fn check_most_readers() {
+  stages = List.filled_by(kahn.max_stages, n => n)
+  writer = stages.size - 1
+  var network = Network.new(stages, memory_cap: 1_600_000)
+  samples = network.connect_many<Int>("samples", writer, stages, 8, size: 1)
+  sent = List.filled_by(200_000, n => n)
+  outcome = with Buffers = network.buffers<Int>() {
+    network.run(
+      trouble => fail trouble,
+      (n, edit stage) => {
+        if n == writer { stage.write_all(samples, sent) }
+        for block in sent.chunks(100 + n) {
+          if stage.read_many(samples, block.size) != block {
+            fail Mismatch { what: "the samples of reader {n}" }
+          }
+        }
+      },
+    )
+  }
+
+  needs = outcome.room_added["samples"].filter(need => need.items > 0)
+  if needs != [kahn.Need { reader: "{writer}", items: sent.size - 1 }] {
+    fail Mismatch { what: "the room added for the most readers" }
+  }
+}
+
 // The run ends only if the report gets through while the other two stages are busy.
 fn check_report_beside_endless_stream() {
   var network = Network.new([0, 1, 2], memory_cap: 1 << 20)
@@ -94,5 +122,6 @@ fn check_report_beside_endless_stream() {
 fn main() {
   for max_readers in [1, 5] { check_random_networks(max_readers) }
   check_largest_ring()
+  check_most_readers()
   check_report_beside_endless_stream()
 }
