@@ -47,21 +47,71 @@ demo/main.stet analyzes a turbine's vibration, and keeps its sizes in a file. Bu
 |-|-|
 | `Network.new(roles, memory_cap)` | Plans a stage for each role, up to 255. The cap is in bytes. |
 | `network.connect<T>(name, writer, reader, item_bytes, size)` | Adds a channel, which starts with room for `size` items, or 64. |
+| `network.connect_many<T>(name, writer, readers, item_bytes, size)` | The same, with a list of readers. |
 | `network.run(on_trouble, work)` | Runs the stages until all have ended. Call it from `main`'s own task. |
 | `stage.read(channel)` | Returns the next item, or none at the end of the stream. |
 | `stage.read_many(channel, count)` | Returns `count` items, or fewer at the end of the stream. |
-| `stage.write(channel, item)`, `stage.write_all(channel, items)` | Add items. If the reader has left, they're dropped. |
+| `stage.write(channel, item)`, `stage.write_all(channel, items)` | Add items. If every reader has left, they're dropped. |
 | `outcome.result(role)` | Returns what a stage returned, or fails with why it was stopped. |
 | `outcome.sizes`, `kahn.current_sizes()` | The sizes to save. The second also works during a run, or after one that failed. |
+| `outcome.room_added`, `kahn.current_room_added()` | Who needed the room, whenever you can get the sizes. |
 | `network.start_with(sizes)` | Has the next run start with saved sizes. |
 
 The output doesn't depend on timing or on the starting sizes, as long as the cap suffices, the stages talk only through their channels, and none runs forever while it ignores an input.
 
+## Several readers
+A channel can have a list of readers. Each gets every item, in order and at its own pace, and the channel holds it only once. Here three analyses share a revolution of 1.6 MB, under a cap of 2 MB.
+
+```stet
+import tidal/kahn { Buffers, Network }
+
+type Role = sensor | mean | power | peak
+
+fn main() {
+  var network = Network.new(Role.all, memory_cap: 2_000_000)
+  samples = network.connect_many<F64>("samples", :sensor, [:mean, :power, :peak], 8, size: 1000)
+  counts = network.connect_many<Size>("counts", :sensor, [:mean, :power], 8, size: 1)
+
+  outcome = with Buffers = network.buffers<F64>(), Buffers = network.buffers<Size>() {
+    network.run(
+      trouble => fail trouble,
+      (role, edit stage) => match role {
+        :sensor => {
+          stage.write_all(samples, List.filled_by(200_000, n => F64(n % 5)))
+          stage.write(counts, 200_000)
+          0.0
+        }
+        :mean | :power => {
+          count = stage.read(counts) else panic("the sensor sends a count")
+          revolution = stage.read_many(samples, count)
+          revolution.sum(x => if role is :power { x * x } else { x }) / F64(count)
+        }
+        :peak => {
+          var highest = 0.0
+          while stage.read(samples) is some(x) { highest = max(highest, x) }
+          highest
+        }
+      },
+    )
+  }
+
+  Console.print("{outcome.result(:mean)} {outcome.result(:power)} {outcome.result(:peak)}")  // 2 6 4
+  for need in outcome.room_added["samples"] {
+    Console.print("{need.reader} {need.items}")  // mean 199000, then power 0, then peak 0
+  }
+}
+```
+
+- The list has one or more different stages, and the writer may be among them. An empty list fails with `NoReaders`, and a repeated or unknown stage with a `LayoutError`.
+- The channel is full when a reader has as many unread items as its size. One that has ended, failed or been stopped holds nothing back.
+- A blocked writer waits for one reader at a time: the first in the list, of those that keep the channel full. A reader that has read everything waits for the writer, so a report may name one channel twice.
+- `room_added` lists each channel's readers in order, with the items of room that were added in this run while the writer was waiting for that one. They add up to the channel's growth, and aren't saved. Above, `power` uses the room too, but `mean` comes first in the list.
+
 ## Limits
 - The cap suffices if it holds the sizes that the run would end with, from the same starting sizes, if it had no cap. Channels never shrink, so large starting or saved sizes can use up a cap that small ones would have fitted in.
 - A run may still finish under a cap that doesn't suffice. But if two circles compete for the last of it, which one gets it depends on timing.
-- A stage isn't stopped just because nobody reads what it writes. So a source that writes forever keeps running after its reader has left, until the run is canceled.
-- No channel grows outside a circle. So if a stage runs forever and ignores an input, how far that input's writer gets depends on the channel's size.
+- A stage isn't stopped just because nobody reads what it writes. So a source that writes forever keeps running after its readers have left, until the run is canceled.
+- No channel grows outside a circle. So if a stage runs forever and ignores an input, how far that input's writer and its other readers get depends on the channel's size.
 
 ## Trouble
 `on_trouble` hears of a `:deadlock`, a circle that is `:out_of_memory`, or a `:stage_failed`. A report prints like `deadlock: ping is reading back, pong is reading there`.
@@ -71,7 +121,7 @@ If `on_trouble` fails, the whole run is canceled. If it returns, only the stages
 Either way, if a stage's own code failed, so does `run`. Passing on the `Stopped` from a read or a write doesn't count as that. A panic in a stage ends the program.
 
 ## Memory and speed
-A channel's bytes are its size times its `item_bytes`, which is taken on trust, and the cap limits their sum. A buffer may take an eighth more than that, and may be copied as it grows. Sizes are given and saved in items.
+A channel's bytes are its size times its `item_bytes`, which is taken on trust. They count once however many readers it has, and the cap limits their sum. A buffer may take an eighth more than that, and may be copied as it grows. Sizes are given and saved in items.
 
 A channel can grow if one more of its items fits under the cap. Of a circle's full channels that can, the smallest does. That's the one with the fewest bytes, and of two with equal bytes, the one that was declared first. It grows by what its blocked write has left, but no more than doubles it or than the cap allows, and it never shrinks. If none of them can grow, the circle is out of memory, and the report names the smallest of them.
 
@@ -79,12 +129,12 @@ Buffers keep their memory until their `with` ends. If they serve another run, th
 
 Move samples in blocks if speed matters. bench/main.stet measured these on four cores, in millions of F64s a second:
 
-| | 3 stages in a line | 16 stages in a line |
-|-|-:|-:|
-| One at a time, channels of 1 | 0.4 | 0.03 |
-| One at a time, channels of 64 | 1 | 0.8 |
-| Blocks of 128, channels of 256 | 80 | 6 |
-| Blocks of 4,096, channels of 8,192 | 390 | 90 |
+| | 3 stages in a line | 16 stages in a line | 3 readers of one channel |
+|-|-:|-:|-:|
+| One at a time, channels of 1 | 0.4 | 0.03 | 0.15 |
+| One at a time, channels of 64 | 1 | 0.8 | 1.4 |
+| Blocks of 128, channels of 256 | 80 | 6 | 25 |
+| Blocks of 4,096, channels of 8,192 | 390 | 90 | 250 |
 
 Growing a channel from 1 item to 10 million takes 2 s by single writes, and 0.05 s in blocks of 1,000.
 
@@ -93,46 +143,49 @@ Each proof is about one call of one part. That the parts work together across th
 
 **The ledger** (src/ledger.stet) makes the monitor's decisions. These go by the counts and waits that the stages have reported, which can be behind:
 - A channel grows only if it's full and part of a circular wait. Of that circle's full channels that can grow, it has the fewest bytes, and a tie goes to the one that was declared first. It at most doubles.
+- All the room that's added counts for the reader that the writer was waiting for, which is never one that's running or has left.
 - Each wait goes on record, and no group of stages is ever left on record as waiting for one another, whatever the others are doing. The search for a circle ends.
-- When a stage blocks, no stage is stopped unless it's in the circle that this closes. What's called a deadlock is a circle made entirely of readers of empty channels.
+- When a stage blocks, no stage is stopped unless it's in the circle that this closes. What's called a deadlock is a circle made entirely of readers with nothing left to read.
 - The sizes never exceed the cap that the ledger was given. It calls a circle out of memory only if it has full channels, and none of them has room under the cap for one more item. The channel that it blames is the smallest of those.
-- A reader is told that a stream has ended only if the writer finished and every item was taken. A writer is told to drop items only if its reader has ended or been stopped.
-- A stage that hasn't been stopped is told to sleep exactly when its channel is empty, or full, and the stage at the other end hasn't left.
+- A reader is told that a stream has ended only if the writer finished and that reader took every item. A writer is told to give up on a reader only if that one has ended or been stopped.
+- A stage that hasn't been stopped is told to sleep exactly when it has nothing to read, or the reader that it asks about keeps its channel full, and the stage that it would wait for hasn't left.
 
 **The monitor** (src/monitor.stet) shares the ledger. Its proofs stop at a list of stages to wake and a queue of reports.
 - A stage that it sends to sleep is on record as waiting, unless the counts that it was given put more in a channel than that could hold. Another stage's call ends that wait only by reporting the item or the room, or by listing the sleeper to be woken.
 - It lists the writer of a channel that grew, each stage of a circle that it stopped, and each stage that's waiting for one that has left.
 - It queues one report, of the right kind, when it stops a circle or hears that a stage failed, and none otherwise.
+- It lists a channel's reader as having left exactly when that one has ended or been stopped.
 - A stage counts as ended only if it said so, and had never been stopped.
 
-**A channel's buffer** (src/buffers.stet, src/ring.stet) gives out its items in order, each once, and none from an earlier run. It accepts as many as fit in the size that it's told, and no more. When it moves items, it asks to wake the other stage if that one had come up short.
+**A channel's buffer** (src/buffers.stet, src/backlog.stet, src/ring.stet) gives each reader its items in order, each once, and none from an earlier run. One reader's taking or leaving costs the others nothing, and it holds only as many items as its slowest reader has left. It accepts as many as fit in the size that it's told, and no more, and then names the first reader that keeps it full. It asks to wake a reader that had come up short when it accepts items, and the writer when the reader that it named takes some.
 
 **A stage's calls** (src/stage.stet) are proved as far as their calls of the buffer and the monitor.
-- They reach a buffer only if the channel is one of the run's, that end of it is the stage's own, and the stage hadn't already stopped.
-- A read comes up short only if the monitor has just said that the stream ended.
-- `write_all` hands the buffer each of its items once, in order, unless it fails or the monitor says that the reader has left. It tells the buffer the channel's size as the stage last heard it. `write` calls it once, with its item.
+- They put or take items only if the channel is one of the run's, that end of it is the stage's own, and the stage hadn't already stopped. A reader never takes another's items.
+- A read comes up short only if the monitor has just said that the stream ended for that reader.
+- `write_all` hands the buffer each of its items once, in order, unless it fails. It tells the buffer the channel's size as the stage last heard it, waits for the reader that the buffer names, and gives up on a reader only if the monitor says that it has left. `write` calls it once, with its item.
 
-**A network** (src/network.stet, src/sizes.stet) accepts any 255 or fewer different roles, and records the ends and sizes that `connect` and `start_with` are given. They refuse sizes exactly when those exceed the cap, and a refusal changes nothing.
+**A network** (src/network.stet, src/sizes.stet) accepts any 255 or fewer different roles, and records the ends and sizes that `connect`, `connect_many` and `start_with` are given. They refuse sizes exactly when those exceed the cap, and a list of readers exactly when it's empty or has a repeated or unknown stage. A refusal changes nothing.
 
 Generic code is proved for the types of item and role that this project's own programs use.
 
 ## What's only tested
-Random networks whose stages all end run both in simulated orders and on real threads, to test:
-- That the output is the same for any timing and starting sizes, if the cap suffices. It's compared with a model that has unlimited channels.
-- That the ledger's circles are real ones, and the final sizes don't depend on timing if the cap suffices. They're compared with a model whose counts are never behind. So are the sizes under a smaller cap, unless two circles compete for it.
+Random networks whose stages all end, with one or several readers to a channel, run both in simulated orders and on real threads, to test:
+- That the output is the same for any timing and starting sizes, if the cap suffices. It's compared with a model that has an unlimited channel for each reader.
+- That the ledger's circles are real ones, and that the final sizes and who needed the room don't depend on timing if the cap suffices. They're compared with a model whose counts are never behind. So are the sizes under a smaller cap, unless two circles compete for it.
 - That nothing grows in a rerun from those sizes, and that sleeping stages really wake.
 
 Other tests cover:
 - That `run` passes on the network's cap, channels and stages, that a stage passes on the right counts, and that a read returns what the buffer gave it.
 - That reports reach `on_trouble`, once and in order, and name the right stages and channels.
+- That `room_added` gives the ledger's numbers under the right names.
 - What follows a failure or a cancel, including that such a stage never says that it ended, and which failure a run gives.
 - That a channel grows by just what its blocked write has left, if doubling and the cap allow that.
 - What large starting sizes, and stages that run forever, do to a run.
-- The memory that the buffers really take, and that other stages' channels don't slow a call.
+- The memory that the buffers really take, also with several readers or one that has left, and that other stages' channels don't slow a call.
 
 ## What's checked at run time
 Every read and write panics if:
-- The stage isn't the one at that end of the channel.
+- The stage isn't the channel's writer, for a write, or among its readers, for a read.
 - The channel came from another network, even one that was declared in the same way.
 - The channel has no buffer, because the buffers were made before it was connected.
 - The channel already has another buffer in this run, as when `Buffers` is provided inside a stage's work.

@@ -1,4 +1,5 @@
-// Runs a Kahn process network: stages on threads of their own, which block on small channels.
+// Runs a Kahn process network: stages on threads of their own, which block on small channels. Each
+// channel has one writer, and one or more readers.
 //
 // A monitor follows each chain of blocked stages. If full channels cause a circular wait, it
 // enlarges the one with the fewest bytes, of those that the memory cap lets grow. If a circle has
