@@ -10,24 +10,28 @@ None.
 4. The channels' bytes never add up to more than my memory cap, and I'm never told that a circle is out of memory while one of its full channels could take another item.
 5. A stream that was cut short never looks like one that ended.
 6. If I start from the sizes that a run saved, the same input makes nothing grow.
-7. A stage only ever reads or writes its own ends of its own network's channels.
+7. A stage only ever reads, looks at or writes its own ends of its own network's channels.
 8. However many readers it has, a channel holds each item once, both in real memory and against the cap.
 9. As long as the cap suffices and my stages all end, the final sizes, and who needed the room, don't depend on timing. The room that was added for a channel's readers adds up to its growth.
+10. A look shows exactly the items that my next reads of that channel give, in the same order.
+11. However often I look, no reader loses an item or reads one twice.
 
 ## Other rules
 - The cap suffices if it holds the sizes that the run would end with, from the same starting sizes, if it had no cap.
 - A circle of readers is stopped, and the caller chooses whether the others go on.
 - A channel is full when a reader that's still there has as many unread items as its size. Items are dropped only when every reader has left.
 - A blocked writer waits for the first reader in the list, of those that keep the channel full. Any room that's added meanwhile counts for that reader alone, even if others needed it too.
-- A reader that has read everything so far waits for the writer, wherever the other readers are.
+- A reader that has read everything so far, or looks at more than has been written, waits for the writer, wherever the other readers are.
+- A look's items all have to be in the channel at once. A look at more than fit makes a circle with the blocked writer, so the channel grows as in any other. If the cap prevents that, the circle is out of memory, even where a read of as many would have succeeded.
+- A circle's full channels are those that its stages are waiting to write. Room in one that's only being looked at wouldn't help.
 - A list of readers is refused if it's empty, repeats a stage or has an unknown one. The writer may be in it.
 - The room that was added counts from the start of each run, and isn't saved with the sizes.
 - A stage isn't stopped just because nobody reads what it writes.
 - No channel grows outside a circle, even if its reader runs forever and never reads it again.
-- A `read_many` that fails gives none of its items.
+- A `read_many` or a look that fails gives none of its items.
 - If several stages fail, the run fails as the one that was declared first did, of those that failed before any cancel.
 - If trouble has stopped a stage, and it then fails with anything but that stop, `on_trouble` isn't told again. The run fails in that way only if it would otherwise succeed, so an effect never hides its cause.
-- A stage that has been stopped stays stopped, even if it catches that: its reads and writes fail, and it has no result.
-- If a stage's own time limit, or the failure of a task that it started, interrupts its read or write, the whole run is canceled once that stage's work is over. The stage could otherwise learn something about timing. If it has a failure of its own, the run gives that.
+- A stage that has been stopped stays stopped, even if it catches that: its reads, looks and writes fail, and it has no result.
+- If a stage's own time limit, or the failure of a task that it started, interrupts its read, look or write, the whole run is canceled once that stage's work is over. The stage could otherwise learn something about timing. If it has a failure of its own, the run gives that.
 - A saved size whose channel no longer exists is ignored, and a channel with no saved size keeps its declared one.
 - A copy of a network shares the channels that were connected before it was made, and no later ones.
