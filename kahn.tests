@@ -59,17 +59,17 @@ test "the monitor wakes the writer of a channel that grew, and tells it the size
 
 test "the monitor reports a deadlock once, and wakes its stages" {
   begin_ping_pong()
-  expect Monitor.ask(:for_items(0, 0), []).answer == :sleep
-  reply = Monitor.ask(:for_items(1, 0), [])
+  expect Monitor.ask(:for_items(0, 0, 1), []).answer == :sleep
+  reply = Monitor.ask(:for_items(1, 0, 1), [])
   expect reply.answer == :stop(:deadlocked) and reply.stages_to_wake == [0, 1]
-  expect Monitor.ask(:for_items(0, 0), []).answer == :stop(:deadlocked)
+  expect Monitor.ask(:for_items(0, 0, 1), []).answer == :stop(:deadlocked)
   expect Monitor.next_trouble() is some(:deadlock(_))
   expect Monitor.next_trouble() is none
 }
 
 test "a stage that leaves wakes those that wait for it" {
   begin_ping_pong()
-  _ = Monitor.ask(:for_items(0, 0), [])
+  _ = Monitor.ask(:for_items(0, 0, 1), [])
   expect Monitor.leave(0, none, []) == [1]
 }
 
@@ -92,7 +92,7 @@ test "a stage that returns because it was canceled starves its reader" {
     })) fails Canceled {}
   }
 
-  expect Monitor.ask(:for_items(0, 0), []).answer == :stop(:starved)
+  expect Monitor.ask(:for_items(0, 0, 1), []).answer == :stop(:starved)
 }
 
 test "a stage that has moved on from a wait isn't taken to be in a circle" {
@@ -104,23 +104,24 @@ test "a stage that has moved on from a wait isn't taken to be in a circle" {
 
   Monitor.begin(Ledger.new(3, channels, 800), ["ping", "pong", "bystander"])
   _ = Monitor.leave(2, none, [])
-  expect Monitor.ask(:for_items(0, 0), []).answer == :sleep
+  expect Monitor.ask(:for_items(0, 0, 1), []).answer == :sleep
 
   // Pong gets its item, and then finds that `aside` has ended, so it doesn't block again.
   pong = [Tally { channel: 0, action: :reading, total: 1 }]
-  expect Monitor.ask(:for_items(2, 0), pong).answer == :peer_has_left
+  expect Monitor.ask(:for_items(2, 0, 1), pong).answer == :peer_has_left
 
   ping = [Tally { channel: 0, action: :writing, total: 1 }]
-  expect Monitor.ask(:for_items(1, 0), ping).answer == :sleep
+  expect Monitor.ask(:for_items(1, 0, 1), ping).answer == :sleep
 }
 
 // What a stage is really doing, which the monitor only hears of late. A stage that has `missed` has
-// found its channel empty or full, and is about to ask the monitor about that wait.
-data Actor { tallies: List<Tally> = [], goal: Size? = none, missed: Wait? = none }
+// found its channel short or full, and is about to ask the monitor about that wait. It takes an
+// item only when a whole `window` is there.
+data Actor { window: Positive, tallies: List<Tally> = [], goal: Size? = none, missed: Wait? = none }
 data World { actors: List<Actor>, channels: List<Link>, unread: List<List<Int>> }
 
-fn World.new(edit rng: random.Rng, max_readers: Size) -> World {
-  var world = World { actors: List.filled(3, Actor {}), channels: [], unread: [] }
+fn World.new(edit rng: random.Rng, max_readers: Size, window: Positive) -> World {
+  var world = World { actors: List.filled(3, Actor { window }), channels: [], unread: [] }
   for channel in 0..5 {
     var readers: List<Size> = [(channel + 1) % 3, (channel + 2) % 3]
     rng.shuffle(edit readers)
@@ -143,8 +144,8 @@ fn World.new(edit rng: random.Rng, max_readers: Size) -> World {
 fn World.wait(self, stage: Size) -> Wait? {
   Tally { channel, action, seat, .. } = @actors[stage].tallies[try @actors[stage].goal]
   match action {
-    :reading if @unread[channel][seat] > 0 => none
-    :reading => Wait.for_items(channel, seat)
+    :reading if @unread[channel][seat] >= @actors[stage].window => none
+    :reading => Wait.for_items(channel, seat, @actors[stage].window)
     :writing => Wait.for_room(channel, try @unread[channel].find(@channels[channel].size), 1)
   }
 }
@@ -197,7 +198,8 @@ fn World.step(edit self, stage: Size, edit rng: random.Rng) -> Bool {
 }
 
 test "the monitor acts only on circles that are real, however late its news is" {
-  var rng = random.new(each(0..300)), world = World(edit rng, max_readers: each(1, 2))
+  var rng = random.new(each(0..300))
+  var world = World(edit rng, max_readers: each(1, 2), window: each(1, 3))
   Monitor.begin(Ledger.new(3, world.channels, 10_000), ["a", "b", "c"])
   var stage = 0
   for _ in 0..2000 {

@@ -9,9 +9,10 @@ import ./circles { circle_from, is_stuck }
 import ./links { Link, Positive, bytes_left, total_bytes }
 
 // A wait is between a channel's writer and the one reader in `seat`, whichever of them is waiting.
-// `pending` is how many items of the blocked write are left.
+// `needed` is how many unread items the reader has to have at once, and `pending` is how many items
+// of the blocked write are left.
 pub type Wait =
-  | for_items(channel: Size, seat: Size)
+  | for_items(channel: Size, seat: Size, needed: Positive)
   | for_room(channel: Size, seat: Size, pending: Positive)
 
 // Why a stage can't go on.
@@ -31,7 +32,7 @@ pub Stopped is Shown {
 
 pub type Status = running | blocked(Wait) | ended | stopped(Stopped)
 
-// What a stage that found its channel empty or full should do.
+// What a stage that found its channel short of items or of room should do.
 pub type Answer = try_again | sleep | peer_has_left | stop(Stopped)
 
 // What came of a stage's blocking. A `circle` lists what each of its stages waited for.
@@ -106,14 +107,16 @@ pub fn Ledger.note_written(edit self, channel: Size, total: Int) {
   for seat, reader in @links[channel].readers {
     invariant @releases_only_ended_waits(old @stages)
     invariant every status in @stages {
-      if status is :blocked(:for_items(input, earlier)) and input == channel and earlier < seat {
-        total <= @taken[channel][earlier]
+      if status is :blocked(:for_items(input, earlier, count))
+          and input == channel
+          and earlier < seat {
+        total - @taken[channel][earlier] < count
       }
     }
 
-    if @stages[reader] == :blocked(:for_items(channel, seat)) and total > @taken[channel][seat] {
-      @stages[reader] = :running
-    }
+    :blocked(:for_items(awaited, from, needed)) = @stages[reader] else continue
+    has_enough = total - @taken[channel][seat] >= needed
+    if awaited == channel and from == seat and has_enough { @stages[reader] = :running }
   }
 }
 
@@ -155,9 +158,9 @@ pub fn Ledger.leave(edit self, stage: Size, stopped: Stopped?) {
 pub fn Ledger.answer(self, wait: Wait) -> Answer {
   require wait.is_on(@links)
 
-  // A stream ends only if its writer finished, and every item has been taken.
-  claim if wait is :for_items(input, reader) and result == :peer_has_left {
-    @stages[@links[input].writer] == :ended and @taken[input][reader] >= @written[input]
+  // A stream ends only if its writer finished, and fewer items are left than the reader needs.
+  claim if wait is :for_items(input, reader, count) and result == :peer_has_left {
+    @stages[@links[input].writer] == :ended and @written[input] - @taken[input][reader] < count
   }
 
   // A writer gives up on a reader only if that one has really left.
@@ -177,14 +180,14 @@ pub fn Ledger.answer(self, wait: Wait) -> Answer {
       :sleep => is_held_up and peer is :running | :blocked(_)
       :peer_has_left => is_held_up and peer is :ended | :stopped(_)
       :stop(reason) =>
-        is_held_up and reason == :starved and wait is :for_items(_, _) and peer is :stopped(_)
+        is_held_up and reason == :starved and wait is :for_items(_, _, _) and peer is :stopped(_)
     }
   }
 
   if @stages[wait.waiter(@links)] is :stopped(why) { return :stop(why) }
 
   can_go_on = match wait {
-    :for_items(channel, seat) => @written[channel] > @taken[channel][seat]
+    :for_items(channel, seat, needed) => @written[channel] - @taken[channel][seat] >= needed
     :for_room(channel, seat, _) => @written[channel] - @taken[channel][seat] < @links[channel].size
   }
 
@@ -194,7 +197,7 @@ pub fn Ledger.answer(self, wait: Wait) -> Answer {
     :running | :blocked(_) => :sleep
     :ended => :peer_has_left
     // A writer goes on without that reader, as it would have if the channel had been larger.
-    :stopped(_) => if wait is :for_items(_, _) { :stop(:starved) } else { :peer_has_left }
+    :stopped(_) => if wait is :for_items(_, _, _) { :stop(:starved) } else { :peer_has_left }
   }
 }
 
@@ -218,7 +221,7 @@ pub fn Ledger.block(edit self, wait: Wait) -> Resolution {
           and is_smallest_full(grown, found, old @links, max_item_bytes: spare_bytes)
       }
     :deadlock(found) => (old self).closes_circle(wait, found)
-      and every each in found { each is :for_items(_, _) }
+      and every each in found { each is :for_items(_, _, _) }
     :out_of_memory(found, full) => (old self).closes_circle(wait, found)
       and is_smallest_full(full, found, @links, max_item_bytes: Int.max_value())
       and none_can_grow(found, @links, spare_bytes)
@@ -350,11 +353,11 @@ pub fn Wait.waiter(self, links: [Link]) -> Size {
   claim never panics
 
   // The ledger's claims call this and `peer`, so they wouldn't notice a slip in either.
-  claim if self is :for_items(input, reader) { result == links[input].readers[reader] }
+  claim if self is :for_items(input, reader, _) { result == links[input].readers[reader] }
   claim if self is :for_room(output, _, _) { result == links[output].writer }
 
   match self {
-    :for_items(channel, seat) => links[channel].readers[seat]
+    :for_items(channel, seat, _) => links[channel].readers[seat]
     :for_room(channel, _, _) => links[channel].writer
   }
 }
@@ -363,11 +366,11 @@ pub fn Wait.waiter(self, links: [Link]) -> Size {
 pub fn Wait.peer(self, links: [Link]) -> Size {
   require @is_on(links)
   claim never panics
-  claim if self is :for_items(input, _) { result == links[input].writer }
+  claim if self is :for_items(input, _, _) { result == links[input].writer }
   claim if self is :for_room(output, reader, _) { result == links[output].readers[reader] }
 
   match self {
-    :for_items(channel, _) => links[channel].writer
+    :for_items(channel, _, _) => links[channel].writer
     :for_room(channel, seat, _) => links[channel].readers[seat]
   }
 }
@@ -375,15 +378,15 @@ pub fn Wait.peer(self, links: [Link]) -> Size {
 // Whether its channel is one of these, and has its seat.
 pub fn Wait.is_on(self, links: [Link]) -> Bool {
   match self {
-    :for_items(channel, seat) | :for_room(channel, seat, _) =>
+    :for_items(channel, seat, _) | :for_room(channel, seat, _) =>
       channel < links.size and seat < links[channel].readers.size
   }
 }
 
 pub fn Wait.channel(self) -> Size {
-  claim self is :for_items(named, _) | :for_room(named, _, _) and result == named
+  claim self is :for_items(named, _, _) | :for_room(named, _, _) and result == named
 
   match self {
-    :for_items(channel, _) | :for_room(channel, _, _) => channel
+    :for_items(channel, _, _) | :for_room(channel, _, _) => channel
   }
 }

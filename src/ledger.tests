@@ -13,9 +13,9 @@ fn ledger_of(channels: [(Size, Size, Positive)], memory_cap: Size = 8000) -> Led
 
 test "a wait ends when the other stage's count catches up" {
   var ledger = ledger_of([(0, 1, 2)])
-  expect ledger.block(:for_items(0, 0)) == :no_circle
+  expect ledger.block(:for_items(0, 0, 1)) == :no_circle
   ledger.note_written(0, 2)
-  expect ledger.stages[1] == :running and ledger.answer(:for_items(0, 0)) == :try_again
+  expect ledger.stages[1] == :running and ledger.answer(:for_items(0, 0, 1)) == :try_again
 
   expect ledger.block(:for_room(0, 0, 1)) == :no_circle
   ledger.note_taken(0, 0, 1)
@@ -27,10 +27,10 @@ test "a reader gets every item before it learns how its writer left" {
   var ledger = ledger_of([(0, 1, 2)])
   ledger.note_written(0, 1)
   ledger.leave(0, stopped)
-  expect ledger.answer(:for_items(0, 0)) == :try_again
+  expect ledger.answer(:for_items(0, 0, 1)) == :try_again
 
   ledger.note_taken(0, 0, 1)
-  expect ledger.answer(:for_items(0, 0))
+  expect ledger.answer(:for_items(0, 0, 1))
     == if stopped is none { :peer_has_left } else { :stop(:starved) }
 }
 
@@ -60,7 +60,7 @@ test "only the smallest full channel of the circle grows" {
   // Channel 2 is smaller but empty, and channel 3 is smaller but only leads into the circle.
   var ledger = ledger_of([(0, 1, 5), (1, 2, 3), (0, 2, 1), (3, 0, 1)])
   for channel in [3, 0, 1] { expect ledger.overfill(channel) == :no_circle }
-  expect ledger.block(:for_items(2, 0)) == :grew(1)
+  expect ledger.block(:for_items(2, 0, 1)) == :grew(1)
   expect ledger.sizes() == [5, 4, 1, 1]
   expect ledger.answer(:for_room(1, 0, 1)) == :try_again
     and ledger.answer(:for_room(0, 0, 1)) == :sleep
@@ -90,18 +90,18 @@ test "the cap is used to its last item before a circle is given up" {
 test "a circle of readers stops just its own stages, and nothing grows" {
   var ledger = ledger_of([(0, 1, 1), (1, 0, 1), (2, 0, 1)])
   expect ledger.overfill(2) == :no_circle
-  expect ledger.block(:for_items(0, 0)) == :no_circle
-  expect ledger.block(:for_items(1, 0)) == :deadlock([:for_items(1, 0), :for_items(0, 0)])
-  expect ledger.answer(:for_items(0, 0)) == :stop(:deadlocked)
+  expect ledger.block(:for_items(0, 0, 1)) == :no_circle
+  expect ledger.block(:for_items(1, 0, 1)) == :deadlock([:for_items(1, 0, 1), :for_items(0, 0, 1)])
+  expect ledger.answer(:for_items(0, 0, 1)) == :stop(:deadlocked)
   expect ledger.answer(:for_room(2, 0, 1)) == :peer_has_left
   expect ledger.sizes() == [1, 1, 1] and ledger.stages[3] == :running
 }
 
 test "a reader that has been sent an item, but hasn't woken yet, isn't part of a circle" {
   var ledger = ledger_of([(0, 1, 1), (1, 0, 1)])
-  expect ledger.block(:for_items(0, 0)) == :no_circle
+  expect ledger.block(:for_items(0, 0, 1)) == :no_circle
   ledger.note_written(0, 1)
-  expect ledger.block(:for_items(1, 0)) == :no_circle
+  expect ledger.block(:for_items(1, 0, 1)) == :no_circle
 }
 
 // Stage 0 writes channel 0 to stages 1 and 2, and channel 1 to stage 2 alone.
@@ -116,19 +116,19 @@ fn ledger_with_two_readers() -> Ledger {
 
 test "a write ends every reader's wait, and each reaches the stream's end by itself" {
   var ledger = ledger_with_two_readers()
-  for seat in 0..2 { expect ledger.block(:for_items(0, seat)) == :no_circle }
+  for seat in 0..2 { expect ledger.block(:for_items(0, seat, 1)) == :no_circle }
   ledger.note_written(0, 1)
   expect ledger.stages.all(status => status == :running)
 
   ledger.leave(0, none)
   ledger.note_taken(0, 1, 1)
-  expect ledger.answer(:for_items(0, 0)) == :try_again
-  expect ledger.answer(:for_items(0, 1)) == :peer_has_left
+  expect ledger.answer(:for_items(0, 0, 1)) == :try_again
+  expect ledger.answer(:for_items(0, 1, 1)) == :peer_has_left
 }
 
 test "a writer is in a circle only through the one reader that it waits for" {
   var ledger = ledger_with_two_readers()
-  expect ledger.block(:for_items(1, 0)) == :no_circle
+  expect ledger.block(:for_items(1, 0, 1)) == :no_circle
   expect ledger.overfill(0) == :no_circle
 
   ledger.note_taken(0, 0, 1)
@@ -140,6 +140,34 @@ test "a reader that's ahead doesn't end the writer's wait for another, and waits
   var ledger = ledger_with_two_readers()
   expect ledger.overfill(0) == :no_circle
   ledger.note_taken(0, 1, 2)
-  expect ledger.block(:for_items(0, 1)) == :no_circle
+  expect ledger.block(:for_items(0, 1, 1)) == :no_circle
   expect ledger.stages[0] == :blocked(:for_room(0, 0, 1))
+}
+
+test "a wait for several items lasts until they're all unread at once" {
+  var ledger = ledger_of([(0, 1, 4)])
+  ledger.note_taken(0, 0, 2)
+  expect ledger.block(:for_items(0, 0, 3)) == :no_circle
+  ledger.note_written(0, 4)
+  expect ledger.stages[1] == :blocked(:for_items(0, 0, 3))
+
+  ledger.note_written(0, 5)
+  expect ledger.stages[1] == :running and ledger.answer(:for_items(0, 0, 3)) == :try_again
+}
+
+test "a reader that needs more items than are left learns how its writer left" {
+  stopped: Stopped? = each(none, some(Stopped.failed))
+  var ledger = ledger_of([(0, 1, 4)])
+  ledger.note_written(0, 2)
+  ledger.leave(0, stopped)
+  expect ledger.answer(:for_items(0, 0, 2)) == :try_again
+  expect ledger.answer(:for_items(0, 0, 3))
+    == if stopped is none { :peer_has_left } else { :stop(:starved) }
+}
+
+test "a reader that needs more items than fit is in a circle with its writer" {
+  var ledger = ledger_of([(0, 1, 2)])
+  expect ledger.block(:for_items(0, 0, 3)) == :no_circle
+  expect ledger.overfill(0) == :grew(0)
+  expect ledger.overfill(0) == :no_circle and ledger.sizes() == [3]
 }

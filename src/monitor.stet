@@ -10,7 +10,7 @@ pub port Monitor {
   // Records that a buffer holds a channel's items. Returns false if another one already does.
   internal add_buffer(channel: Size) -> Bool
 
-  // Decides what a stage should do about a channel that it found empty or full.
+  // Decides what a stage should do about a channel that it found short of items or of room.
   internal ask(wait: Wait, tallies: [Tally]) -> Reply
 
   // Records that a stage has ended or stopped, and returns the stages to wake.

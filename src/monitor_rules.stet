@@ -34,10 +34,11 @@ spec fn taken_by(counts: Ledger, channel: Int, seat: Int) -> Int {
   seats.get(seat) else 0
 }
 
-// The stage at the far end has now written the item, or made the room, that this wait was for.
+// The stage at the far end has now written the items, or made the room, that this wait was for.
 spec fn is_relieved(after: Ledger, before: Ledger, wait: Wait) -> Bool {
   match wait {
-    :for_items(channel, seat) => written_to(after, channel) > taken_by(before, channel, seat)
+    :for_items(channel, seat, needed) =>
+      written_to(after, channel) - taken_by(before, channel, seat) >= needed
     :for_room(channel, seat, _) => before.links.get(channel) is some(link)
       and written_to(before, channel) - taken_by(after, channel, seat) < link.size
   }

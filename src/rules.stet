@@ -1,13 +1,13 @@
 // The terms that the ledger's claims are written in. None of this is compiled.
 part of ledger
 
-// By the ledger's counts, this stage has read all that's in a channel, or writes one that the
-// reader it waits for keeps full.
+// By the ledger's counts, this stage has fewer unread items in a channel than it needs, or writes
+// one that the reader it waits for keeps full.
 spec fn Ledger.must_wait(self, stage: Int, wait: Wait) -> Bool {
   wait.is_on(@links) and match wait {
-    :for_items(channel, seat) => @links[channel].readers[seat] == stage
+    :for_items(channel, seat, needed) => @links[channel].readers[seat] == stage
       and @taken[channel].get(seat) is some(count)
-      and @written[channel] <= count
+      and @written[channel] - count < needed
     :for_room(channel, seat, _) => @links[channel].writer == stage
       and @taken[channel].get(seat) is some(count)
       and @written[channel] - count >= @links[channel].size
@@ -91,7 +91,7 @@ spec fn Ledger.is_stuck(self, group: [Size]) -> Bool {
       and @stages[stage] is :blocked(wait)
       and wait.is_on(@links)
       and match wait {
-        :for_items(channel, _) => group.has(@links[channel].writer)
+        :for_items(channel, _, _) => group.has(@links[channel].writer)
         :for_room(channel, seat, _) => group.has(@links[channel].readers[seat])
       }
   }

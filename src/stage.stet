@@ -52,7 +52,7 @@ pub fn Stage.read<T: Copy + Owned>(edit self, channel: Channel<T>) -> T? fails S
     (item, taken) = Buffers<T>.take_one(channel.number, @run.id, channel.seats, seat)
     @record_take<T>(end, taken)
     if item is not none { return item }
-    if not @wait(:for_items(channel.number, seat)) { return none }
+    if not @wait(:for_items(channel.number, seat, 1)) { return none }
   }
 }
 
@@ -76,7 +76,7 @@ pub fn Stage.read_many<T: Copy + Owned>(edit self, channel: Channel<T>, count: S
     wanted = count - items.size
     taken = Buffers<T>.take_many(channel.number, @run.id, channel.seats, seat, edit items, wanted)
     @record_take<T>(end, taken)
-    if items.size == count or not @wait(:for_items(channel.number, seat)) { return items }
+    if items.size == count or not @wait(:for_items(channel.number, seat, 1)) { return items }
   }
 }
 
@@ -287,7 +287,7 @@ spec fn Stage.may_use<T>(self, channel: Channel<T>, action: Action) -> Bool {
 // The monitor's latest answer was that this channel's stream has ended for this stage.
 spec fn Stage.has_heard_end(self, channel: Size) -> Bool {
   last Monitor.ask(asked, _) returned reply
-    and asked is :for_items(input, seat)
+    and asked is :for_items(input, seat, 1)
     and input == channel
     and @has_seat(channel, seat)
     and reply.answer == :peer_has_left

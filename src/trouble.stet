@@ -16,7 +16,7 @@ pub fn name_circle(waits: [Wait], stage_names: [Text], links: [Link]) -> List<Bl
   var circle = waits.map(wait => {
     stage = stage_names[wait.waiter(links)]
     match wait {
-      :for_items(channel, _) => Blocked { stage, action: :reading, channel: links[channel].name }
+      :for_items(channel, _, _) => Blocked { stage, action: :reading, channel: links[channel].name }
       :for_room(channel, _, _) => Blocked { stage, action: :writing, channel: links[channel].name }
     }
   })
