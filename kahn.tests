@@ -32,9 +32,26 @@ test "a buffer has its writer wait for one reader at a time, and wakes just thos
   expect Buffers<Int>.put(0, run, 3, [8], 1) == Put { count: 1 }
 }
 
+test "a buffer shows part of a look only at the end, and has its reader woken until then"
+    with Buffers = one_buffer() {
+  run = RunId { key: Notify.new() }
+  _ = Buffers<Int>.put(0, run, 1, [1], 2)
+  expect Buffers<Int>.look(0, run, 1, 0, wanted: 2, has_ended: false).items is none
+  expect Buffers<Int>.put(0, run, 1, [2], 2).wakes_readers
+  expect Buffers<Int>.look(0, run, 1, 0, wanted: 2, has_ended: false).items is some([1, 2])
+  expect Buffers<Int>.put(0, run, 1, [3], 2) == Put { count: 0, awaited_seat: 0 }
+  expect Buffers<Int>.look(0, run, 1, 0, wanted: 3, has_ended: true).items is some([1, 2])
+}
+
 test "a run doesn't see what an earlier one left in a buffer" with Buffers = one_buffer() {
   _ = Buffers<Int>.put(0, RunId { key: Notify.new() }, 1, [1], 2)
   expect Buffers<Int>.take_one(0, RunId { key: Notify.new() }, 1, 0).0 is none
+}
+
+test "a look doesn't show what an earlier run left in a buffer" with Buffers = one_buffer() {
+  _ = Buffers<Int>.put(0, RunId { key: Notify.new() }, 1, [1], 2)
+  seen = Buffers<Int>.look(0, RunId { key: Notify.new() }, 1, 0, wanted: 1, has_ended: true)
+  expect seen.items is some([]) and seen.is_first_use
 }
 
 fn begin_ping_pong() {

@@ -46,6 +46,16 @@ pub fn Backlog.take_many(edit self, seat: Size, edit into: List<T>, wanted: Size
   count
 }
 
+// How many items a reader has yet to take.
+pub fn Backlog.count_unread(self, seat: Size) -> Size { @ring.size - @taken_by(seat) }
+
+// Returns copies of up to `wanted` of the items that a reader will take next.
+pub fn Backlog.look(self, seat: Size, wanted: Size) -> List<T> {
+  var items = List<T>()
+  @ring.copy_into(edit items, @taken_by(seat), min(wanted, @count_unread(seat)))
+  items
+}
+
 // Stops holding items for a reader.
 pub fn Backlog.vacate(edit self, seat: Size) { @set_taken(seat, none) }
 

@@ -1,5 +1,5 @@
 type Seat = Int where 0 <= it <= 2
-type Step = offer(List<Text>) | take_one(Seat) | take_many(Seat, u8) | vacate(Seat)
+type Step = offer(List<Text>) | take_one(Seat) | take_many(Seat, u8) | look(Seat, u8) | vacate(Seat)
 
 test "a backlog agrees with a list for each reader, and holds only the longest" (
   steps: List<Step>,
@@ -30,6 +30,10 @@ test "a backlog agrees with a list for each reader, and holds only the longest" 
         count = backlog.take_many(seat, edit items, wanted)
         expect items == queue.first_items(wanted) and count == items.size
         queue.remove_range(0, count)
+      }
+      :look(seat, wanted) => if queues.get(seat) is some(queue) {
+        expect backlog.look(seat, wanted) == queue.first_items(wanted)
+        expect backlog.count_unread(seat) == queue.size
       }
       :vacate(seat) => if seat < seats {
         backlog.vacate(seat)

@@ -20,6 +20,16 @@ pub port Buffers<T: Copy> {
 
   internal take_one(channel: Int, run: RunId, seats: Size, seat: Size) -> (T?, Taken)
 
+  // Copies a reader's next `wanted` items, and takes none. Fewer will do if the stream has ended.
+  internal look(
+    channel: Int,
+    run: RunId,
+    seats: Size,
+    seat: Size,
+    wanted: Size,
+    has_ended: Bool,
+  ) -> Seen<T>
+
   // Returns the readers that have come up short, and forgets them. A list in `put`'s own result
   // would slow every write.
   internal take_waiting(channel: Int) -> List<Size>
@@ -47,6 +57,9 @@ internal type Put {
 
 // How many items a reader took, and whether the writer was waiting for that.
 internal type Taken { count: Size, wakes_writer: Bool, is_first_use: Bool = false }
+
+// A look that has to wait gets no `items`, or it would copy the same ones again after each write.
+internal type Seen<T> { items: List<T>?, is_first_use: Bool }
 
 // One channel's items, each held once for all its readers. It's emptied when it's first used in a
 // run.
@@ -135,6 +148,24 @@ pub Buffer<T> is Buffers<T> {
     (item, @finish_take(seat, count, 1, is_first_use))
   }
 
+  fn look(
+    edit self,
+    channel: Int,
+    run: RunId,
+    seats: Size,
+    seat: Size,
+    wanted: Size,
+    has_ended: Bool,
+  ) -> Seen<T> {
+    is_first_use = @enter(channel, run, seats)
+    if @items.count_unread(seat) < wanted and not has_ended {
+      @note_waiting(seat)
+      return Seen { items: none, is_first_use }
+    }
+
+    Seen { items: @items.look(seat, wanted), is_first_use }
+  }
+
   fn take_waiting(edit self, _channel: Int) -> List<Size> {
     claim result == old @waiting_seats and identical(self, Buffer { ..old self, waiting_seats: [] })
 
@@ -190,14 +221,16 @@ fn Buffer.finish_take(
   wanted: Size,
   is_first_use: Bool,
 ) -> Taken {
-  if count < wanted {
-    @is_reader_waiting = true
-    @waiting_seats.push_unique(seat)
-  }
+  if count < wanted { @note_waiting(seat) }
 
   wakes_writer = count > 0 and @awaited_seat == seat
   if wakes_writer { @awaited_seat = none }
   Taken { count, wakes_writer, is_first_use }
+}
+
+fn Buffer.note_waiting(edit self, seat: Size) {
+  @is_reader_waiting = true
+  @waiting_seats.push_unique(seat)
 }
 
 // This seat hasn't been vacated in this run.
