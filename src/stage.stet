@@ -80,6 +80,21 @@ pub fn Stage.read_many<T: Copy + Owned>(edit self, channel: Channel<T>, count: S
   }
 }
 
+// Returns what `read_many` would, but leaves the items unread. So they all have to be in the
+// channel at once, and it grows if they don't fit.
+pub fn Stage.look<T: Copy + Owned>(edit self, channel: Channel<T>, count: Size) -> List<T>
+    fails Stopped uses tasks, Buffers, Monitor {
+  end = @open(channel, :reading)
+  seat = @tallies[end].seat
+  var has_ended = false
+  loop {
+    seen = Buffers<T>.look(channel.number, @run.id, channel.seats, seat, count, has_ended)
+    @record<T>(end, 0, seen.is_first_use)
+    if take seen.items is some(items) { return items }
+    has_ended = not @wait(:for_items(channel.number, seat, count))
+  }
+}
+
 // Waits for room, and adds an item. If every reader has left, the item is dropped. The writer isn't
 // told, since when it found out would depend on timing.
 pub fn Stage.write<T: Copy + Owned>(edit self, channel: Channel<T>, take item: T) fails Stopped

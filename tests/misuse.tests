@@ -10,6 +10,7 @@ type Role = source | sink | bystander
 table Call  | owner: Role {
   read      | :sink
   read_many | :sink
+  look      | :sink
   write     | :source
   write_all | :source
 }
@@ -25,6 +26,7 @@ fn make_call(edit stage: Stage, call: Call, channel: Channel<Int>) {
   match call {
     :read => _ = stage.read(channel)
     :read_many => _ = stage.read_many(channel, 2)
+    :look => _ = stage.look(channel, 1)
     :write => stage.write(channel, 1)
     :write_all => stage.write_all(channel, [1, 2])
   }
@@ -60,7 +62,7 @@ test "only a channel's writer can write to it, and only its reader can read it" 
 
 test "a stage that isn't among a channel's several readers can't read it" {
   caller = each(Role.all)
-  call = each(Call.read, Call.read_many)
+  call = each(Call.read, Call.read_many, Call.look)
   var network = Network.new(Role.all, memory_cap: 8000)
   numbers = network.connect_many<Int>("numbers", :source, [:sink, :bystander], 8)
   message = panic_of(() => with Buffers = network.buffers<Int>() {
@@ -146,7 +148,7 @@ fn call_with_own_buffers(
 }
 
 test "a channel whose stages have separate buffers panics, and doesn't hang" {
-  calls = [each(Call.read, Call.read_many), Call.write]
+  calls = [each(Call.read, Call.read_many, Call.look), Call.write]
   var network = Network.new(Role.all, memory_cap: 8000)
   numbers = network.connect<Int>("numbers", :source, :sink, 8)
   message = panic_of(() => {

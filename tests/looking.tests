@@ -1,0 +1,177 @@
+// Looking at a channel's next items without taking them.
+import kahn { Buffers, Channel, Network, Positive, Stage, Stopped }
+
+type Role = sensor | a | b
+
+// `samples` goes from the sensor to its readers.
+data Rig { network: Network<Role>, samples: Channel<Int> }
+
+data Broken {}
+
+locked port Reports = ReportList { add, all }
+type ReportList { reports: List<Text> = [] }
+fn ReportList.add(edit self, take report: Text) { @reports.push(report) }
+fn ReportList.all(self) -> List<Text> { @reports }
+
+with Reports = ReportList {}, Buffers = buffers_for_any_rig()
+
+// A `with` in `Rig.run` wouldn't reach the closures that it's given.
+fn buffers_for_any_rig() -> List<kahn.Buffer<Int>> {
+  var rig = Rig([:a])
+  for n in 0..2 { _ = rig.connect("{n}", :sensor, :a) }
+  rig.network.buffers<Int>()
+}
+
+fn Rig.new(readers: [Role], size: Positive = 4, memory_cap: Size = 1_048_576) -> Rig {
+  var network = Network.new(Role.all, memory_cap)
+  samples = network.connect_many<Int>("samples", :sensor, readers, item_bytes: 8, size)
+  Rig { network, samples }
+}
+
+fn Rig.connect(
+  edit self,
+  name: Str,
+  writer: Role,
+  reader: Role,
+  size: Positive = 4,
+) -> Channel<Int> {
+  @network.connect<Int>(name, writer, reader, item_bytes: 8, size)
+}
+
+// Runs the stages in many orders, and lets the others go on after any trouble.
+fn Rig.run<E: Copy>(self, work: concurrent fn(Role, edit Stage) fails E | Stopped) {
+  _ = simulate(() => @network.run(trouble => Reports.add("{trouble}"), work))
+}
+
+fn Rig.write_each(self, edit stage: Stage, count: Size) {
+  for n in 1..=count { stage.write(@samples, n) }
+}
+
+fn numbers(first: Int, last: Int) -> List<Int> { List.filled_by(last - first + 1, n => first + n) }
+
+// The size of `samples`, and the room that was added for each of its readers.
+fn growth() -> Text {
+  needs = kahn.current_room_added()["samples"].map(need => "{need.reader} {need.items}")
+  "{kahn.current_sizes()["samples"]}: {needs.join(", ")}"
+}
+
+test "windows overlap, and come up short only at the end of the stream" {
+  rig = Rig([:a])
+  rig.run((role, edit stage) => match role {
+    :sensor => rig.write_each(edit stage, 10)
+    :a => {
+      for first in [1, 3, 5, 7] {
+        expect stage.look(rig.samples, 4) == numbers(first, first + 3)
+        expect stage.read_many(rig.samples, 2) == [first, first + 1]
+      }
+
+      expect stage.look(rig.samples, 4) == [9, 10]
+      expect stage.read_many(rig.samples, 4) == [9, 10]
+      expect stage.look(rig.samples, 4) == []
+    }
+    :b => {}
+  })
+
+  expect Reports.all() == [] and growth() == "4: a 0"
+}
+
+test "a look at nothing doesn't wait, and each look begins at the same item" {
+  var rig = Rig([:a])
+  go = rig.connect("go", :a, :sensor)
+  rig.run((role, edit stage) => match role {
+    :sensor => {
+      expect stage.read(go) == 0
+      rig.write_each(edit stage, 3)
+    }
+    :a => {
+      expect stage.look(rig.samples, 0) == []
+      stage.write(go, 0)
+      for _ in 0..2 { expect stage.look(rig.samples, 3) == [1, 2, 3] }
+      expect stage.look(rig.samples, 2) == [1, 2]
+      expect stage.read(rig.samples) == 1
+    }
+    :b => {}
+  })
+
+  expect Reports.all() == []
+}
+
+test "one reader takes overlapping windows while another reads one by one" {
+  rig = Rig([:a, :b], size: 2048)
+  _ = rig.network.run(
+    trouble => fail trouble,
+    (role, edit stage) => match role {
+      :sensor => for block in numbers(1, 200_000).chunks(500) {
+        stage.write_all(rig.samples, block)
+      }
+      :a => {
+        for window in 0..778 {
+          first = 1 + 256 * window
+          expect stage.look(rig.samples, 1024) == numbers(first, first + 1023)
+          expect stage.read_many(rig.samples, 256) == numbers(first, first + 255)
+        }
+
+        expect stage.look(rig.samples, 1024) == numbers(199_169, 200_000)
+      }
+      :b => {
+        for n in 1..=200_000 { expect stage.read(rig.samples) == n }
+        expect stage.read(rig.samples) is none
+      }
+    },
+  )
+
+  expect growth() == "2048: a 0, b 0"
+}
+
+test "items that have been looked at still take up their room" {
+  var rig = Rig([:a])
+  counts = rig.connect("counts", :sensor, :a, size: 1)
+  rig.run((role, edit stage) => match role {
+    :sensor => {
+      rig.write_each(edit stage, 6)
+      stage.write(counts, 6)
+    }
+    :a => {
+      expect stage.look(rig.samples, 4) == numbers(1, 4)
+      expect stage.read(counts) == 6
+      expect stage.read_many(rig.samples, 6) == numbers(1, 6)
+    }
+    :b => {}
+  })
+
+  expect Reports.all() == [] and growth() == "6: a 2"
+}
+
+test "a look past what a failed writer wrote is starved, and its stage stays stopped" {
+  rig = Rig([:a, :b], size: 8)
+  expect rig.run((role, edit stage) => match role {
+    :sensor => {
+      rig.write_each(edit stage, 5)
+      fail Broken {}
+    }
+    :a => {
+      expect stage.look(rig.samples, 5) == numbers(1, 5)
+      expect stage.read_many(rig.samples, 5) == numbers(1, 5)
+    }
+    :b => for count in [6, 5, 0] { expect stage.look(rig.samples, count) fails :starved }
+  }) fails Broken {}
+
+  expect Reports.all() == ["stage sensor failed"]
+}
+
+test "a stage that's waiting in a look is reading, even if some of its items have come" {
+  sent = each(0, 1)
+  var rig = Rig([:a])
+  there = rig.connect("there", :a, :b)
+  back = rig.connect("back", :b, :a)
+  rig.run((role, edit stage) => match role {
+    :sensor => {}
+    :a => expect stage.look(back, 2) fails :deadlocked
+    :b => {
+      stage.write_all(back, numbers(1, sent))
+      expect stage.read(there) fails :deadlocked
+    }
+  })
+
+  expect Reports.all() == ["deadlock: a is reading back, b is reading there"]
+}
