@@ -1,5 +1,6 @@
 // Looking at a channel's next items without taking them.
-import kahn { Buffers, Channel, Network, Positive, Stage, Stopped }
+import kahn { Buffers, Canceled, Channel, Network, Positive, Stage, Stopped }
+import tasks
 
 type Role = sensor | a | b
 
@@ -174,4 +175,87 @@ test "a stage that's waiting in a look is reading, even if some of its items hav
   })
 
   expect Reports.all() == ["deadlock: a is reading back, b is reading there"]
+}
+
+test "a channel grows to hold a look, however far past the end of the stream that goes" {
+  (count, last) = each((10, 10), (21, 20), (Int(Size.largest()), 20))
+  rig = Rig([:a])
+  rig.run((role, edit stage) => match role {
+    :sensor => rig.write_each(edit stage, 20)
+    :a => {
+      expect stage.look(rig.samples, count) == numbers(1, last)
+      expect stage.read_many(rig.samples, 21) == numbers(1, 20)
+    }
+    :b => {}
+  })
+
+  expect Reports.all() == [] and growth() == "{last}: a {last - 4}"
+}
+
+test "a look that the cap can't hold is out of memory, and isn't called a deadlock" {
+  rig = Rig([:a], memory_cap: 72)
+  rig.run((role, edit stage) => match role {
+    :sensor => rig.write_each(edit stage, 20)
+    :a => {
+      expect stage.look(rig.samples, 9) == numbers(1, 9)
+      expect stage.look(rig.samples, 10) fails :out_of_memory
+    }
+    :b => {}
+  })
+
+  expect Reports.all() == [
+    "the memory cap keeps samples from growing: sensor is writing samples, a is reading samples",
+  ]
+}
+
+test "a look that's held up by a slow reader makes nothing grow" {
+  count_for_b = each(0, 6)
+  rig = Rig([:a, :b])
+  rig.run((role, edit stage) => match role {
+    :sensor => rig.write_each(edit stage, 6)
+    :a => {
+      expect stage.read_many(rig.samples, 2) == [1, 2]
+      expect stage.look(rig.samples, 4) == numbers(3, 6)
+    }
+    :b => {
+      expect tasks.sleep(1h) == :woke
+      expect stage.look(rig.samples, 4) == numbers(1, 4)
+      expect stage.read_many(rig.samples, count_for_b) == numbers(1, count_for_b)
+    }
+  })
+
+  expect Reports.all() == [] and growth() == "4: a 0, b 0"
+}
+
+test "a circle through a look grows the channel that's being written, and not the one looked at" {
+  var rig = Rig([:a], size: 2)
+  notes = rig.connect("notes", :sensor, :a)
+  rig.run((role, edit stage) => match role {
+    :sensor => {
+      rig.write_each(edit stage, 2)
+      stage.write_all(notes, numbers(1, 5))
+    }
+    :a => expect stage.look(rig.samples, 3) == [1, 2]
+    :b => {}
+  })
+
+  expect Reports.all() == [] and growth() == "2: a 0" and kahn.current_sizes()["notes"] == 5
+}
+
+test "a stage can't use a time limit on a look to see how many items have come" {
+  rig = Rig([:a])
+  expect rig.network.run(
+    _ => {},
+    (role, edit stage) => match role {
+      :sensor => {
+        rig.write_each(edit stage, 1)
+        _ = tasks.sleep(1h)
+      }
+      :a => {
+        expect tasks.limit_waits(1s, () => stage.look(rig.samples, 2)) fails :canceled
+        expect stage.look(rig.samples, 1) fails :canceled
+      }
+      :b => {}
+    },
+  ) fails Canceled {}
 }
