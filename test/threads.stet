@@ -8,12 +8,14 @@ import ../tests/trials { run_trial }
 
 data Mismatch { what: Text }
 
-fn check_random_networks(max_readers: Size) {
+fn check_random_networks(max_readers: Size, has_looks: Bool) {
   for seed in 0..5000 {
-    name = "seed {seed}, with up to {max_readers} readers"
+    name =
+      "seed {seed}, with up to {max_readers} readers{if has_looks { " and looks" } else { "" }}"
     var rng = random.new(seed)
-    plan = random_plan(edit rng, 8, 200, max_readers)
+    var plan = random_plan(edit rng, 8, 200, max_readers)
     sizes = plan.pipes.map(_ => Positive(1 + rng.below(8)))
+    if has_looks { plan.add_looks(edit rng) }
     trial = run_trial(plan, sizes)
     if trial.histories != modeled_histories(plan) {
       fail Mismatch { what: "the output for {name}" }
@@ -120,7 +122,10 @@ fn check_report_beside_endless_stream() {
 }
 
 fn main() {
-  for max_readers in [1, 5] { check_random_networks(max_readers) }
+  for max_readers in [1, 5] {
+    for has_looks in [false, true] { check_random_networks(max_readers, has_looks) }
+  }
+
   check_largest_ring()
   check_most_readers()
   check_report_beside_endless_stream()

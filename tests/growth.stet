@@ -102,6 +102,16 @@ fn Model.advance(edit self, stage: Size) -> Bool {
         return false
       }
     }
+    :look(channel, count) => {
+      writer = @plan.pipes[channel].writer
+      if @unread[channel][stage] >= count or @workers[writer].steps.is_empty() {
+        _ = @workers[stage].steps.remove(0)
+      } else if @workers[writer].is_stopped {
+        @workers[stage].is_stopped = true
+      } else {
+        return false
+      }
+    }
   }
 
   true
@@ -114,7 +124,7 @@ fn Model.circle_from(self, start: Size) -> List<Size> {
     chain.push(stage)
     stage = match @workers[stage].steps[0] {
       :send(channel, _) => @awaited_reader(channel)
-      :receive(channel, _) => @plan.pipes[channel].writer
+      :receive(channel, _) | :look(channel, _) => @plan.pipes[channel].writer
       :crash => panic("a stage can always crash")
     }
   }

@@ -5,10 +5,11 @@ import ./growth { modeled_growth }
 import ./plans { Pipe, Plan, modeled_histories, random_plan, random_ring }
 import ./trials { run_trial }
 
-fn plan_and_sizes(seed: u32, max_readers: Size) -> (Plan, List<Positive>) {
+fn plan_and_sizes(seed: u32, max_readers: Size, has_looks: Bool) -> (Plan, List<Positive>) {
   var rng = random.new(seed)
-  plan = random_plan(edit rng, 4, 24, max_readers)
+  var plan = random_plan(edit rng, 4, 24, max_readers)
   sizes = plan.pipes.map(_ => Positive(1 + rng.below(4)))
+  if has_looks { plan.add_looks(edit rng) }
   (plan, sizes)
 }
 
@@ -37,7 +38,7 @@ fn pipe_named(name: Str, plan: Plan) -> Pipe {
 }
 
 test "every stage sees what it would with unlimited channels" (seed: u32) {
-  (plan, sizes) = plan_and_sizes(seed, max_readers: each(1, 3))
+  (plan, sizes) = plan_and_sizes(seed, max_readers: each(1, 3), has_looks: each(false, true))
   trial = simulate(() => run_trial(plan, sizes))
   expect trial.histories == modeled_histories(plan)
   for trouble in trial.troubles { expect_true_report(trouble, plan, trial.sizes) }
@@ -51,18 +52,18 @@ test "every stage sees what it would with unlimited channels" (seed: u32) {
 }
 
 test "the channels grow just as they would if the monitor knew everything at once" (seed: u32) {
-  (plan, sizes) = plan_and_sizes(seed, max_readers: each(1, 3))
+  (plan, sizes) = plan_and_sizes(seed, max_readers: each(1, 3), has_looks: each(false, true))
   expect simulate(() => run_trial(plan, sizes)).growth() == modeled_growth(plan, sizes)
 }
 
 test "the sizes and reports don't depend on timing, and a cap of those sizes suffices" (seed: u32) {
-  (plan, sizes) = plan_and_sizes(seed, max_readers: each(1, 3))
+  (plan, sizes) = plan_and_sizes(seed, max_readers: each(1, 3), has_looks: each(false, true))
   uncapped = run_trial(plan, sizes)
   expect simulate(() => run_trial(plan, sizes, plan.bytes(uncapped.sizes))) == uncapped
 }
 
 test "nothing grows in a run that starts with the last one's sizes" (seed: u32) {
-  (plan, sizes) = plan_and_sizes(seed, max_readers: each(1, 3))
+  (plan, sizes) = plan_and_sizes(seed, max_readers: each(1, 3), has_looks: each(false, true))
   first = run_trial(plan, sizes)
   expect simulate(() => run_trial(plan, first.sizes)) == first.as_rerun()
 }
@@ -92,7 +93,7 @@ fn expect_true_to_cap(plan: Plan, sizes: [Positive], cap: Size) {
 test "a cap that's too small is kept to and reported, and no stage reads anything wrong" (
   seed: u32,
 ) {
-  (plan, sizes) = plan_and_sizes(seed, max_readers: each(1, 3))
+  (plan, sizes) = plan_and_sizes(seed, max_readers: each(1, 3), has_looks: each(false, true))
   expect_true_to_cap(plan, sizes, plan.bytes(sizes) + Int(seed % 4))
 }
 
@@ -105,9 +106,10 @@ test "a circle of writers is out of memory only if none of its channels can grow
 
 test "the random networks have growth and every kind of ending" {
   max_readers = each(1, 3)
+  has_looks = each(false, true)
   var endings = Set<Text>(), grown = 0, grown_for_later = 0
   for seed in 0..40 {
-    (plan, sizes) = plan_and_sizes(u32(seed), max_readers)
+    (plan, sizes) = plan_and_sizes(u32(seed), max_readers, has_looks)
     trial = run_trial(plan, sizes)
     endings.extend(trial.histories.map(history => history.ending))
     grown += Int(trial.sizes != sizes)

@@ -3,11 +3,16 @@
 import kahn { Positive }
 import random
 
-pub type Step = send(channel: Size, count: Size) | receive(channel: Size, count: Size) | crash
+pub type Step =
+  | send(channel: Size, count: Size)
+  | receive(channel: Size, count: Size)
+  | look(channel: Size, count: Size)
+  | crash
+
 pub data Pipe { writer: Size, readers: List<Size>, item_bytes: Positive = 1 }
 pub data Plan { pipes: List<Pipe>, programs: List<List<Step>> }
 
-// What each of a stage's reads returned, and "ended" or else the name of what stopped it.
+// What each of a stage's reads and looks returned, and "ended" or else the name of what stopped it.
 pub data History { reads: List<List<u32>> = [], ending: Text = "" }
 
 // Each channel's final size, and the room that was added for each of its readers.
@@ -58,6 +63,22 @@ fn random_readers(edit rng: random.Rng, stages: Size, max_readers: Size) -> List
   readers
 }
 
+// Puts a look before about half of the reads. It may go past its read, or come a step early.
+pub fn Plan.add_looks(edit self, edit rng: random.Rng) {
+  for edit program in @programs {
+    for step in replace(edit program, []) {
+      if step is :receive(channel, count) and rng.below(2) == 0 {
+        // If many went past, a deadlock would end most runs within a few steps.
+        reach = if rng.below(8) == 0 { count + 4 } else { count }
+        is_early = not program.is_empty() and rng.below(8) == 0
+        program.insert(program.size - Int(is_early), :look(channel, rng.below(reach + 1)))
+      }
+
+      program.push(step)
+    }
+  }
+}
+
 // Each stage writes to the next before it reads, so they form a circle of full channels.
 pub fn random_ring(edit rng: random.Rng) -> Plan {
   stages = 2 + rng.below(3)
@@ -106,13 +127,16 @@ pub fn modeled_histories(plan: Plan) -> List<History> {
         some(:send(channel, count)) => for reader in plan.pipes[channel].readers {
           queues[channel][reader].extend(histories[stage].items_to_send(next[stage], count))
         }
-        some(:receive(channel, count)) => {
+        some(:receive(channel, count) | :look(channel, count)) => {
           items = copy queues[channel][stage].first_items(count)
           if items.size < count and histories[plan.pipes[channel].writer].ending != "ended" {
             continue
           }
 
-          queues[channel][stage].remove_range(0, items.size)
+          if program[next[stage]] is :receive(_, _) {
+            queues[channel][stage].remove_range(0, items.size)
+          }
+
           histories[stage].reads.push(items)
         }
       }
@@ -137,7 +161,8 @@ pub fn modeled_histories(plan: Plan) -> List<History> {
 fn waits_for_itself(plan: Plan, next: [Int], start: Size) -> Bool {
   var stage = start
   for _ in plan.programs {
-    some(:receive(channel, _)) = plan.programs[stage].get(next[stage]) else return false
+    some(:receive(channel, _) | :look(channel, _)) =
+      plan.programs[stage].get(next[stage]) else return false
     stage = plan.pipes[channel].writer
     if stage == start { return true }
   }

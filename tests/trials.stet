@@ -72,6 +72,7 @@ fn follow(program: [Step], edit stage: Stage, channels: [Channel<u32>]) -> Histo
       :receive(channel, 1) =>
         history.reads.push(if stage.read(channels[channel]) is some(item) { [item] } else { [] })
       :receive(channel, count) => history.reads.push(stage.read_many(channels[channel], count))
+      :look(channel, count) => history.reads.push(stage.look(channels[channel], count))
     } catch Stopped(why) {
       return History { ..history, ending: why.name }
     }
