@@ -1,4 +1,5 @@
-// Times a pipeline, a channel with several readers, and one that has to hold a long revolution.
+// Times a pipeline, a channel with several readers, overlapping windows, and a channel that has to
+// hold a long revolution.
 import kahn { Buffers, Channel, Network, Positive }
 
 fn time_pipeline(stages: Size, size: Positive, block: Positive, blocks: Positive) {
@@ -42,6 +43,32 @@ fn time_readers(readers: Size, size: Positive, block: Positive, blocks: Positive
   print_rate("{readers} readers, a channel of {size}, blocks of {block}", block * blocks, start)
 }
 
+fn time_windows(
+  window: Positive,
+  hop: Positive,
+  size: Positive,
+  block: Positive,
+  blocks: Positive,
+) {
+  var network = Network.new([0, 1], memory_cap: 1 << 30)
+  samples = network.connect<F64>("samples", 0, 1, 8, size)
+  ones = List.filled(block, 1.0)
+
+  start = Clock.monotonic()
+  _ = with Buffers = network.buffers<F64>() {
+    network.run(
+      trouble => fail trouble,
+      (n, edit stage) => if n == 0 {
+        for _ in 0..blocks { stage.write_all(samples, ones) }
+      } else {
+        while stage.look(samples, window).size == window { _ = stage.read_many(samples, hop) }
+      },
+    )
+  }
+
+  print_rate("windows of {window}, a channel of {size}, blocks of {block}", block * blocks, start)
+}
+
 fn time_growth(block: Positive, blocks: Positive) {
   var network = Network.new([0, 1], memory_cap: 1 << 30)
   samples = network.connect<F64>("samples", 0, 1, 8, size: 1)
@@ -82,6 +109,11 @@ fn main() {
   time_readers(3, size: 256, block: 128, blocks: 50_000)
   time_readers(3, size: 8192, block: 4096, blocks: 25_000)
   time_readers(254, size: 8192, block: 4096, blocks: 500)
+
+  time_windows(1024, hop: 256, size: 2048, block: 500, blocks: 100_000)
+  time_windows(1024, hop: 256, size: 2048, block: 1, blocks: 1_000_000)
+  time_windows(10_000_000, hop: 10_000_000, size: 1, block: 1, blocks: 10_000_000)
+  time_windows(10_000_000, hop: 10_000_000, size: 1, block: 1000, blocks: 10_000)
 
   time_growth(block: 1, blocks: 10_000_000)
   time_growth(block: 1000, blocks: 10_000)

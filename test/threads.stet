@@ -100,6 +100,33 @@ fn check_most_readers() {
   }
 }
 
+// Each of the most readers takes windows of its own length, which overlap by three quarters. The
+// last one's is longer than the stream, which just fits in the cap.
+fn check_windows() {
+  stages = List.filled_by(kahn.max_stages, n => n)
+  var network = Network.new(stages, memory_cap: 1_600_000)
+  samples = network.connect_many<Int>("samples", 0, stages[1..], 8, size: 1)
+  sent = List.filled_by(200_000, n => n)
+  outcome = with Buffers = network.buffers<Int>() {
+    network.run(
+      trouble => fail trouble,
+      (n, edit stage) => if n == 0 {
+        for block in sent.chunks(500) { stage.write_all(samples, block) }
+      } else {
+        hop = 200 * n
+        for start in 0..sent.size by hop {
+          if stage.look(samples, 4 * hop) != sent[start..].first_items(4 * hop)
+              or stage.read_many(samples, hop) != sent[start..].first_items(hop) {
+            fail Mismatch { what: "the windows of reader {n}" }
+          }
+        }
+      },
+    )
+  }
+
+  if outcome.sizes["samples"] != sent.size { fail Mismatch { what: "the size for the windows" } }
+}
+
 // The run ends only if the report gets through while the other two stages are busy.
 fn check_report_beside_endless_stream() {
   var network = Network.new([0, 1, 2], memory_cap: 1 << 20)
@@ -128,5 +155,6 @@ fn main() {
 
   check_largest_ring()
   check_most_readers()
+  check_windows()
   check_report_beside_endless_stream()
 }
