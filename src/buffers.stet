@@ -157,6 +157,19 @@ pub Buffer<T> is Buffers<T> {
     wanted: Size,
     has_ended: Bool,
   ) -> Seen<T> {
+    // It shows just what `take_many` would give, or else has the reader woken by the next write.
+    spec waiting = (old self).unread(run, seat)
+    claim (result.items is not none) == (waiting.size >= wanted or has_ended)
+    claim match result.items {
+      some(shown) => identical(shown, waiting.first_items(wanted))
+      none => @is_reader_waiting and @waiting_seats.has(seat)
+    }
+
+    // No reader loses or gains an item, and no stage's wait is forgotten.
+    claim @serves_as(old self, run, seats)
+    claim every each: Size { identical(@unread(run, each), (old self).unread(run, each)) }
+    claim @remembers_readers(old self, run) and @awaited_seat == old @awaited_seat
+
     is_first_use = @enter(channel, run, seats)
     if @items.count_unread(seat) < wanted and not has_ended {
       @note_waiting(seat)
@@ -245,6 +258,12 @@ spec fn Buffer.unread(self, run: RunId, seat: Int) -> [T] {
   if @run == run { @items.unread(seat) } else { [] }
 }
 
+// Each reader that was to be woken still is.
+spec fn Buffer.remembers_readers(self, before: Buffer<T>, run: RunId) -> Bool {
+  (@is_reader_waiting or not before.is_reader_waiting)
+    and (before.run != run or every other in before.waiting_seats { @waiting_seats.has(other) })
+}
+
 // The buffer has given one reader its `wanted` oldest items, or else all of them, and the others
 // have lost nothing. A stage that came up short is remembered until there's something to wake it
 // for.
@@ -264,8 +283,7 @@ spec fn Buffer.has_given(
       other == seat or identical(@unread(run, other), before.unread(run, other))
     })
     and (taken.count == wanted or (@is_reader_waiting and @waiting_seats.has(seat)))
-    and (@is_reader_waiting or not before.is_reader_waiting)
-    and (before.run != run or every other in before.waiting_seats { @waiting_seats.has(other) })
+    and @remembers_readers(before, run)
     and if before.awaited_seat == seat and taken.count > 0 {
       taken.wakes_writer
     } else {

@@ -44,7 +44,7 @@ pub fn Stage.read<T: Copy + Owned>(edit self, channel: Channel<T>) -> T? fails S
       and (old self).has_seat(number, reader)
   }
 
-  claim if succeeds and result is none { (old self).has_heard_end(channel.number) }
+  claim if succeeds and result is none { (old self).has_heard_end(channel.number, 1) }
 
   end = @open(channel, :reading)
   seat = @tallies[end].seat
@@ -67,7 +67,7 @@ pub fn Stage.read_many<T: Copy + Owned>(edit self, channel: Channel<T>, count: S
       and (old self).has_seat(number, reader)
   }
 
-  claim if succeeds and result.size != count { (old self).has_heard_end(channel.number) }
+  claim if succeeds and result.size != count { (old self).has_heard_end(channel.number, 1) }
 
   end = @open(channel, :reading)
   seat = @tallies[end].seat
@@ -84,6 +84,31 @@ pub fn Stage.read_many<T: Copy + Owned>(edit self, channel: Channel<T>, count: S
 // channel at once, and it grows if they don't fit.
 pub fn Stage.look<T: Copy + Owned>(edit self, channel: Channel<T>, count: Size) -> List<T>
     fails Stopped uses tasks, Buffers, Monitor {
+  claim before Buffers<T>.look(number, id, seats, reader, wanted, _) {
+    number == channel.number
+      and id == (old @run).id
+      and seats == channel.seats
+      and wanted == count
+      and (old self).may_use(channel, :reading)
+      and (old self).has_seat(number, reader)
+  }
+
+  // It returns what the buffer showed, and settles for fewer items only at the end of the stream.
+  claim if succeeds {
+    last Buffers<T>.look returned latest
+      and latest.items is some(shown)
+      and identical(result, shown)
+  }
+
+  claim before Buffers<T>.look(_, _, _, _, _, may_be_short) {
+    if may_be_short { (old self).has_heard_end(channel.number, count) }
+  }
+
+  // It takes nothing, and counts nothing as taken.
+  claim Buffers<T>.take_one never called and Buffers<T>.take_many never called
+  claim Buffers<T>.put never called and Buffers<T>.vacate never called
+  claim @tallies == old @tallies
+
   end = @open(channel, :reading)
   seat = @tallies[end].seat
   var has_ended = false
@@ -299,11 +324,13 @@ spec fn Stage.may_use<T>(self, channel: Channel<T>, action: Action) -> Bool {
     and @owns(channel.number, action)
 }
 
-// The monitor's latest answer was that this channel's stream has ended for this stage.
-spec fn Stage.has_heard_end(self, channel: Size) -> Bool {
+// The monitor's latest answer was that this channel's stream has ended, with fewer than `count`
+// items left for this stage.
+spec fn Stage.has_heard_end(self, channel: Size, count: Int) -> Bool {
   last Monitor.ask(asked, _) returned reply
-    and asked is :for_items(input, seat, 1)
+    and asked is :for_items(input, seat, needed)
     and input == channel
+    and needed == count
     and @has_seat(channel, seat)
     and reply.answer == :peer_has_left
 }
