@@ -51,6 +51,7 @@ demo/main.stet analyzes a turbine's vibration, and keeps its sizes in a file. Bu
 | `network.run(on_trouble, work)` | Runs the stages until all have ended. Call it from `main`'s own task. |
 | `stage.read(channel)` | Returns the next item, or none at the end of the stream. |
 | `stage.read_many(channel, count)` | Returns `count` items, or fewer at the end of the stream. |
+| `stage.look(channel, count)` | Returns what `read_many` would, but leaves the items unread. |
 | `stage.write(channel, item)`, `stage.write_all(channel, items)` | Add items. If every reader has left, they're dropped. |
 | `outcome.result(role)` | Returns what a stage returned, or fails with why it was stopped. |
 | `outcome.sizes`, `kahn.current_sizes()` | The sizes to save. The second also works during a run, or after one that failed. |
@@ -107,6 +108,22 @@ fn main() {
 - A blocked writer waits for one reader at a time: the first in the list, of those that keep the channel full. A reader that has read everything waits for the writer, so a report may name one channel twice.
 - `room_added` lists each channel's readers in order, with the items of room that were added in this run while the writer was waiting for that one. They add up to the channel's growth, and aren't saved. Above, `power` uses the room too, but `mean` comes first in the list.
 
+## Looking ahead
+A look takes nothing, so the stage's next look or read begins at the same item. This stage takes windows of 1,024 samples, and moves on by 256 each time:
+
+```stet
+loop {
+  window = stage.look(samples, 1024)
+  if window.size < 1024 { break }  // The stream has ended.
+  stage.write(powers, window.sum(x => x * x) / 1024.0)
+  _ = stage.read_many(samples, 256)
+}
+```
+
+- A look waits and fails as a read does, and in a report its stage "is reading". A look at 0 items doesn't wait.
+- Each of a channel's readers looks from its own place in the stream.
+- The items keep their room in the channel, so it has to hold the whole look at once. If it's too small, the reader and the blocked writer form a circle, and it grows by the usual steps, which may take it past the look's size. If the cap doesn't allow enough, they're out of memory, even where `read_many` would have succeeded.
+
 ## Limits
 - The cap suffices if it holds the sizes that the run would end with, from the same starting sizes, if it had no cap. Channels never shrink, so large starting or saved sizes can use up a cap that small ones would have fitted in.
 - A run may still finish under a cap that doesn't suffice. But if two circles compete for the last of it, which one gets it depends on timing.
@@ -116,9 +133,9 @@ fn main() {
 ## Trouble
 `on_trouble` hears of a `:deadlock`, a circle that is `:out_of_memory`, or a `:stage_failed`. A report prints like `deadlock: ping is reading back, pong is reading there`.
 
-If `on_trouble` fails, the whole run is canceled. If it returns, only the stages in trouble are stopped. Their readers go on until they ask for more than had been written, and then fail with `:starved`, so a stream that was cut short never looks complete. A `read_many` that fails gives none of its items.
+If `on_trouble` fails, the whole run is canceled. If it returns, only the stages in trouble are stopped. Their readers go on until they ask for more than had been written, and then fail with `:starved`, so a stream that was cut short never looks complete. A `read_many` or a look that fails gives none of its items.
 
-Either way, if a stage's own code failed, so does `run`. Passing on the `Stopped` from a read or a write doesn't count as that. A panic in a stage ends the program.
+Either way, if a stage's own code failed, so does `run`. Passing on the `Stopped` from a read, a look or a write doesn't count as that. A panic in a stage ends the program.
 
 ## Memory and speed
 A channel's bytes are its size times its `item_bytes`, which is taken on trust. They count once however many readers it has, and the cap limits their sum. A buffer may take an eighth more than that, and may be copied as it grows. Sizes are given and saved in items.
@@ -138,6 +155,8 @@ Move samples in blocks if speed matters. bench/main.stet measured these on four 
 
 Growing a channel from 1 item to 10 million takes 2 s by single writes, and 0.05 s in blocks of 1,000.
 
+A look copies its items. Windows of 1,024 that move on by 256 get through about 140 million samples a second, written in blocks of 500 to a channel of 2,048.
+
 ## What's proved
 Each proof is about one call of one part. That the parts work together across threads is only tested.
 
@@ -145,13 +164,13 @@ Each proof is about one call of one part. That the parts work together across th
 - A channel grows only if it's full and part of a circular wait. Of that circle's full channels that can grow, it has the fewest bytes, and a tie goes to the one that was declared first. It at most doubles.
 - All the room that's added counts for the reader that the writer was waiting for, which is never one that's running or has left.
 - Each wait goes on record, and no group of stages is ever left on record as waiting for one another, whatever the others are doing. The search for a circle ends.
-- When a stage blocks, no stage is stopped unless it's in the circle that this closes. What's called a deadlock is a circle made entirely of readers with nothing left to read.
+- When a stage blocks, no stage is stopped unless it's in the circle that this closes. What's called a deadlock is a circle made entirely of readers with fewer unread items than they need. A read needs one, and a look needs all that it asked for.
 - The sizes never exceed the cap that the ledger was given. It calls a circle out of memory only if it has full channels, and none of them has room under the cap for one more item. The channel that it blames is the smallest of those.
-- A reader is told that a stream has ended only if the writer finished and that reader took every item. A writer is told to give up on a reader only if that one has ended or been stopped.
-- A stage that hasn't been stopped is told to sleep exactly when it has nothing to read, or the reader that it asks about keeps its channel full, and the stage that it would wait for hasn't left.
+- A reader is told that a stream has ended only if the writer finished and fewer items are left than that reader needs. A writer is told to give up on a reader only if that one has ended or been stopped.
+- A stage that hasn't been stopped is told to sleep exactly when it has fewer unread items than it needs, or the reader that it asks about keeps its channel full, and the stage that it would wait for hasn't left.
 
 **The monitor** (src/monitor.stet) shares the ledger. Its proofs stop at a list of stages to wake and a queue of reports.
-- A stage that it sends to sleep is on record as waiting, unless the counts that it was given put more in a channel than that could hold. Another stage's call ends that wait only by reporting the item or the room, or by listing the sleeper to be woken.
+- A stage that it sends to sleep is on record as waiting, unless the counts that it was given put more in a channel than that could hold. Another stage's call ends that wait only by reporting the items or the room, or by listing the sleeper to be woken.
 - It lists the writer of a channel that grew, each stage of a circle that it stopped, and each stage that's waiting for one that has left.
 - It queues one report, of the right kind, when it stops a circle or hears that a stage failed, and none otherwise.
 - It lists a channel's reader as having left exactly when that one has ended or been stopped.
@@ -159,9 +178,12 @@ Each proof is about one call of one part. That the parts work together across th
 
 **A channel's buffer** (src/buffers.stet, src/backlog.stet, src/ring.stet) gives each reader its items in order, each once, and none from an earlier run. One reader's taking or leaving costs the others nothing, and it holds only as many items as its slowest reader has left. It accepts as many as fit in the size that it's told, and no more, and then names the first reader that keeps it full. It asks to wake a reader that had come up short when it accepts items, and the writer when the reader that it named takes some.
 
+For a look, it shows just the items that it would give that reader next, in order, and every reader's unread items stay as they were. It shows them exactly when they're all there, or it's told that the stream has ended. Otherwise it notes the reader to be woken.
+
 **A stage's calls** (src/stage.stet) are proved as far as their calls of the buffer and the monitor.
-- They put or take items only if the channel is one of the run's, that end of it is the stage's own, and the stage hadn't already stopped. A reader never takes another's items.
+- They put, take or look at items only if the channel is one of the run's, that end of it is the stage's own, and the stage hadn't already stopped. A reader never takes another's items, or looks from another's place.
 - A read comes up short only if the monitor has just said that the stream ended for that reader.
+- A look asks the buffer for its `count`, and returns what it's shown. It settles for fewer only if the monitor has just said that the stream ended short of that. It never puts or takes an item, or counts one as taken.
 - `write_all` hands the buffer each of its items once, in order, unless it fails. It tells the buffer the channel's size as the stage last heard it, waits for the reader that the buffer names, and gives up on a reader only if the monitor says that it has left. `write` calls it once, with its item.
 
 **A network** (src/network.stet, src/sizes.stet) accepts any 255 or fewer different roles, and records the ends and sizes that `connect`, `connect_many` and `start_with` are given. They refuse sizes exactly when those exceed the cap, and a list of readers exactly when it's empty or has a repeated or unknown stage. A refusal changes nothing.
@@ -169,7 +191,7 @@ Each proof is about one call of one part. That the parts work together across th
 Generic code is proved for the types of item and role that this project's own programs use.
 
 ## What's only tested
-Random networks whose stages all end, with one or several readers to a channel, run both in simulated orders and on real threads, to test:
+Random networks whose stages all end, with one or several readers to a channel and with or without looks, run both in simulated orders and on real threads, to test:
 - That the output is the same for any timing and starting sizes, if the cap suffices. It's compared with a model that has an unlimited channel for each reader.
 - That the ledger's circles are real ones, and that the final sizes and who needed the room don't depend on timing if the cap suffices. They're compared with a model whose counts are never behind. So are the sizes under a smaller cap, unless two circles compete for it.
 - That nothing grows in a rerun from those sizes, and that sleeping stages really wake.
@@ -184,8 +206,8 @@ Other tests cover:
 - The memory that the buffers really take, also with several readers or one that has left, and that other stages' channels don't slow a call.
 
 ## What's checked at run time
-Every read and write panics if:
-- The stage isn't the channel's writer, for a write, or among its readers, for a read.
+Every read, look and write panics if:
+- The stage isn't the channel's writer, for a write, or among its readers, for a read or a look.
 - The channel came from another network, even one that was declared in the same way.
 - The channel has no buffer, because the buffers were made before it was connected.
 - The channel already has another buffer in this run, as when `Buffers` is provided inside a stage's work.
