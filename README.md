@@ -158,37 +158,41 @@ Growing a channel from 1 item to 10 million takes 2 s by single writes, and 0.05
 A look copies its items. Windows of 1,024 that move on by 256 get through about 140 million samples a second, written in blocks of 500 to a channel of 2,048.
 
 ## What's proved
-Each proof is about one call of one part. That the parts work together across threads is only tested.
+Each proof is about one call of one part. That the parts work together across threads is only tested, and so is the promise of identical output. Code that takes any type of item or role is proved for one or two types of number, and not for your own types.
 
-**The ledger** (src/ledger.stet) makes the monitor's decisions. These go by the counts and waits that the stages have reported, which can be behind:
+**The ledger** (src/ledger.stet) decides who sleeps, what grows and who is stopped. It goes by the counts and waits that the stages have reported, which can be behind. A reader needs one item for a read, and all that it asked for in a look.
 - A channel grows only if it's full and part of a circular wait. Of that circle's full channels that can grow, it has the fewest bytes, and a tie goes to the one that was declared first. It at most doubles.
 - All the room that's added counts for the reader that the writer was waiting for, which is never one that's running or has left.
 - Each wait goes on record, and no group of stages is ever left on record as waiting for one another, whatever the others are doing. The search for a circle ends.
-- When a stage blocks, no stage is stopped unless it's in the circle that this closes. What's called a deadlock is a circle made entirely of readers with fewer unread items than they need. A read needs one, and a look needs all that it asked for.
-- The sizes never exceed the cap that the ledger was given. It calls a circle out of memory only if it has full channels, and none of them has room under the cap for one more item. The channel that it blames is the smallest of those.
+- When a stage blocks, no stage is stopped unless it's in the circle that this closes. A circle is called a deadlock only if it's made entirely of readers with fewer unread items than they need.
+- The channels' bytes never exceed the cap that the ledger was given. It calls a circle out of memory only if it has full channels, and none of them has room under the cap for one more item. The channel that it blames is the smallest of those.
 - A reader is told that a stream has ended only if the writer finished and fewer items are left than that reader needs. A writer is told to give up on a reader only if that one has ended or been stopped.
-- A stage that hasn't been stopped is told to sleep exactly when it has fewer unread items than it needs, or the reader that it asks about keeps its channel full, and the stage that it would wait for hasn't left.
+- A reader is told to sleep exactly when it has too few items, and a writer exactly when the reader that it waits for keeps the channel full. Neither sleeps if it has been stopped, or if the other has left.
 
-**The monitor** (src/monitor.stet) shares the ledger. Its proofs stop at a list of stages to wake and a queue of reports.
-- A stage that it sends to sleep is on record as waiting, unless the counts that it was given put more in a channel than that could hold. Another stage's call ends that wait only by reporting the items or the room, or by listing the sleeper to be woken.
-- It lists the writer of a channel that grew, each stage of a circle that it stopped, and each stage that's waiting for one that has left.
+**The monitor** (src/monitor.stet) shares the ledger between threads. Its proofs go as far as a list of stages to wake and a queue of reports.
+- A stage that it sends to sleep is on record as waiting, unless the stages reported more items than the channel could hold. Another stage's call ends that wait only by reporting the items or the room, or by listing the sleeper to be woken.
+- It lists these to be woken: the writer of a channel that grew, each stage of a circle that it stopped, and each stage that's waiting for one that has left.
 - It queues one report, of the right kind, when it stops a circle or hears that a stage failed, and none otherwise.
-- It lists a channel's reader as having left exactly when that one has ended or been stopped.
+- It says that a channel's reader has left exactly when that one has ended or been stopped.
 - A stage counts as ended only if it said so, and had never been stopped.
 
-**A channel's buffer** (src/buffers.stet, src/backlog.stet, src/ring.stet) gives each reader its items in order, each once, and none from an earlier run. One reader's taking or leaving costs the others nothing, and it holds only as many items as its slowest reader has left. It accepts as many as fit in the size that it's told, and no more, and then names the first reader that keeps it full. It asks to wake a reader that had come up short when it accepts items, and the writer when the reader that it named takes some.
+**A channel's buffer** (src/buffers.stet, src/backlog.stet, src/ring.stet) is where the items wait.
+- It gives each reader its items in order, each once, and none from an earlier run. No reader loses an item when another reads or leaves.
+- For a look, it shows just the items that it would give that reader next, and takes none from any reader. It shows them exactly when they're all there, or it's told that the stream has ended.
+- It accepts as many items as fit in the size that it's told, and no more. If some don't fit, it names the first reader that keeps it full.
+- Only the items that its slowest reader has yet to read count toward that size. Its real memory isn't proved, and reading doesn't free it: a text or a list that has been read may stay in the buffer until another item replaces it.
+- When it accepts items, it asks to wake the readers whose read or look came up short. When the reader that kept it full takes some, it asks to wake the writer.
 
-For a look, it shows just the items that it would give that reader next, in order, and every reader's unread items stay as they were. It shows them exactly when they're all there, or it's told that the stream has ended. Otherwise it notes the reader to be woken.
-
-**A stage's calls** (src/stage.stet) are proved as far as their calls of the buffer and the monitor.
-- They put, take or look at items only if the channel is one of the run's, that end of it is the stage's own, and the stage hadn't already stopped. A reader never takes another's items, or looks from another's place.
-- A read comes up short only if the monitor has just said that the stream ended for that reader.
+**A stage's reads, looks and writes** (src/stage.stet) are proved as far as what they ask of the buffer and the monitor. That they fail only when they should, and with the right reason, is only tested.
+- They reach a buffer only if the stage hasn't already stopped, and has passed the run-time checks below for a wrong end or another network's channel. A reader never takes another's items, or looks from another's place.
+- A read comes up short only if the monitor has just said that the stream ended for that reader. That it returns the items that the buffer gave it is only tested.
 - A look asks the buffer for its `count`, and returns what it's shown. It settles for fewer only if the monitor has just said that the stream ended short of that. It never puts or takes an item, or counts one as taken.
 - `write_all` hands the buffer each of its items once, in order, unless it fails. It tells the buffer the channel's size as the stage last heard it, waits for the reader that the buffer names, and gives up on a reader only if the monitor says that it has left. `write` calls it once, with its item.
 
-**A network** (src/network.stet, src/sizes.stet) accepts any 255 or fewer different roles, and records the ends and sizes that `connect`, `connect_many` and `start_with` are given. They refuse sizes exactly when those exceed the cap, and a list of readers exactly when it's empty or has a repeated or unknown stage. A refusal changes nothing.
-
-Generic code is proved for the types of item and role that this project's own programs use.
+**A network** (src/network.stet, src/sizes.stet) is the plan of stages and channels.
+- It accepts any 255 or fewer different roles, and records the ends and sizes that it's given.
+- It refuses a channel exactly when the name is taken, a stage is unknown, the list of readers is empty or repeats one, or the cap would be exceeded. It refuses saved sizes exactly when the cap would be exceeded.
+- A refusal changes nothing. Which error it gives is only tested.
 
 ## What's only tested
 Random networks whose stages all end, with one or several readers to a channel and with or without looks, run both in simulated orders and on real threads, to test:
@@ -197,9 +201,10 @@ Random networks whose stages all end, with one or several readers to a channel a
 - That nothing grows in a rerun from those sizes, and that sleeping stages really wake.
 
 Other tests cover:
-- That `run` passes on the network's cap, channels and stages, that a stage passes on the right counts, and that a read returns what the buffer gave it.
+- That `run` passes on the network's cap, channels and stages, and that a stage passes on the right counts.
+- That two networks' channels are never taken for the same one.
 - That reports reach `on_trouble`, once and in order, and name the right stages and channels.
-- That `room_added` gives the ledger's numbers under the right names.
+- That `sizes` and `room_added` give the ledger's numbers under the right names, and that `outcome.result` gives a stage's own result or why it was stopped.
 - What follows a failure or a cancel, including that such a stage never says that it ended, and which failure a run gives.
 - That a channel grows by just what its blocked write has left, if doubling and the cap allow that.
 - What large starting sizes, and stages that run forever, do to a run.
