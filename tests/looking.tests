@@ -50,10 +50,10 @@ fn Rig.write_each(self, edit stage: Stage, count: Size) {
 
 fn numbers(first: Int, last: Int) -> List<Int> { List.filled_by(last - first + 1, n => first + n) }
 
-// The size of `samples`, and the room that was added for each of its readers.
-fn growth() -> Text {
-  needs = kahn.current_room_added()["samples"].map(need => "{need.reader} {need.items}")
-  "{kahn.current_sizes()["samples"]}: {needs.join(", ")}"
+// A channel's size, and the room that was added for each of its readers.
+fn growth(channel: Str = "samples") -> Text {
+  needs = kahn.current_room_added()[channel].map(need => "{need.reader} {need.items}")
+  "{kahn.current_sizes()[channel]}: {needs.join(", ")}"
 }
 
 test "windows overlap, and come up short only at the end of the stream" {
@@ -206,6 +206,94 @@ test "a look that the cap can't hold is out of memory, and isn't called a deadlo
   expect Reports.all() == [
     "the memory cap keeps samples from growing: sensor is writing samples, a is reading samples",
   ]
+}
+
+// Takes windows of 1,100 that move on by 275. Returns how many were full, and the last one's items.
+fn take_windows(edit stage: Stage, input: Channel<Int>, output: Channel<Int>?) -> (Int, List<Int>) {
+  var full = 0
+  loop {
+    window = stage.look(input, 1100)
+    if window.size < 1100 { return (full, window) }
+    expect window == numbers(275 * full + 1, 275 * full + 1100)
+    full += 1
+
+    hop = stage.read_many(input, 275)
+    if output is some(channel) { stage.write_all(channel, hop) }
+  }
+}
+
+fn run_windows_in_line(size: Positive, memory_cap: Size) {
+  var rig = Rig([:a], size, memory_cap)
+  passed = rig.connect("passed", :a, :b, size)
+  rig.run((role, edit stage) => match role {
+    :sensor => stage.write_all(rig.samples, numbers(1, 4096))
+    :a => {
+      windows = take_windows(edit stage, rig.samples, passed)
+      expect windows == (11, numbers(3026, 4096))
+    }
+    :b => {
+      windows = take_windows(edit stage, passed, none)
+      expect windows == (8, numbers(2201, 3025))
+    }
+  })
+}
+
+test "a cap that holds the windows of two stages in a line suffices" {
+  (size, added) = each((64, 1036), (1100, 0))
+  run_windows_in_line(size, memory_cap: each(20_000, 17_600))
+  expect Reports.all() == []
+  expect growth() == "1100: a {added}" and growth("passed") == "1100: b {added}"
+}
+
+test "a cap that's a byte short of two windows is out of memory at the second" {
+  run_windows_in_line(64, memory_cap: 17_599)
+  expect kahn.current_sizes().values() == [1100, 1099]
+  expect Reports.all()
+    == ["the memory cap keeps passed from growing: a is writing passed, b is reading passed"]
+}
+
+test "a channel grows as far as the look of each reader that its writer waits for" {
+  (readers, expected) = each(([Role.a, :b], "21: a 6, b 11"), ([Role.b, :a], "21: b 17, a 0"))
+  rig = Rig(readers)
+  rig.run((role, edit stage) => match role {
+    :sensor => stage.write_all(rig.samples, numbers(1, 100))
+    :a | :b => {
+      count = if role is :a { 10 } else { 21 }
+      expect stage.look(rig.samples, count) == numbers(1, count)
+      expect stage.read_many(rig.samples, 100) == numbers(1, 100)
+    }
+  })
+
+  expect Reports.all() == [] and growth() == expected
+}
+
+test "a channel grows for a look by no more than the write has left" {
+  rig = Rig([:a])
+  rig.run((role, edit stage) => match role {
+    :sensor => stage.write_all(rig.samples, numbers(1, 7))
+    :a => expect stage.look(rig.samples, 10) == numbers(1, 7)
+    :b => {}
+  })
+
+  expect Reports.all() == [] and growth() == "7: a 3"
+}
+
+test "a look at one channel doesn't limit how far another grows" {
+  var rig = Rig([:a])
+  counts = rig.connect("counts", :sensor, :a)
+  rig.run((role, edit stage) => match role {
+    :sensor => {
+      stage.write_all(rig.samples, numbers(1, 100))
+      stage.write_all(counts, [1, 2])
+    }
+    :a => {
+      expect stage.look(counts, 2) == [1, 2]
+      expect stage.read_many(rig.samples, 100) == numbers(1, 100)
+    }
+    :b => {}
+  })
+
+  expect Reports.all() == [] and growth() == "100: a 96" and growth("counts") == "4: a 0"
 }
 
 test "a look that's held up by a slow reader makes nothing grow" {
