@@ -237,7 +237,20 @@ pub fn Ledger.block(edit self, wait: Wait) -> Resolution {
       and @links[grown].size <= 2 * (old @links)[grown].size
   }
 
-  // All of that room counts for the reader that the writer was waiting for, and none for any other.
+  // A channel that grows for a reader's look at it never grows past what that look asked for.
+  claim every number, link in old @links {
+    every at, reader in link.readers {
+      if @room_added[number][at] != (old @room_added)[number][at]
+          and (old self).status_after(wait, :no_circle, reader)
+            is :blocked(:for_items(input, from, count))
+          and input == number
+          and from == at {
+        @links[number].size <= count
+      }
+    }
+  }
+
+  // All the new room counts for the reader that the writer was waiting for, and none for any other.
   claim if result is :grew(grown) {
     (old self).counts_room(wait, grown, @links[grown].size, @room_added)
   } else {

@@ -143,7 +143,11 @@ fn Model.break_circle(edit self, start: Size) {
   for member in circle {
     :send(channel, count) = @workers[member].steps[0] else continue
     item_bytes = @plan.pipes[channel].item_bytes
-    wanted = min(@sizes[channel], count)
+    var wanted = min(@sizes[channel], count)
+    if @workers[@awaited_reader(channel)].steps[0] is :look(input, window) and input == channel {
+      wanted = min(wanted, window - @sizes[channel])
+    }
+
     allowed = min(wanted, free_bytes / item_bytes)
     if allowed < wanted { @has_met_cap = true }
     if allowed > 0 {
