@@ -15,6 +15,7 @@ None.
 9. As long as the cap suffices and my stages all end, the final sizes, and who needed the room, don't depend on timing. The room that was added for a channel's readers adds up to its growth.
 10. A look shows exactly the items that my next reads of that channel give, in the same order.
 11. However often I look, no reader loses an item or reads one twice.
+12. A channel that grows for a reader's look at it never grows past what that look asked for.
 
 ## Other rules
 - The cap suffices if it holds the sizes that the run would end with, from the same starting sizes, if it had no cap.
@@ -22,7 +23,7 @@ None.
 - A channel is full when a reader that's still there has as many unread items as its size. Items are dropped only when every reader has left.
 - A blocked writer waits for the first reader in the list, of those that keep the channel full. Any room that's added meanwhile counts for that reader alone, even if others needed it too.
 - A reader that has read everything so far, or looks at more than has been written, waits for the writer, wherever the other readers are.
-- A look's items all have to be in the channel at once. A look at more than fit makes a circle with the blocked writer, so the channel grows as in any other. If the cap prevents that, the circle is out of memory, even where a read of as many would have succeeded.
+- A look's items all have to be in the channel at once. A look at more than fit makes a circle with the blocked writer, so the channel grows as in any other, up to the look's count. If the cap prevents that, the circle is out of memory, even where a read of as many would have succeeded.
 - A circle's full channels are those that its stages are waiting to write. Room in one that's only being looked at wouldn't help.
 - A list of readers is refused if it's empty, repeats a stage or has an unknown one. The writer may be in it.
 - The room that was added counts from the start of each run, and isn't saved with the sizes.

@@ -122,7 +122,7 @@ loop {
 
 - A look waits and fails as a read does, and in a report its stage "is reading". A look at 0 items doesn't wait.
 - Each of a channel's readers looks from its own place in the stream.
-- The items keep their room in the channel, so it has to hold the whole look at once. If it's too small, the reader and the blocked writer form a circle, and it grows by the usual steps, which may take it past the look's size. If the cap doesn't allow enough, they're out of memory, even where `read_many` would have succeeded.
+- The items keep their room in the channel, so it has to hold the whole look at once. If it's too small, the reader and the blocked writer form a circle, and it grows by the usual steps, but not past the look's count. If the cap doesn't allow enough, they're out of memory, even where `read_many` would have succeeded.
 
 ## Limits
 - The cap suffices if it holds the sizes that the run would end with, from the same starting sizes, if it had no cap. Channels never shrink, so large starting or saved sizes can use up a cap that small ones would have fitted in.
@@ -140,7 +140,7 @@ Either way, if a stage's own code failed, so does `run`. Passing on the `Stopped
 ## Memory and speed
 A channel's bytes are its size times its `item_bytes`, which is taken on trust. They count once however many readers it has, and the cap limits their sum. A buffer may take an eighth more than that, and may be copied as it grows. Sizes are given and saved in items.
 
-A channel can grow if one more of its items fits under the cap. Of a circle's full channels that can, the smallest does. That's the one with the fewest bytes, and of two with equal bytes, the one that was declared first. It grows by what its blocked write has left, but no more than doubles it or than the cap allows, and it never shrinks. If none of them can grow, the circle is out of memory, and the report names the smallest of them.
+A channel can grow if one more of its items fits under the cap. Of a circle's full channels that can, the smallest does. That's the one with the fewest bytes, and of two with equal bytes, the one that was declared first. It grows by what its blocked write has left, but no more than doubles it or than the cap allows, and it never shrinks. If the reader that its writer waits for is waiting in a look at that same channel, it also grows to no more than that look's count. If none of the full channels can grow, the circle is out of memory, and the report names the smallest of them.
 
 Buffers keep their memory until their `with` ends. If they serve another run, they free it when that run first uses a channel of their type, and the cap doesn't count it meanwhile. Provide them anew for each run if that matters.
 
@@ -161,7 +161,7 @@ A look copies its items. Windows of 1,024 that move on by 256 get through about 
 Each proof is about one call of one part. That the parts work together across threads is only tested, and so is the promise of identical output. Code that takes any type of item or role is proved for one or two types of number, and not for your own types.
 
 **The ledger** (src/ledger.stet) decides who sleeps, what grows and who is stopped. It goes by the counts and waits that the stages have reported, which can be behind. A reader needs one item for a read, and all that it asked for in a look.
-- A channel grows only if it's full and part of a circular wait. Of that circle's full channels that can grow, it has the fewest bytes, and a tie goes to the one that was declared first. It at most doubles.
+- A channel grows only if it's full and part of a circular wait. Of that circle's full channels that can grow, it has the fewest bytes, and a tie goes to the one that was declared first. It at most doubles. If it grows for a reader that's waiting in a look at it, it doesn't pass that look's count.
 - All the room that's added counts for the reader that the writer was waiting for, which is never one that's running or has left.
 - Each wait goes on record, and no group of stages is ever left on record as waiting for one another, whatever the others are doing. The search for a circle ends.
 - When a stage blocks, no stage is stopped unless it's in the circle that this closes. A circle is called a deadlock only if it's made entirely of readers with fewer unread items than they need.
@@ -206,7 +206,7 @@ Other tests cover:
 - That reports reach `on_trouble`, once and in order, and name the right stages and channels.
 - That `sizes` and `room_added` give the ledger's numbers under the right names, and that `outcome.result` gives a stage's own result or why it was stopped.
 - What follows a failure or a cancel, including that such a stage never says that it ended, and which failure a run gives.
-- That a channel grows by just what its blocked write has left, if doubling and the cap allow that.
+- That a channel grows by just what its blocked write has left, if doubling, the cap and the count of any look that it grows for allow that.
 - What large starting sizes, and stages that run forever, do to a run.
 - The memory that the buffers really take, also with several readers or one that has left, and that other stages' channels don't slow a call.
 

@@ -304,7 +304,8 @@ pub fn Ledger.block(edit self, wait: Wait) -> Resolution {
   }
 
   spec stuck = self
-  step = growth_step(@links[channel], pending, @free_bytes)
+  needed = @stages[@links[channel].readers[seat]].items_needed(channel, seat)
+  step = growth_step(@links[channel], pending, needed, @free_bytes)
   @links[channel].size += step
   @room_added[channel][seat] += step
   @free_bytes -= step * @links[channel].item_bytes
@@ -348,9 +349,17 @@ fn smallest_full(
 
 // A circle lasts until one of its blocked writes is finished, so there's no use for more room than
 // is `pending`. Nor does a channel more than double, since a shorter write elsewhere in the circle
-// might break it with far less.
-fn growth_step(link: Link, pending: Positive, free_bytes: Size) -> Size {
-  min(min(pending, link.size), free_bytes / link.item_bytes)
+// might break it with far less. If the awaited reader is looking at this same channel, the circle
+// also ends once it holds the items that are `needed` for that.
+fn growth_step(link: Link, pending: Positive, needed: Positive?, free_bytes: Size) -> Size {
+  step = min(min(pending, link.size), free_bytes / link.item_bytes)
+  if needed is some(count) { min(step, count - link.size) } else { step }
+}
+
+// How many items a stage with this status needs at once, if it's waiting for them in this seat.
+fn Status.items_needed(self, channel: Size, seat: Size) -> Positive? {
+  :blocked(:for_items(input, from, needed)) = self else return none
+  if input == channel and from == seat { needed } else { none }
 }
 
 pub fn Status.wait(self) -> Wait? {
