@@ -16,6 +16,7 @@ None.
 10. A look shows exactly the items that my next reads of that channel give, in the same order.
 11. However often I look, no reader loses an item or reads one twice.
 12. A channel that grows for a reader's look at it never grows past what that look asked for.
+13. A stage's reads, looks and writes don't slow down in step with its number of channels.
 
 ## Other rules
 - The cap suffices if it holds the sizes that the run would end with, from the same starting sizes, if it had no cap.

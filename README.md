@@ -155,6 +155,8 @@ Move samples in blocks if speed matters. bench/main.stet measured these on four 
 
 Growing a channel from 1 item to 10 million takes 2 s by single writes, and 0.05 s in blocks of 1,000.
 
+A read, look or write costs about the same however many channels its stage has. Gathering 2 million single writes takes under a second, over 16 channels or 4,096. That's on average: a call that blocks also tells the monitor about each channel that the stage has used since it last blocked.
+
 A look copies its items. Windows of 1,024 that move on by 256 get through about 140 million samples a second, written in blocks of 500 to a channel of 2,048.
 
 ## What's proved
@@ -185,6 +187,7 @@ Each proof is about one call of one part. That the parts work together across th
 
 **A stage's reads, looks and writes** (src/stage.stet) are proved as far as what they ask of the buffer and the monitor. That they fail only when they should, and with the right reason, is only tested.
 - They reach a buffer only if the stage hasn't already stopped, and has passed the run-time checks below for a wrong end or another network's channel. A reader never takes another's items, or looks from another's place.
+- When a stage asks the monitor about a wait, or leaves, it passes on each of its counts that has changed since it last did so, and no other. Finding a channel's count takes a fixed number of steps at most (src/tallies.stet). The time that a whole call takes is only tested.
 - A read comes up short only if the monitor has just said that the stream ended for that reader. That it returns the items that the buffer gave it is only tested.
 - A look asks the buffer for its `count`, and returns what it's shown. It settles for fewer only if the monitor has just said that the stream ended short of that. It never puts or takes an item, or counts one as taken.
 - `write_all` hands the buffer each of its items once, in order, unless it fails. It tells the buffer the channel's size as the stage last heard it, waits for the reader that the buffer names, and gives up on a reader only if the monitor says that it has left. `write` calls it once, with its item.
@@ -208,7 +211,8 @@ Other tests cover:
 - What follows a failure or a cancel, including that such a stage never says that it ended, and which failure a run gives.
 - That a channel grows by just what its blocked write has left, if doubling, the cap and the count of any look that it grows for allow that.
 - What large starting sizes, and stages that run forever, do to a run.
-- The memory that the buffers really take, also with several readers or one that has left, and that other stages' channels don't slow a call.
+- The memory that the buffers really take, also with several readers or one that has left.
+- That neither a stage's own channels nor other stages' slow its calls, even those that block or make a channel grow.
 
 ## What's checked at run time
 Every read, look and write panics if:

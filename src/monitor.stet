@@ -10,7 +10,8 @@ pub port Monitor {
   // Records that a buffer holds a channel's items. Returns false if another one already does.
   internal add_buffer(channel: Size) -> Bool
 
-  // Decides what a stage should do about a channel that it found short of items or of room.
+  // Decides what a stage should do about a channel that it found short of items or of room. Here
+  // and in `leave`, it has to be given each of the stage's tallies that it hasn't yet heard.
   internal ask(wait: Wait, tallies: [Tally]) -> Reply
 
   // Records that a stage has ended or stopped, and returns the stages to wake.
@@ -25,10 +26,6 @@ pub port Monitor {
   internal sizes() readonly -> Sizes
   internal room_added() readonly -> RoomAdded
 }
-
-// How many items a stage has written to one of its outputs in all, or taken from one of its inputs.
-// Only a reader has a `seat`.
-internal data Tally { channel: Size, action: Action, seat: Size = 0, total: Int = 0 }
 
 // `size` is that of the channel that the stage asked about.
 internal data Reply { answer: Answer, size: Positive, stages_to_wake: List<Size> }

@@ -9,29 +9,36 @@ part of kahn
 pub unique type Stage {
   number: Size,
   run: read Run,
-  tallies: List<Tally>,
+  tallies: Tallies,
   // Each channel's size, as this stage last heard it. One grows only while its writer is blocked.
   sizes: List<Positive>,
   stopped: Stopped? = none,
 }
-  claim every tally in @tallies {
+  claim every tally in @tallies.all {
     @owns(tally.channel, tally.action)
       and if tally.action is :reading { @has_seat(tally.channel, tally.seat) }
+  }
+
+  // A count is only ever marked as reported on its way to the monitor.
+  claim every pub method {
+    after Tallies.report returned news {
+      Monitor.ask(_, news) called or Monitor.leave(_, _, news) called
+    }
   }
 
 fn Stage.new(number: Size, run: Run) -> Stage {
   claim result.sizes == run.links.map(link => link.size)
 
-  var tallies = List<Tally>()
+  var ends = List<Tally>()
   for channel in run.channels_by_stage[number] {
     link = run.links[channel]
-    if link.writer == number { tallies.push(Tally { channel, action: :writing }) }
+    if link.writer == number { ends.push(Tally { channel, action: :writing }) }
     if link.readers.find(number) is some(seat) {
-      tallies.push(Tally { channel, action: :reading, seat })
+      ends.push(Tally { channel, action: :reading, seat })
     }
   }
 
-  Stage { number, run, tallies, sizes: run.links.map(link => link.size) }
+  Stage { number, run, tallies: Tallies.new(ends), sizes: run.links.map(link => link.size) }
 }
 
 // Waits for the next item. Returns none once the writer has ended and this stage has read all.
@@ -47,7 +54,7 @@ pub fn Stage.read<T: Copy + Owned>(edit self, channel: Channel<T>) -> T? fails S
   claim if succeeds and result is none { (old self).has_heard_end(channel.number, 1) }
 
   end = @open(channel, :reading)
-  seat = @tallies[end].seat
+  seat = @tallies.all[end].seat
   loop {
     (item, taken) = Buffers<T>.take_one(channel.number, @run.id, channel.seats, seat)
     @record_take<T>(end, taken)
@@ -70,7 +77,7 @@ pub fn Stage.read_many<T: Copy + Owned>(edit self, channel: Channel<T>, count: S
   claim if succeeds and result.size != count { (old self).has_heard_end(channel.number, 1) }
 
   end = @open(channel, :reading)
-  seat = @tallies[end].seat
+  seat = @tallies.all[end].seat
   var items = List<T>()
   loop {
     wanted = count - items.size
@@ -107,10 +114,10 @@ pub fn Stage.look<T: Copy + Owned>(edit self, channel: Channel<T>, count: Size) 
   // It takes nothing, and counts nothing as taken.
   claim Buffers<T>.take_one never called and Buffers<T>.take_many never called
   claim Buffers<T>.put never called and Buffers<T>.vacate never called
-  claim @tallies == old @tallies
+  claim @tallies.all == old @tallies.all
 
   end = @open(channel, :reading)
-  seat = @tallies[end].seat
+  seat = @tallies.all[end].seat
   var has_ended = false
   loop {
     seen = Buffers<T>.look(channel.number, @run.id, channel.seats, seat, count, has_ended)
@@ -205,7 +212,7 @@ fn vacate_departed<T: Copy + Owned>(channel: Size) {
 fn Stage.open<T>(edit self, channel: Channel<T>, action: Action) -> Size fails Stopped {
   claim if succeeds { (old self).may_use(channel, action) } else { @stopped is not none }
   claim if succeeds {
-    @tallies.get(result) is some(tally)
+    @tallies.all.get(result) is some(tally)
       and tally.channel == channel.number
       and tally.action == action
   }
@@ -219,23 +226,22 @@ fn Stage.open<T>(edit self, channel: Channel<T>, action: Action) -> Size fails S
     panic("a stage used a channel of another network")
   }
 
-  @tallies.find_where(tally => tally.channel == channel.number and tally.action == action)
+  @tallies.find(channel.number, action)
     else panic("a stage used an end of a channel that isn't its own")
 }
 
 fn Stage.record<T: Copy + Owned>(edit self, end: Size, count: Size, is_first_use: Bool) {
-  claim @tallies.size == old @tallies.size and every at, was in old @tallies {
-    @tallies[at].total == was.total + if at == end { count } else { 0 }
+  claim @tallies.all.size == old @tallies.all.size and every at, was in old @tallies.all {
+    @tallies.all[at].total == was.total + if at == end { count } else { 0 }
   }
 
-  edit tally = @tallies[end]
-  if is_first_use and not Monitor.add_buffer(tally.channel) {
+  if is_first_use and not Monitor.add_buffer(@tallies.all[end].channel) {
     panic("a channel was given two buffers, so provide Buffers outside the run")
   }
 
   if is_first_use { sweep_buffers<T>(@run.id) }
 
-  tally.total += count
+  @tallies.add(end, count)
 }
 
 fn Stage.record_put<T: Copy + Owned>(edit self, end: Size, channel: Channel<T>, put: Put) {
@@ -257,7 +263,7 @@ fn Stage.record_put<T: Copy + Owned>(edit self, end: Size, channel: Channel<T>, 
 fn Stage.record_take<T: Copy + Owned>(edit self, end: Size, taken: Taken) {
   @record<T>(end, taken.count, taken.is_first_use)
   if taken.wakes_writer {
-    @run.wakes[@run.links[@tallies[end].channel].writer].wake_all()
+    @run.wakes[@run.links[@tallies.all[end].channel].writer].wake_all()
   }
 }
 
@@ -265,7 +271,7 @@ fn Stage.record_take<T: Copy + Owned>(edit self, end: Size, taken: Taken) {
 //
 // Nothing may wait between the caller's try and the sleep here, or a wake could be missed.
 fn Stage.wait(edit self, wait: Wait) -> Bool fails Stopped {
-  claim before Monitor.ask(asked, counts) { asked == wait and counts == old @tallies }
+  claim before Monitor.ask(asked, counts) { asked == wait and (old @tallies).is_news(counts) }
   claim if fails { @stopped is not none }
   claim last Monitor.ask(_, _) returned heard
     and @sizes.size == old @sizes.size
@@ -273,7 +279,7 @@ fn Stage.wait(edit self, wait: Wait) -> Bool fails Stopped {
       @sizes[channel] == if channel == wait.channel() { heard.size } else { was }
     }
 
-  reply = Monitor.ask(wait, @tallies)
+  reply = Monitor.ask(wait, @tallies.report())
   @sizes[wait.channel()] = reply.size
 
   // A writer whose own wait made its channel grow is awake already.
@@ -298,11 +304,11 @@ fn Stage.stop(edit self, why: Stopped) fails Stopped {
 fn Stage.leave(edit self, stopped: Stopped?) {
   claim @stopped == stopped and Monitor.leave called
   claim before Monitor.leave(stage, why, counts) {
-    stage == old @number and why == stopped and counts == old @tallies
+    stage == old @number and why == stopped and (old @tallies).is_news(counts)
   }
 
   @stopped = stopped
-  @run.wake(Monitor.leave(@number, stopped, @tallies))
+  @run.wake(Monitor.leave(@number, stopped, @tallies.report()))
   @run.news.wake_all()
 }
 

@@ -1,0 +1,65 @@
+// A stage's counts of the items that it has moved, and which of them the monitor has yet to hear.
+import cost
+import ./trouble { Action }
+
+// How many items a stage has written to one of its outputs in all, or taken from one of its inputs.
+// Only a reader has a `seat`.
+pub data Tally { channel: Size, action: Action, seat: Size = 0, total: Int = 0 }
+
+// A stage may have thousands of channels, so no method goes through them all.
+pub type Tallies {
+  pub readonly all: List<Tally>,
+  // Each tally's total when it was last reported.
+  pub readonly reported: List<Int>,
+  // The positions of the tallies that have changed since then.
+  changed: List<Size>,
+  // By a channel's number, the position where its tallies begin.
+  starts: List<Size>,
+} where reported.size == all.size
+  claim every at in @changed { at < @all.size and @all[at].total > @reported[at] }
+  claim every at, tally in @all { tally.total == @reported[at] or @changed.has(at) }
+  claim every method except [report] { @reported == old @reported }
+
+// The tallies have to be in the order of their channels.
+pub fn Tallies.new(take all: List<Tally>) -> Tallies {
+  proved require every each in all { each.total == 0 }
+  claim result.all == old all and every total in result.reported { total == 0 }
+
+  var starts = List<Size>()
+  for at, tally in all { starts.grow_to(tally.channel + 1, at) }
+  Tallies { reported: List.filled(all.size, 0), all, changed: [], starts }
+}
+
+// Returns the position of the tally for one end of a channel.
+pub fn Tallies.find(self, channel: Size, action: Action) -> Size? {
+  claim cost.steps() <= 10
+
+  // A stage that reads its own output has two tallies for it.
+  start = try @starts.get(channel)
+  ends = @all[start..].first_items(2)
+  start + try ends.find_where(tally => tally.channel == channel and tally.action == action)
+}
+
+pub fn Tallies.add(edit self, at: Size, count: Size) {
+  if count > 0 and @all[at].total == @reported[at] { @changed.push(at) }
+  @all[at].total += count
+}
+
+// Returns the tallies that have changed since the last report, which the caller has to pass on.
+pub fn Tallies.report(edit self) -> List<Tally> {
+  claim (old self).is_news(result) and @all == old @all
+  claim every at, tally in @all { @reported[at] == tally.total }
+
+  news = @changed.map(at => @all[at])
+  for at in @changed { @reported[at] = @all[at].total }
+  @changed.clear()
+  news
+}
+
+// These are exactly the tallies that have changed since they were last reported.
+pub spec fn Tallies.is_news(self, news: [Tally]) -> Bool {
+  (every at, tally in @all { tally.total == @reported[at] or news.has(tally) })
+    and every each in news {
+      any at, tally in @all { tally == each and tally.total != @reported[at] }
+    }
+}
