@@ -34,6 +34,6 @@ None.
 - If several stages fail, the run fails as the one that was declared first did, of those that failed before any cancel.
 - If trouble has stopped a stage, and it then fails with anything but that stop, `on_trouble` isn't told again. The run fails in that way only if it would otherwise succeed, so an effect never hides its cause.
 - A stage that has been stopped stays stopped, even if it catches that: its reads, looks and writes fail, and it has no result.
-- If a stage's own time limit, or the failure of a task that it started, interrupts its read, look or write, the whole run is canceled once that stage's work is over. The stage could otherwise learn something about timing. If it has a failure of its own, the run gives that.
+- If a stage's own time limit passes before or during a read, look or write under it, even one that needn't wait, the whole run is canceled once that stage's work is over. So it is if the failure of a task that it started interrupts such a call. The stage could otherwise learn something about timing. If it has a failure of its own, the run gives that.
 - A saved size whose channel no longer exists is ignored, and a channel with no saved size keeps its declared one.
 - A copy of a network shares the channels that were connected before it was made, and no later ones.

@@ -129,6 +129,16 @@ loop {
 - A run may still finish under a cap that doesn't suffice. But if two circles compete for the last of it, which one gets it depends on timing.
 - A stage isn't stopped just because nobody reads what it writes. So a source that writes forever keeps running after its readers have left, until the run is canceled.
 - No channel grows outside a circle. So if a stage runs forever and ignores an input, how far that input's writer and its other readers get depends on the channel's size.
+- A stage's own time limit, such as `tasks.within`, cancels the whole run if it passes before or during a read, look or write under it, even one that needn't wait.
+
+So to record for a set time, set no limit, and have the source compare the clock itself. When it returns, its readers get every sample and then the end of the stream.
+
+```stet
+start = Clock.monotonic()
+while Clock.monotonic() - start < 20ms and tasks.sleep(1ms) is :woke {
+  stage.write(samples, next_sample())
+}
+```
 
 ## Trouble
 `on_trouble` hears of a `:deadlock`, a circle that is `:out_of_memory`, or a `:stage_failed`. A report prints like `deadlock: ping is reading back, pong is reading there`.
@@ -209,6 +219,7 @@ Other tests cover:
 - That reports reach `on_trouble`, once and in order, and name the right stages and channels.
 - That `sizes` and `room_added` give the ledger's numbers under the right names, and that `outcome.result` gives a stage's own result or why it was stopped.
 - What follows a failure or a cancel, including that such a stage never says that it ended, and which failure a run gives.
+- That a write after its stage's own time limit cancels the run, and that a source that compares the clock ends its stream.
 - That a channel grows by just what its blocked write has left, if doubling, the cap and the count of any look that it grows for allow that.
 - What large starting sizes, and stages that run forever, do to a run.
 - The memory that the buffers really take, also with several readers or one that has left.
