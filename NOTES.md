@@ -4,7 +4,7 @@
 None.
 
 ## Rules that must always hold
-1. I get the same output whatever the timing or the starting sizes, as long as the memory cap suffices and no stage runs forever while it ignores an input. Each reader gets just what it would from an unlimited channel of its own, with no item skipped, repeated or reordered.
+1. I get the same output whatever the timing or the starting sizes, as long as the memory cap suffices and no stage runs forever or waits forever while it leaves an input unread. Each reader then gets just what it would from an unlimited channel of its own, with no item skipped, repeated or reordered.
 2. A channel grows only when it's full and part of a circular wait, and then only the one with the fewest bytes, of that circle's full channels that can grow. One can grow if one more of its items fits under the cap. A reader that's merely slow, or has left, never makes it grow.
 3. My stages are never left waiting for one another. A circle of readers is reported, even while other stages keep running, and lack of room is never called a deadlock.
 4. The channels' bytes never add up to more than my memory cap, and I'm never told that a circle is out of memory while one of its full channels could take another item.
@@ -29,7 +29,7 @@ None.
 - A list of readers is refused if it's empty, repeats a stage or has an unknown one. The writer may be in it.
 - The room that was added counts from the start of each run, and isn't saved with the sizes.
 - A stage isn't stopped just because nobody reads what it writes.
-- No channel grows outside a circle, even if its reader runs forever and never reads it again.
+- No channel grows outside a circle, even if its reader runs or waits forever and never reads it again.
 - A `read_many` or a look that fails gives none of its items.
 - If several stages fail, the run fails as the one that was declared first did, of those that failed before any cancel.
 - If trouble has stopped a stage, and it then fails with anything but that stop, `on_trouble` isn't told again. The run fails in that way only if it would otherwise succeed, so an effect never hides its cause.

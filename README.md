@@ -58,7 +58,7 @@ demo/main.stet analyzes a turbine's vibration, and keeps its sizes in a file. Bu
 | `outcome.room_added`, `kahn.current_room_added()` | Who needed the room, whenever you can get the sizes. |
 | `network.start_with(sizes)` | Has the next run start with saved sizes. |
 
-The output doesn't depend on timing or on the starting sizes, as long as the cap suffices, the stages talk only through their channels, and none runs forever while it ignores an input.
+The output doesn't depend on timing or on the starting sizes, as long as the cap suffices, the stages talk only through their channels, and none runs forever or waits forever while it leaves an input unread. So it isn't promised if a stage waits for an alarm that never comes, with its samples unread (see Limits).
 
 ## Several readers
 A channel can have a list of readers. Each gets every item, in order and at its own pace, and the channel holds it only once. Here three analyses share a revolution of 1.6 MB, under a cap of 2 MB.
@@ -128,7 +128,7 @@ loop {
 - The cap suffices if it holds the sizes that the run would end with, from the same starting sizes, if it had no cap. Channels never shrink, so large starting or saved sizes can use up a cap that small ones would have fitted in.
 - A run may still finish under a cap that doesn't suffice. But if two circles compete for the last of it, which one gets it depends on timing.
 - A stage isn't stopped just because nobody reads what it writes. So a source that writes forever keeps running after its readers have left, until the run is canceled.
-- No channel grows outside a circle. So if a stage runs forever and ignores an input, how far that input's writer and its other readers get depends on the channel's size.
+- No channel grows outside a circle. So if a stage runs forever or waits forever, and meanwhile leaves an input unread, how far that input's writer and its other readers get depends on the channel's size. Nothing is reported. Say that one reader of 1,000 samples first waits for an alarm, from a watcher that runs forever and never raises it. The other reader gets 64 of them from a size of 64, and all of them from a size of 1,000.
 - A stage's own time limit, such as `tasks.within`, cancels the whole run if it passes before or during a read, look or write under it, even one that needn't wait.
 
 So to record for a set time, set no limit, and have the source compare the clock itself. When it returns, its readers get every sample and then the end of the stream.
@@ -209,7 +209,7 @@ Each proof is about one call of one part. That the parts work together across th
 
 ## What's only tested
 Random networks whose stages all end, with one or several readers to a channel and with or without looks, run both in simulated orders and on real threads, to test:
-- That the output is the same for any timing and starting sizes, if the cap suffices. It's compared with a model that has an unlimited channel for each reader.
+- That the output is the same for any timing and starting sizes, if the cap suffices and the stages all end. It's compared with a model that has an unlimited channel for each reader.
 - That the ledger's circles are real ones, and that the final sizes and who needed the room don't depend on timing if the cap suffices. They're compared with a model whose counts are never behind. So are the sizes under a smaller cap, unless two circles compete for it.
 - That nothing grows in a rerun from those sizes, and that sleeping stages really wake.
 
@@ -221,7 +221,7 @@ Other tests cover:
 - What follows a failure or a cancel, including that such a stage never says that it ended, and which failure a run gives.
 - That a write after its stage's own time limit cancels the run, and that a source that compares the clock ends its stream.
 - That a channel grows by just what its blocked write has left, if doubling, the cap and the count of any look that it grows for allow that.
-- What large starting sizes, and stages that run forever, do to a run.
+- What large starting sizes, and stages that run or wait forever, do to a run.
 - The memory that the buffers really take, also with several readers or one that has left.
 - That neither a stage's own channels nor other stages' slow its calls, even those that block or make a channel grow.
 

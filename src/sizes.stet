@@ -6,8 +6,9 @@ pub type Sizes = Map<Text, Positive>
 
 // Has later runs start with these sizes, or fails and changes nothing if they exceed the cap.
 //
-// Sizes that were saved before the network was changed still work, since they don't affect its
-// output. A name that it doesn't have is ignored, and a channel that isn't named keeps its size.
+// Sizes that were saved before the network was changed still work. A name that it doesn't have is
+// ignored, and a channel that isn't named keeps its size. Sizes don't affect the output, as long as
+// the cap suffices, and no stage runs forever or waits forever while it leaves an input unread.
 pub fn Network.start_with(edit self, sizes: Sizes) fails LayoutError {
   spec needed = (old @links).sum(link => (sizes.get(link.name) else link.size) * link.item_bytes)
   claim fails == (needed > @memory_cap) and @memory_cap == old @memory_cap

@@ -3,6 +3,8 @@ part of kahn
 
 // A running stage's way to reach its channels. It can wait on only one at a time, and can't ask
 // whether one is empty or full, which is what makes the network's output independent of timing.
+// That holds as long as the cap suffices, and no stage runs forever or waits forever while it
+// leaves an input unread.
 //
 // Once a call has failed with `Stopped`, so does every later one. Using the wrong end of a channel,
 // another stage's channel or another network's is a panic.

@@ -1,4 +1,4 @@
-// Stages that run forever, so that only a cancel ends the run.
+// Stages that run or wait forever, so that only a cancel ends the run.
 import kahn { Buffers, Canceled, Network, Positive }
 import tasks
 
@@ -41,4 +41,30 @@ test "a source goes on after its reader has left, until the run is canceled" {
 test "the writer of an input that's ignored forever gets as far as the channel's size" {
   size: Positive = each(2, 10)
   expect count_writes(size, does_reader_leave: false) == size
+}
+
+type WatchedRole = sensor | a | b | watcher
+
+test "a reader that waits forever for an alarm holds the other to the channel's size" {
+  size: Positive = each(64, 1000)
+  var network = Network.new(WatchedRole.all, memory_cap: 1 << 30)
+  samples = network.connect_many<Int>("samples", :sensor, [:a, :b], item_bytes: 8, size)
+  alarm = network.connect<Int>("alarm", :watcher, :b, item_bytes: 8)
+  with Progress = Counter {}, Buffers = network.buffers<Int>() {
+    expect tasks.limit_waits(
+      1s,
+      () => network.run(
+        trouble => fail trouble,
+        (role, edit stage) => match role {
+          :sensor => stage.write_all(samples, List.filled(1000, 0))
+          :a => while stage.read(samples) is not none { Progress.add_one() }
+          :b => _ = stage.read(alarm)
+          :watcher => while tasks.sleep(1h) is :woke {}
+        },
+      ),
+    ) fails Canceled {}
+
+    expect Progress.so_far() == size
+    expect kahn.current_sizes().values() == [size, 64]
+  }
 }
