@@ -4,7 +4,7 @@ Channels that grow when stuck: a Stet package for Kahn process networks.
 Each stage runs on its own thread, and blocks when it reads an empty channel or writes a full one. Whenever one blocks, a monitor follows the chain of who waits for whom. If that's a circle with full channels in it, the smallest of them that can grow does. If it's a circle of readers, no amount of room would help, so it's reported at once, even while other stages keep running. You can start every channel small, and needn't know in advance how much a stage will gather.
 
 ## Using it
-Add it with `stet add DIR tidal/kahn`, where DIR is this folder. Then write `trusted` at the end of its line in your package.stet, since only a trusted package may start threads. It uses no files, network or other programs.
+Add it with `stet add DIR tidal/kahn`, where DIR is this folder. Then write `trusted` at the end of its line in your package.stet, since only a trusted package may start threads. It reads and writes no files, and uses no network or other programs.
 
 ```stet
 import json
@@ -129,6 +129,7 @@ loop {
 - A run may still finish under a cap that doesn't suffice. But if two circles compete for the last of it, which one gets it depends on timing.
 - A stage isn't stopped just because nobody reads what it writes. So a source that writes forever keeps running after its readers have left, until the run is canceled.
 - No channel grows outside a circle. So if a stage runs forever or waits forever, and meanwhile leaves an input unread, how far that input's writer and its other readers get depends on the channel's size. Nothing is reported. Say that one reader of 1,000 samples first waits for an alarm, from a watcher that runs forever and never raises it. The other reader gets 64 of them from a size of 64, and all of them from a size of 1,000.
+- A run needs two open files for each stage and two more, on top of your program's own. With just the three standard streams, that's 259 for 127 stages and 515 for 255. Leave about 15 to spare, since Stet's runtime briefly opens others. With too few, the whole program ends with exit code 102 and "stopped: Memory: the event loop's file descriptor couldn't be created", which you can't catch. The limit that counts is the hard one, which `ulimit -Hn` shows. These figures were measured on Linux.
 - A stage's own time limit, such as `tasks.within`, cancels the whole run if it passes before or during a read, look or write under it, even one that needn't wait.
 
 So to record for a set time, set no limit, and have the source compare the clock itself. When it returns, its readers get every sample and then the end of the stream.
