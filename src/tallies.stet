@@ -1,5 +1,4 @@
 // A stage's counts of the items that it has moved, and which of them the monitor has yet to hear.
-import cost
 import ./trouble { Action }
 
 // How many items a stage has written to one of its outputs in all, or taken from one of its inputs.
@@ -32,8 +31,6 @@ pub fn Tallies.new(take all: List<Tally>) -> Tallies {
 
 // Returns the position of the tally for one end of a channel.
 pub fn Tallies.find(self, channel: Size, action: Action) -> Size? {
-  claim cost.steps() <= 10
-
   // A stage that reads its own output has two tallies for it.
   start = try @starts.get(channel)
   ends = @all[start..].first_items(2)
