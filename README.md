@@ -200,7 +200,7 @@ Each proof is about one call of one part. That the parts work together across th
 - They reach a buffer only if the stage hasn't already stopped, and has passed the run-time checks below for a wrong end or another network's channel. A reader never takes another's items, or looks from another's place.
 - When a stage asks the monitor about a wait, or leaves, it passes on each of its counts that has changed since it last did so, and no other (src/tallies.stet). How long a call takes is only tested.
 - A read comes up short only if the monitor has just said that the stream ended for that reader. That it returns the items that the buffer gave it is only tested.
-- A look asks the buffer for its `count`, and returns what it's shown. It settles for fewer only if the monitor has just said that the stream ended short of that. It never puts or takes an item, or counts one as taken.
+- A look asks the buffer for its `count`, and returns what it's shown. If it has to wait, it tells the monitor that same count. It settles for fewer only if the monitor has just said that the stream ended short of that. It never puts or takes an item, or counts one as taken.
 - `write_all` hands the buffer each of its items once, in order, unless it fails. It tells the buffer the channel's size as the stage last heard it, waits for the reader that the buffer names, and gives up on a reader only if the monitor says that it has left. `write` calls it once, with its item.
 
 **A network** (src/network.stet, src/sizes.stet) is the plan of stages and channels.

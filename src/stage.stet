@@ -113,6 +113,14 @@ pub fn Stage.look<T: Copy + Owned>(edit self, channel: Channel<T>, count: Size) 
     if may_be_short { (old self).has_heard_end(channel.number, count) }
   }
 
+  // The monitor hears just what it asked for, which limits how far the channel grows.
+  claim before Monitor.ask(asked, _) {
+    asked is :for_items(input, reader, needed)
+      and input == channel.number
+      and needed == count
+      and (old self).has_seat(input, reader)
+  }
+
   // It takes nothing, and counts nothing as taken.
   claim Buffers<T>.take_one never called and Buffers<T>.take_many never called
   claim Buffers<T>.put never called and Buffers<T>.vacate never called
