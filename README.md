@@ -166,7 +166,7 @@ Move samples in blocks if speed matters. bench/main.stet measured these on four 
 
 Growing a channel from 1 item to 10 million takes 2 s by single writes, and 0.05 s in blocks of 1,000.
 
-A read, look or write costs about the same however many channels its stage has. Gathering 2 million single writes takes under a second, over 16 channels or 4,096. That's on average: a call that blocks also tells the monitor about each channel that the stage has used since it last blocked.
+A read, look or write costs about the same however many channels its stage has. That's on average, since a call that blocks also tells the monitor about each channel that the stage has used since it last blocked. Gathering 16 million single writes takes 4 to 5 s, over 16 channels or 4,096.
 
 A look copies its items. Windows of 1,024 that move on by 256 get through about 140 million samples a second, written in blocks of 500 to a channel of 2,048.
 
