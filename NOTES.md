@@ -1,11 +1,8 @@
 # Notes
 
-## Open questions
-None.
-
 ## Rules that must always hold
 1. I get the same output whatever the timing or the starting sizes, as long as the memory cap suffices and no stage runs forever or waits forever while it leaves an input unread. Each reader then gets just what it would from an unlimited channel of its own, with no item skipped, repeated or reordered.
-2. A channel grows only when it's full and part of a circular wait, and then only the one with the fewest bytes, of that circle's full channels that can grow. One can grow if one more of its items fits under the cap. A reader that's merely slow, or has left, never makes it grow.
+2. A channel grows only when it's full and part of a circular wait, and then only the one with the fewest bytes, of that circle's full channels that can grow. One can grow if one more of its items fits under the cap. A reader that's merely slow, or has left, never makes it grow. If it grows for a reader's look at it, it never grows past what that look asked for.
 3. My stages are never left waiting for one another. A circle of readers is reported, even while other stages keep running, and lack of room is never called a deadlock.
 4. The channels' bytes never add up to more than my memory cap, and I'm never told that a circle is out of memory while one of its full channels could take another item.
 5. A stream that was cut short never looks like one that ended.
@@ -13,27 +10,14 @@ None.
 7. A stage only ever reads, looks at or writes its own ends of its own network's channels.
 8. However many readers it has, a channel holds each item once, both in real memory and against the cap.
 9. As long as the cap suffices and my stages all end, the final sizes, and who needed the room, don't depend on timing. The room that was added for a channel's readers adds up to its growth.
-10. A look shows exactly the items that my next reads of that channel give, in the same order.
-11. However often I look, no reader loses an item or reads one twice.
-12. A channel that grows for a reader's look at it never grows past what that look asked for.
-13. A stage's reads, looks and writes don't slow down in step with its number of channels.
+10. A look shows exactly the items that my next reads of that channel give, in the same order, and however often I look, no reader loses an item or reads one twice.
+11. A stage's reads, looks and writes don't slow down in step with its number of channels.
 
 ## Other rules
-- The cap suffices if it holds the sizes that the run would end with, from the same starting sizes, if it had no cap.
-- A circle of readers is stopped, and the caller chooses whether the others go on.
-- A channel is full when a reader that's still there has as many unread items as its size. Items are dropped only when every reader has left.
-- A blocked writer waits for the first reader in the list, of those that keep the channel full. Any room that's added meanwhile counts for that reader alone, even if others needed it too.
-- A reader that has read everything so far, or looks at more than has been written, waits for the writer, wherever the other readers are.
-- A look's items all have to be in the channel at once. A look at more than fit makes a circle with the blocked writer, so the channel grows as in any other, up to the look's count. If the cap prevents that, the circle is out of memory, even where a read of as many would have succeeded.
 - A circle's full channels are those that its stages are waiting to write. Room in one that's only being looked at wouldn't help.
-- A list of readers is refused if it's empty, repeats a stage or has an unknown one. The writer may be in it.
-- The room that was added counts from the start of each run, and isn't saved with the sizes.
-- A stage isn't stopped just because nobody reads what it writes.
-- No channel grows outside a circle, even if its reader runs or waits forever and never reads it again.
-- A `read_many` or a look that fails gives none of its items.
-- If several stages fail, the run fails as the one that was declared first did, of those that failed before any cancel.
 - If trouble has stopped a stage, and it then fails with anything but that stop, `on_trouble` isn't told again. The run fails in that way only if it would otherwise succeed, so an effect never hides its cause.
+- If several stages fail, the run fails as the one that was declared first did, of those that failed before any cancel.
 - A stage that has been stopped stays stopped, even if it catches that: its reads, looks and writes fail, and it has no result.
-- If a stage's own time limit passes before or during a read, look or write under it, even one that needn't wait, the whole run is canceled once that stage's work is over. So it is if the failure of a task that it started interrupts such a call. The stage could otherwise learn something about timing. If it has a failure of its own, the run gives that.
+- If the failure of a task that a stage started interrupts its read, look or write, the whole run is canceled, as it is by the stage's own time limit. The stage could otherwise learn something about timing. Either cancel comes once that stage's work is over, and if it has a failure of its own, the run gives that.
 - A saved size whose channel no longer exists is ignored, and a channel with no saved size keeps its declared one.
 - A copy of a network shares the channels that were connected before it was made, and no later ones.
