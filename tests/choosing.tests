@@ -6,12 +6,13 @@
 // Report wants the count first, but the sensor sends it last. So `spectra` and `peaks` have to hold
 // all the items between them, except for the one that reduce has.
 import kahn { Buffers, Network, Positive }
+import ./helpers { ReportList, Reports }
 
 type Role = sensor | reduce | report
 
 data Start { item_bytes: Positive, size: Positive }
 
-data Rig {
+data Line {
   count: Size,
   spectra: Start,
   peaks: Start,
@@ -22,13 +23,8 @@ data Rig {
 // The two channels' final sizes, and what was reported.
 data End { spectra: Positive, peaks: Positive, reports: List<Text> = [] }
 
-locked port Reports = ReportList { add, all }
-type ReportList { reports: List<Text> = [] }
-fn ReportList.add(edit self, take report: Text) { @reports.push(report) }
-fn ReportList.all(self) -> List<Text> { @reports }
-
 // This also checks that `counts` stays at 1, and that every peak arrives unless there's trouble.
-fn Rig.run(self, saved: kahn.Sizes = Map()) -> End {
+fn Line.run(self, saved: kahn.Sizes = Map()) -> End {
   var network = Network.new(Role.all, @memory_cap)
   (spectra, peaks) = if @declares_peaks_first {
     first = @connect_peaks(edit network)
@@ -42,7 +38,7 @@ fn Rig.run(self, saved: kahn.Sizes = Map()) -> End {
 
   with Reports = ReportList {}, Buffers = network.buffers<Int>() {
     outcome = network.run(
-      trouble => Reports.add("{trouble}"),
+      trouble => Reports.add(trouble),
       (role, edit stage) => match role {
         :sensor => {
           stage.write_all(spectra, List.filled_by(@count, n => n))
@@ -63,11 +59,11 @@ fn Rig.run(self, saved: kahn.Sizes = Map()) -> End {
   }
 }
 
-fn Rig.connect_spectra(self, edit network: Network<Role>) -> kahn.Channel<Int> {
+fn Line.connect_spectra(self, edit network: Network<Role>) -> kahn.Channel<Int> {
   network.connect<Int>("spectra", :sensor, :reduce, @spectra.item_bytes, @spectra.size)
 }
 
-fn Rig.connect_peaks(self, edit network: Network<Role>) -> kahn.Channel<Int> {
+fn Line.connect_peaks(self, edit network: Network<Role>) -> kahn.Channel<Int> {
   network.connect<Int>("peaks", :reduce, :report, @peaks.item_bytes, @peaks.size)
 }
 
@@ -75,42 +71,42 @@ const spectra_cant_grow = "the memory cap keeps spectra from growing: "
   + "sensor is writing spectra, reduce is writing peaks, report is reading counts"
 
 test "large items wait as the small ones that they become, and a rerun grows nothing" {
-  rig = Rig {
+  line = Line {
     count: 1000,
     spectra: Start { item_bytes: 8192, size: 1 },
     peaks: Start { item_bytes: 8, size: 1 },
     memory_cap: each(1_048_576, 16_184),
   }
 
-  expect rig.run() == End { spectra: 1, peaks: 998 }
-  expect rig.run(kahn.current_sizes()) == End { spectra: 1, peaks: 998 }
+  expect line.run() == End { spectra: 1, peaks: 998 }
+  expect line.run(kahn.current_sizes()) == End { spectra: 1, peaks: 998 }
 }
 
 test "small items wait before they become large ones" {
-  rig = Rig {
+  line = Line {
     count: 1000,
     spectra: Start { item_bytes: 8, size: 1 },
     peaks: Start { item_bytes: 8192, size: 1 },
   }
 
-  expect rig.run() == End { spectra: 998, peaks: 1 }
+  expect line.run() == End { spectra: 998, peaks: 1 }
 }
 
 test "of two channels with equal bytes, the one that was declared first grows" {
-  rig = Rig {
+  line = Line {
     count: 5,
     spectra: Start { item_bytes: 16, size: 1 },
     peaks: Start { item_bytes: 8, size: 2 },
   }
 
-  swapped = Rig { ..rig, declares_peaks_first: true }
-  expect simulate(() => rig.run()) == End { spectra: 2, peaks: 2 }
+  swapped = Line { ..line, declares_peaks_first: true }
+  expect simulate(() => line.run()) == End { spectra: 2, peaks: 2 }
   expect simulate(() => swapped.run()) == End { spectra: 1, peaks: 3 }
 }
 
 // `spectra` has the larger items, but the fewer bytes. The three channels start with 2,608.
-fn lopsided(count: Size, memory_cap: Size) -> Rig {
-  Rig {
+fn lopsided(count: Size, memory_cap: Size) -> Line {
+  Line {
     count,
     spectra: Start { item_bytes: 1000, size: 1 },
     peaks: Start { item_bytes: 8, size: 200 },
@@ -137,12 +133,12 @@ test "a circle uses what room there is before it's out of memory" {
 }
 
 test "a report names the full channel with the fewest bytes, and not the fewest items" {
-  rig = Rig {
+  line = Line {
     count: 5,
     spectra: Start { item_bytes: 8, size: 2 },
     peaks: Start { item_bytes: 1000, size: 1 },
     memory_cap: 1024,
   }
 
-  expect simulate(() => rig.run()) == End { spectra: 2, peaks: 1, reports: [spectra_cant_grow] }
+  expect simulate(() => line.run()) == End { spectra: 2, peaks: 1, reports: [spectra_cant_grow] }
 }

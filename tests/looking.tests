@@ -1,64 +1,17 @@
 // Looking at a channel's next items without taking them.
-import kahn { Buffers, Canceled, Channel, Network, Positive, Stage, Stopped }
+import kahn { Buffers, Canceled, Channel, Positive, Stage }
 import tasks
-
-type Role = sensor | a | b
-
-// `samples` goes from the sensor to its readers.
-data Rig { network: Network<Role>, samples: Channel<Int> }
-
-data Broken {}
-
-locked port Reports = ReportList { add, all }
-type ReportList { reports: List<Text> = [] }
-fn ReportList.add(edit self, take report: Text) { @reports.push(report) }
-fn ReportList.all(self) -> List<Text> { @reports }
+import ./helpers { Broken, ReportList, Reports, Rig, Role, buffers_for_any_rig, growth, numbers }
 
 with Reports = ReportList {}, Buffers = buffers_for_any_rig()
-
-// A `with` in `Rig.run` wouldn't reach the closures that it's given.
-fn buffers_for_any_rig() -> List<kahn.Buffer<Int>> {
-  var rig = Rig([:a])
-  for n in 0..2 { _ = rig.connect("{n}", :sensor, :a) }
-  rig.network.buffers<Int>()
-}
-
-fn Rig.new(readers: [Role], size: Positive = 4, memory_cap: Size = 1_048_576) -> Rig {
-  var network = Network.new(Role.all, memory_cap)
-  samples = network.connect_many<Int>("samples", :sensor, readers, item_bytes: 8, size)
-  Rig { network, samples }
-}
-
-fn Rig.connect(
-  edit self,
-  name: Str,
-  writer: Role,
-  reader: Role,
-  size: Positive = 4,
-) -> Channel<Int> {
-  @network.connect<Int>(name, writer, reader, item_bytes: 8, size)
-}
-
-// Runs the stages in many orders, and lets the others go on after any trouble.
-fn Rig.run<E: Copy>(self, work: concurrent fn(Role, edit Stage) fails E | Stopped) {
-  _ = simulate(() => @network.run(trouble => Reports.add("{trouble}"), work))
-}
 
 fn Rig.write_each(self, edit stage: Stage, count: Size) {
   for n in 1..=count { stage.write(@samples, n) }
 }
 
-fn numbers(first: Int, last: Int) -> List<Int> { List.filled_by(last - first + 1, n => first + n) }
-
-// A channel's size, and the room that was added for each of its readers.
-fn growth(channel: Str = "samples") -> Text {
-  needs = kahn.current_room_added()[channel].map(need => "{need.reader} {need.items}")
-  "{kahn.current_sizes()[channel]}: {needs.join(", ")}"
-}
-
 test "windows overlap, and come up short only at the end of the stream" {
-  rig = Rig([:a])
-  rig.run((role, edit stage) => match role {
+  rig = Rig([:a], size: 4)
+  _ = rig.run((role, edit stage) => match role {
     :sensor => rig.write_each(edit stage, 10)
     :a => {
       for first in [1, 3, 5, 7] {
@@ -70,16 +23,16 @@ test "windows overlap, and come up short only at the end of the stream" {
       expect stage.read_many(rig.samples, 4) == [9, 10]
       expect stage.look(rig.samples, 4) == []
     }
-    :b => {}
+    else => {}
   })
 
-  expect Reports.all() == [] and growth() == "4: a 0"
+  expect Reports.all() == [] and growth() == ["samples 4: a 0"]
 }
 
 test "a look at nothing doesn't wait, and each look begins at the same item" {
-  var rig = Rig([:a])
-  go = rig.connect("go", :a, :sensor)
-  rig.run((role, edit stage) => match role {
+  var rig = Rig([:a], size: 4)
+  go = rig.connect("go", :a, :sensor, size: 4)
+  _ = rig.run((role, edit stage) => match role {
     :sensor => {
       expect stage.read(go) == 0
       rig.write_each(edit stage, 3)
@@ -91,7 +44,7 @@ test "a look at nothing doesn't wait, and each look begins at the same item" {
       expect stage.look(rig.samples, 2) == [1, 2]
       expect stage.read(rig.samples) == 1
     }
-    :b => {}
+    else => {}
   })
 
   expect Reports.all() == []
@@ -118,16 +71,17 @@ test "one reader takes overlapping windows while another reads one by one" {
         for n in 1..=200_000 { expect stage.read(rig.samples) == n }
         expect stage.read(rig.samples) is none
       }
+      else => {}
     },
   )
 
-  expect growth() == "2048: a 0, b 0"
+  expect growth() == ["samples 2048: a 0, b 0"]
 }
 
 test "items that have been looked at still take up their room" {
-  var rig = Rig([:a])
+  var rig = Rig([:a], size: 4)
   counts = rig.connect("counts", :sensor, :a, size: 1)
-  rig.run((role, edit stage) => match role {
+  _ = rig.run((role, edit stage) => match role {
     :sensor => {
       rig.write_each(edit stage, 6)
       stage.write(counts, 6)
@@ -137,10 +91,10 @@ test "items that have been looked at still take up their room" {
       expect stage.read(counts) == 6
       expect stage.read_many(rig.samples, 6) == numbers(1, 6)
     }
-    :b => {}
+    else => {}
   })
 
-  expect Reports.all() == [] and growth() == "6: a 2"
+  expect Reports.all() == [] and growth() == ["samples 6: a 2", "counts 1: a 0"]
 }
 
 test "a look past what a failed writer wrote is starved, and its stage stays stopped" {
@@ -148,30 +102,32 @@ test "a look past what a failed writer wrote is starved, and its stage stays sto
   expect rig.run((role, edit stage) => match role {
     :sensor => {
       rig.write_each(edit stage, 5)
-      fail Broken {}
+      fail Broken { role }
     }
     :a => {
       expect stage.look(rig.samples, 5) == numbers(1, 5)
       expect stage.read_many(rig.samples, 5) == numbers(1, 5)
     }
     :b => for count in [6, 5, 0] { expect stage.look(rig.samples, count) fails :starved }
-  }) fails Broken {}
+    else => {}
+  }) fails Broken { role: :sensor }
 
   expect Reports.all() == ["stage sensor failed"]
 }
 
 test "a stage that's waiting in a look is reading, even if some of its items have come" {
   sent = each(0, 1)
-  var rig = Rig([:a])
-  there = rig.connect("there", :a, :b)
-  back = rig.connect("back", :b, :a)
-  rig.run((role, edit stage) => match role {
+  var rig = Rig([:a], size: 4)
+  there = rig.connect("there", :a, :b, size: 4)
+  back = rig.connect("back", :b, :a, size: 4)
+  _ = rig.run((role, edit stage) => match role {
     :sensor => {}
     :a => expect stage.look(back, 2) fails :deadlocked
     :b => {
       stage.write_all(back, numbers(1, sent))
       expect stage.read(there) fails :deadlocked
     }
+    else => {}
   })
 
   expect Reports.all() == ["deadlock: a is reading back, b is reading there"]
@@ -179,28 +135,28 @@ test "a stage that's waiting in a look is reading, even if some of its items hav
 
 test "a channel grows to hold a look, however far past the end of the stream that goes" {
   (count, last) = each((10, 10), (21, 20), (Int(Size.largest()), 20))
-  rig = Rig([:a])
-  rig.run((role, edit stage) => match role {
+  rig = Rig([:a], size: 4)
+  _ = rig.run((role, edit stage) => match role {
     :sensor => rig.write_each(edit stage, 20)
     :a => {
       expect stage.look(rig.samples, count) == numbers(1, last)
       expect stage.read_many(rig.samples, 21) == numbers(1, 20)
     }
-    :b => {}
+    else => {}
   })
 
-  expect Reports.all() == [] and growth() == "{last}: a {last - 4}"
+  expect Reports.all() == [] and growth() == ["samples {last}: a {last - 4}"]
 }
 
 test "a look that the cap can't hold is out of memory, and isn't called a deadlock" {
-  rig = Rig([:a], memory_cap: 72)
-  rig.run((role, edit stage) => match role {
+  rig = Rig([:a], size: 4, memory_cap: 72)
+  _ = rig.run((role, edit stage) => match role {
     :sensor => rig.write_each(edit stage, 20)
     :a => {
       expect stage.look(rig.samples, 9) == numbers(1, 9)
       expect stage.look(rig.samples, 10) fails :out_of_memory
     }
-    :b => {}
+    else => {}
   })
 
   expect Reports.all() == [
@@ -225,7 +181,7 @@ fn take_windows(edit stage: Stage, input: Channel<Int>, output: Channel<Int>?) -
 fn run_windows_in_line(size: Positive, memory_cap: Size) {
   var rig = Rig([:a], size, memory_cap)
   passed = rig.connect("passed", :a, :b, size)
-  rig.run((role, edit stage) => match role {
+  _ = rig.run((role, edit stage) => match role {
     :sensor => stage.write_all(rig.samples, numbers(1, 4096))
     :a => {
       windows = take_windows(edit stage, rig.samples, passed)
@@ -235,6 +191,7 @@ fn run_windows_in_line(size: Positive, memory_cap: Size) {
       windows = take_windows(edit stage, passed, none)
       expect windows == (8, numbers(2201, 3025))
     }
+    else => {}
   })
 }
 
@@ -242,7 +199,7 @@ test "a cap that holds the windows of two stages in a line suffices" {
   (size, added) = each((64, 1036), (1100, 0))
   run_windows_in_line(size, memory_cap: each(20_000, 17_600))
   expect Reports.all() == []
-  expect growth() == "1100: a {added}" and growth("passed") == "1100: b {added}"
+  expect growth() == ["samples 1100: a {added}", "passed 1100: b {added}"]
 }
 
 test "a cap that's a byte short of two windows is out of memory at the second" {
@@ -253,35 +210,36 @@ test "a cap that's a byte short of two windows is out of memory at the second" {
 }
 
 test "a channel grows as far as the look of each reader that its writer waits for" {
-  (readers, expected) = each(([Role.a, :b], "21: a 6, b 11"), ([Role.b, :a], "21: b 17, a 0"))
-  rig = Rig(readers)
-  rig.run((role, edit stage) => match role {
+  (readers, needs) = each(([Role.a, :b], "a 6, b 11"), ([Role.b, :a], "b 17, a 0"))
+  rig = Rig(readers, size: 4)
+  _ = rig.run((role, edit stage) => match role {
     :sensor => stage.write_all(rig.samples, numbers(1, 100))
     :a | :b => {
       count = if role is :a { 10 } else { 21 }
       expect stage.look(rig.samples, count) == numbers(1, count)
       expect stage.read_many(rig.samples, 100) == numbers(1, 100)
     }
+    else => {}
   })
 
-  expect Reports.all() == [] and growth() == expected
+  expect Reports.all() == [] and growth() == ["samples 21: {needs}"]
 }
 
 test "a channel grows for a look by no more than the write has left" {
-  rig = Rig([:a])
-  rig.run((role, edit stage) => match role {
+  rig = Rig([:a], size: 4)
+  _ = rig.run((role, edit stage) => match role {
     :sensor => stage.write_all(rig.samples, numbers(1, 7))
     :a => expect stage.look(rig.samples, 10) == numbers(1, 7)
-    :b => {}
+    else => {}
   })
 
-  expect Reports.all() == [] and growth() == "7: a 3"
+  expect Reports.all() == [] and growth() == ["samples 7: a 3"]
 }
 
 test "a look at one channel doesn't limit how far another grows" {
-  var rig = Rig([:a])
-  counts = rig.connect("counts", :sensor, :a)
-  rig.run((role, edit stage) => match role {
+  var rig = Rig([:a], size: 4)
+  counts = rig.connect("counts", :sensor, :a, size: 4)
+  _ = rig.run((role, edit stage) => match role {
     :sensor => {
       stage.write_all(rig.samples, numbers(1, 100))
       stage.write_all(counts, [1, 2])
@@ -290,16 +248,16 @@ test "a look at one channel doesn't limit how far another grows" {
       expect stage.look(counts, 2) == [1, 2]
       expect stage.read_many(rig.samples, 100) == numbers(1, 100)
     }
-    :b => {}
+    else => {}
   })
 
-  expect Reports.all() == [] and growth() == "100: a 96" and growth("counts") == "4: a 0"
+  expect Reports.all() == [] and growth() == ["samples 100: a 96", "counts 4: a 0"]
 }
 
 test "a look that's held up by a slow reader makes nothing grow" {
   count_for_b = each(0, 6)
-  rig = Rig([:a, :b])
-  rig.run((role, edit stage) => match role {
+  rig = Rig([:a, :b], size: 4)
+  _ = rig.run((role, edit stage) => match role {
     :sensor => rig.write_each(edit stage, 6)
     :a => {
       expect stage.read_many(rig.samples, 2) == [1, 2]
@@ -310,28 +268,29 @@ test "a look that's held up by a slow reader makes nothing grow" {
       expect stage.look(rig.samples, 4) == numbers(1, 4)
       expect stage.read_many(rig.samples, count_for_b) == numbers(1, count_for_b)
     }
+    else => {}
   })
 
-  expect Reports.all() == [] and growth() == "4: a 0, b 0"
+  expect Reports.all() == [] and growth() == ["samples 4: a 0, b 0"]
 }
 
 test "a circle through a look grows the channel that's being written, and not the one looked at" {
   var rig = Rig([:a], size: 2)
-  notes = rig.connect("notes", :sensor, :a)
-  rig.run((role, edit stage) => match role {
+  notes = rig.connect("notes", :sensor, :a, size: 4)
+  _ = rig.run((role, edit stage) => match role {
     :sensor => {
       rig.write_each(edit stage, 2)
       stage.write_all(notes, numbers(1, 5))
     }
     :a => expect stage.look(rig.samples, 3) == [1, 2]
-    :b => {}
+    else => {}
   })
 
-  expect Reports.all() == [] and growth() == "2: a 0" and kahn.current_sizes()["notes"] == 5
+  expect Reports.all() == [] and growth() == ["samples 2: a 0", "notes 5: a 1"]
 }
 
 test "a stage can't use a time limit on a look to see how many items have come" {
-  rig = Rig([:a])
+  rig = Rig([:a], size: 4)
   expect rig.network.run(
     _ => {},
     (role, edit stage) => match role {
@@ -343,7 +302,7 @@ test "a stage can't use a time limit on a look to see how many items have come" 
         expect tasks.limit_waits(1s, () => stage.look(rig.samples, 2)) fails :canceled
         expect stage.look(rig.samples, 1) fails :canceled
       }
-      :b => {}
+      else => {}
     },
   ) fails Canceled {}
 }

@@ -1,68 +1,13 @@
 // A channel with several readers.
-import kahn { Buffers, Channel, LayoutError, Network, NoReaders, Outcome, Positive, Stage, Stopped }
+import kahn { Buffers, Channel, LayoutError, NoReaders, Outcome, Stage }
 import tasks
-
-type Role = sensor | a | b | c | stranger
-
-// `samples` goes from the sensor to several readers.
-data Rig { network: Network<Role>, samples: Channel<Int> }
-
-data Broken {}
-
-locked port Reports = ReportList { add, all }
-type ReportList { reports: List<Text> = [] }
-fn ReportList.add(edit self, take report: Text) { @reports.push(report) }
-fn ReportList.all(self) -> List<Text> { @reports }
+import ./helpers { Broken, ReportList, Reports, Rig, Role, buffers_for_any_rig, growth, numbers }
 
 with Reports = ReportList {}, Buffers = buffers_for_any_rig()
 
-// A `with` in `Rig.run` wouldn't reach the closures that it's given.
-fn buffers_for_any_rig() -> List<kahn.Buffer<Int>> {
-  var rig = Rig([:a])
-  for n in 0..3 { _ = rig.connect("{n}", :sensor, :a) }
-  rig.network.buffers<Int>()
-}
-
-fn new_network(memory_cap: Size) -> Network<Role> {
-  Network.new([Role.sensor, :a, :b, :c], memory_cap)
-}
-
-fn Rig.new(readers: [Role], memory_cap: Size = 1_048_576, size: Positive = 1) -> Rig {
-  var network = new_network(memory_cap)
-  samples = network.connect_many<Int>("samples", :sensor, readers, item_bytes: 8, size)
-  Rig { network, samples }
-}
-
-fn Rig.connect(edit self, name: Str, writer: Role, reader: Role) -> Channel<Int> {
-  @network.connect<Int>(name, writer, reader, item_bytes: 8, size: 1)
-}
-
-// Runs the stages in many orders, and lets the others go on after any trouble.
-fn Rig.run<E: Copy>(
-  self,
-  work: concurrent fn(Role, edit Stage) fails E | Stopped,
-) -> Outcome<Role, ()> {
-  simulate(() => @network.run(trouble => Reports.add("{trouble}"), work))
-}
-
-// Checks that only `samples` has grown. `needs` has each of its readers, and the room added for it.
-fn expect_growth(final_size: Positive, needs: Str) {
-  added = kahn.current_room_added()
-  expect added["samples"].map(need => "{need.reader} {need.items}").join(", ") == needs
-  for name, size in kahn.current_sizes() {
-    if name == "samples" {
-      expect size == final_size
-    } else {
-      expect size == 1 and added[name].map(need => need.items) == [0]
-    }
-  }
-}
-
-fn ramp(count: Size) -> List<Int> { List.filled_by(count, n => n) }
-
-// Reads the samples from `first` up to `end` one by one.
-fn Rig.read_each(self, edit stage: Stage, first: Int, end: Int) {
-  for n in first..end {
+// Reads the samples from `first` to `last` one by one.
+fn Rig.read_each(self, edit stage: Stage, first: Int, last: Int) {
+  for n in first..=last {
     // Inside the `expect`, a stop would fail the test.
     sample = stage.read(@samples)
     expect sample == n
@@ -70,13 +15,13 @@ fn Rig.read_each(self, edit stage: Stage, first: Int, end: Int) {
 }
 
 fn Rig.read_to_end(self, edit stage: Stage, count: Size) {
-  expect stage.read_many(@samples, count) == ramp(count)
+  expect stage.read_many(@samples, count) == numbers(1, count)
   expect stage.read(@samples) is none
 }
 
 fn send_revolution(rig: Rig, counts: [Channel<Int>], length: Size) -> Outcome<Role, ()> {
   rig.run((role, edit stage) => if role is :sensor {
-    stage.write_all(rig.samples, ramp(length))
+    stage.write_all(rig.samples, numbers(1, length))
     for count in counts { stage.write(count, length) }
   } else if counts.get(Int(role) - 1) is some(count) {
     expect stage.read(count) == length
@@ -85,27 +30,28 @@ fn send_revolution(rig: Rig, counts: [Channel<Int>], length: Size) -> Outcome<Ro
 }
 
 test "three readers share one copy of a revolution, and a rerun grows nothing" {
-  var rig = Rig([:a, :b, :c], memory_cap: 1_600_024)
+  var rig = Rig([:a, :b, :c], size: 1, memory_cap: 1_600_024)
   counts = [Role.a, :b, :c].map(role => rig.connect("count {role}", :sensor, role))
+  unchanged: List<Text> = ["count a 1: a 0", "count b 1: b 0", "count c 1: c 0"]
   first = send_revolution(rig, counts, 200_000)
-  expect_growth(200_000, "a 199999, b 0, c 0")
+  expect growth()[0] == "samples 200000: a 199999, b 0, c 0" and growth()[1..] == unchanged
 
   rig.network.start_with(first.sizes)
   second = send_revolution(rig, counts, 200_000)
   expect second.sizes == first.sizes and Reports.all() == []
-  expect_growth(200_000, "a 0, b 0, c 0")
+  expect growth()[0] == "samples 200000: a 0, b 0, c 0" and growth()[1..] == unchanged
   expect second.room_added == kahn.current_room_added()
   expect first.room_added["samples"][0] == kahn.Need { reader: "a", items: 199_999 }
 }
 
 // Stage b can't start until a has read all 100 samples.
 fn run_b_after_a(memory_cap: Size, count_for_c: Size) -> Outcome<Role, ()> {
-  var rig = Rig([:a, :b, :c], memory_cap)
+  var rig = Rig([:a, :b, :c], size: 1, memory_cap)
   done = rig.connect("done", :a, :b)
   rig.run((role, edit stage) => match role {
-    :sensor => stage.write_all(rig.samples, ramp(100))
+    :sensor => stage.write_all(rig.samples, numbers(1, 100))
     :a => {
-      rig.read_each(edit stage, 0, 100)
+      rig.read_each(edit stage, 1, 100)
       stage.write(done, 0)
     }
     :b => {
@@ -113,7 +59,7 @@ fn run_b_after_a(memory_cap: Size, count_for_c: Size) -> Outcome<Role, ()> {
       rig.read_to_end(edit stage, 100)
     }
     else => {
-      rig.read_each(edit stage, 0, count_for_c)
+      rig.read_each(edit stage, 1, count_for_c)
       next = stage.read(rig.samples)
       expect next is none
     }
@@ -123,7 +69,7 @@ fn run_b_after_a(memory_cap: Size, count_for_c: Size) -> Outcome<Role, ()> {
 test "a reader that has read everything waits for the writer, though the channel is full" {
   _ = run_b_after_a(1_048_576, count_for_c: 100)
   expect Reports.all() == []
-  expect_growth(100, "a 0, b 99, c 0")
+  expect growth() == ["samples 100: a 0, b 99, c 0", "done 1: b 0"]
 }
 
 test "a report may name a channel twice, and a reader outside the circle gets all that was written" {
@@ -134,18 +80,18 @@ test "a report may name a channel twice, and a reader outside the circle gets al
   ]
   for role in [Role.sensor, :a, :b] { expect outcome.result(role) fails :out_of_memory }
   expect outcome.result(:c) fails :starved
-  expect_growth(50, "a 0, b 49, c 0")
+  expect growth() == ["samples 50: a 0, b 49, c 0", "done 1: b 0"]
 }
 
 test "a channel grows for one reader, and then for another" {
-  var rig = Rig([:a, :b])
+  var rig = Rig([:a, :b], size: 1)
   for_a = rig.connect("count a", :sensor, :a)
   for_b = rig.connect("count b", :sensor, :b)
   _ = rig.run((role, edit stage) => match role {
     :sensor => {
-      for n in 0..10 { stage.write(rig.samples, n) }
+      for n in 1..=10 { stage.write(rig.samples, n) }
       stage.write(for_a, 10)
-      for n in 10..40 { stage.write(rig.samples, n) }
+      for n in 11..=40 { stage.write(rig.samples, n) }
       stage.write(for_b, 30)
     }
     :a => {
@@ -153,42 +99,43 @@ test "a channel grows for one reader, and then for another" {
       rig.read_to_end(edit stage, 40)
     }
     :b => {
-      rig.read_each(edit stage, 0, 10)
+      rig.read_each(edit stage, 1, 10)
       expect stage.read(for_b) == 30
-      rig.read_each(edit stage, 10, 40)
+      rig.read_each(edit stage, 11, 40)
     }
     else => {}
   })
 
   expect Reports.all() == []
-  expect_growth(30, "a 9, b 20")
+  expect growth() == ["samples 30: a 9, b 20", "count a 1: a 0", "count b 1: b 0"]
 }
 
 test "room that two readers need counts for the first in the list" {
   readers = each([Role.a, :b], [Role.b, :a])
-  var rig = Rig(readers)
+  var rig = Rig(readers, size: 1)
   counts = [Role.a, :b].map(role => rig.connect("count {role}", :sensor, role))
   _ = send_revolution(rig, counts, 100)
   expect Reports.all() == []
-  expect_growth(100, "{readers[0]} 99, {readers[1]} 0")
+  expect growth()
+    == ["samples 100: {readers[0]} 99, {readers[1]} 0", "count a 1: a 0", "count b 1: b 0"]
 }
 
 type AfterPause = ends | reads | breaks
 
 test "a circle closes when the reader that the writer waited for ends, reads or fails" {
   next = each(AfterPause.all)
-  var rig = Rig([:a, :b])
+  var rig = Rig([:a, :b], size: 1)
   count = rig.connect("count", :sensor, :b)
   _ = rig.run((role, edit stage) => match role {
     :sensor => {
-      stage.write_all(rig.samples, ramp(10))
+      stage.write_all(rig.samples, numbers(1, 10))
       stage.write(count, 10)
     }
     :a => {
       expect tasks.sleep(1h) == :woke
-      expect_growth(1, "a 0, b 0")
-      if next is :reads { rig.read_each(edit stage, 0, 10) }
-      if next is :breaks { fail Broken {} }
+      expect growth() == ["samples 1: a 0, b 0", "count 1: b 0"]
+      if next is :reads { rig.read_each(edit stage, 1, 10) }
+      if next is :breaks { fail Broken { role } }
     }
     :b => {
       expect stage.read(count) == 10
@@ -200,45 +147,45 @@ test "a circle closes when the reader that the writer waited for ends, reads or 
   }
 
   expect Reports.all() == if next is :breaks { ["stage a failed"] } else { [] }
-  expect_growth(10, "a 0, b 9")
+  expect growth() == ["samples 10: a 0, b 9", "count 1: b 0"]
 }
 
 test "readers that are deadlocked hold nothing back from the others" {
-  var rig = Rig([:a, :b, :c])
+  var rig = Rig([:a, :b, :c], size: 1)
   there = rig.connect("there", :a, :b)
   back = rig.connect("back", :b, :a)
   _ = rig.run((role, edit stage) => match role {
-    :sensor => stage.write_all(rig.samples, ramp(1000))
+    :sensor => stage.write_all(rig.samples, numbers(1, 1000))
     :a => _ = stage.read(back)
     :b => _ = stage.read(there)
     else => rig.read_to_end(edit stage, 1000)
   })
 
   expect Reports.all() == ["deadlock: a is reading back, b is reading there"]
-  expect_growth(1, "a 0, b 0, c 0")
+  expect growth() == ["samples 1: a 0, b 0, c 0", "there 1: b 0", "back 1: a 0"]
 }
 
 test "a reader is starved only when it has itself read all that was written" {
   rig = Rig([:a, :b], size: 8)
   expect rig.run((role, edit stage) => match role {
     :sensor => {
-      stage.write_all(rig.samples, ramp(5))
-      fail Broken {}
+      stage.write_all(rig.samples, numbers(1, 5))
+      fail Broken { role }
     }
-    :a => expect stage.read_many(rig.samples, 5) == ramp(5)
+    :a => expect stage.read_many(rig.samples, 5) == numbers(1, 5)
     :b => {
-      rig.read_each(edit stage, 0, 5)
+      rig.read_each(edit stage, 1, 5)
       expect stage.read(rig.samples) fails :starved
     }
     else => {}
-  }) fails Broken {}
+  }) fails Broken { role: :sensor }
 
   expect Reports.all() == ["stage sensor failed"]
-  expect_growth(8, "a 0, b 0")
+  expect growth() == ["samples 8: a 0, b 0"]
 }
 
 test "a writer can be among its channel's readers, and refused lists use up nothing" {
-  var network = new_network(memory_cap: each(80, 1_048_576))
+  var network = helpers.unconnected_network(memory_cap: each(80, 1_048_576))
   expect network.connect_many<Int>("samples", :sensor, [], 8, 1) fails NoReaders {
     channel: "samples",
   }
@@ -262,34 +209,34 @@ test "a writer can be among its channel's readers, and refused lists use up noth
   rig = Rig { network, samples }
   _ = rig.run((role, edit stage) => match role {
     :sensor => {
-      stage.write_all(samples, ramp(10))
-      expect stage.read_many(samples, 10) == ramp(10)
+      stage.write_all(samples, numbers(1, 10))
+      expect stage.read_many(samples, 10) == numbers(1, 10)
     }
     :a => rig.read_to_end(edit stage, 10)
     else => {}
   })
 
   expect Reports.all() == []
-  expect_growth(10, "a 0, sensor 9")
+  expect growth() == ["samples 10: a 0, sensor 9"]
 }
 
 test "a circle is broken at once, though an earlier reader made room without the monitor's knowing" {
   a_delay = each(1h, 3h)
-  var rig = Rig([:a, :b])
+  var rig = Rig([:a, :b], size: 1)
   count = rig.connect("count", :sensor, :b)
   _ = rig.run((role, edit stage) => match role {
     :sensor => {
-      stage.write(rig.samples, 0)
-      expect tasks.sleep(2h) == :woke
       stage.write(rig.samples, 1)
+      expect tasks.sleep(2h) == :woke
+      stage.write(rig.samples, 2)
       stage.write(count, 2)
     }
     // It reads before the sensor blocks or after, and never blocks itself.
     :a => {
       expect tasks.sleep(a_delay) == :woke
-      rig.read_each(edit stage, 0, 1)
+      rig.read_each(edit stage, 1, 1)
       expect tasks.sleep(5h) == :woke
-      expect_growth(2, "a 0, b 1")
+      expect growth() == ["samples 2: a 0, b 1", "count 1: b 0"]
     }
     :b => {
       expect stage.read(count) == 2
@@ -300,13 +247,13 @@ test "a circle is broken at once, though an earlier reader made room without the
 }
 
 test "buffers serve every reader of a run, whoever left or waited in the one before" {
-  with Buffers = Rig([:a]).network.buffers<Int>() {
+  with Buffers = Rig([:a], size: 1).network.buffers<Int>() {
     for count in [3, 1, 2, 3] {
-      rig = Rig([Role.c, :b, :a].last_items(count))
+      rig = Rig([Role.c, :b, :a].last_items(count), size: 1)
       _ = rig.network.run(
         trouble => fail trouble,
         (role, edit stage) => match role {
-          :sensor => stage.write_all(rig.samples, ramp(5))
+          :sensor => stage.write_all(rig.samples, numbers(1, 5))
           :a => rig.read_to_end(edit stage, 5)
           else => {}
         },
