@@ -1,204 +1,164 @@
-import kahn { Blocked, Buffers, Canceled, Channel, Network, Stopped, Trouble }
+import kahn { Blocked, Buffers, Canceled, Stopped, Trouble }
 import tasks
+import ./helpers { Broken, ReportList, Reports, Rig, buffers_for_any_rig }
 
-type Role = ping | pong | sensor | logger
-
-// Ping and pong talk to each other. The sensor writes to ping, and pong writes to the logger.
-data Rig {
-  network: Network<Role>,
-  there: Channel<Int>,
-  back: Channel<Int>,
-  samples: Channel<Int>,
-  lines: Channel<Int>,
-}
-
-fn Rig.new() -> Rig {
-  var network = Network.new(Role.all, memory_cap: 800)
-  there = network.connect<Int>("there", :ping, :pong, 8, size: 1)
-  back = network.connect<Int>("back", :pong, :ping, 8, size: 1)
-  samples = network.connect<Int>("samples", :sensor, :ping, 8, size: 1)
-  lines = network.connect<Int>("lines", :pong, :logger, 8, size: 1)
-  Rig { network, there, back, samples, lines }
-}
-
-locked port Reports = ReportList { add, all }
-type ReportList { troubles: List<Trouble> = [] }
-fn ReportList.add(edit self, take trouble: Trouble) { @troubles.push(trouble) }
-fn ReportList.all(self) -> List<Trouble> { @troubles }
-
-data Broken { role: Role }
-
-with Reports = ReportList {}
+with Reports = ReportList {}, Buffers = buffers_for_any_rig()
 
 test "a circle of readers is reported while another stage is still running" {
-  rig = Rig()
-  outcome = with Buffers = rig.network.buffers<Int>() {
-    simulate(
-      () => rig.network.run(
-        trouble => Reports.add(trouble),
-        (role, edit stage) => match role {
-          :ping => _ = stage.read(rig.back)
-          :pong => _ = stage.read(rig.there)
-          // This can't end until the report has come. It then writes far more than its channel
-          // holds.
-          :sensor => {
-            while Reports.all().is_empty() { expect tasks.sleep(1ms) == :woke }
-            stage.write_all(rig.samples, List.filled(500, 0))
-          }
-          :logger => _ = stage.read(rig.lines)
-        },
-      )
-    )
-  }
+  var rig = Rig([:a], size: 1)
+  there = rig.connect("there", :a, :b)
+  back = rig.connect("back", :b, :a)
+  lines = rig.connect("lines", :b, :c)
+  outcome = rig.run((role, edit stage) => match role {
+    :a => _ = stage.read(back)
+    :b => _ = stage.read(there)
+    // This can't end until the report has come. It then writes far more than its channel holds.
+    :sensor => {
+      while Reports.troubles().is_empty() { expect tasks.sleep(1ms) == :woke }
+      stage.write_all(rig.samples, List.filled(500, 0))
+    }
+    :c => _ = stage.read(lines)
+    else => {}
+  })
 
   circle: List<Blocked> = [
-    Blocked { stage: "ping", action: :reading, channel: "back" },
-    Blocked { stage: "pong", action: :reading, channel: "there" },
+    Blocked { stage: "a", action: :reading, channel: "back" },
+    Blocked { stage: "b", action: :reading, channel: "there" },
   ]
 
-  expect Reports.all() == [Trouble.deadlock(circle)]
-  expect outcome.result(:ping) fails :deadlocked
-  expect outcome.result(:logger) fails :starved
+  expect Reports.troubles() == [Trouble.deadlock(circle)]
+  expect outcome.result(:a) fails :deadlocked
+  expect outcome.result(:c) fails :starved
   expect outcome.result(:sensor) succeeds
   expect outcome.sizes.all((_, size) => size == 1)
 }
 
 test "a stage that catches its stop can't write more, or pass for finished" {
-  rig = Rig()
-  outcome = with Buffers = rig.network.buffers<Int>() {
-    simulate(
-      () => rig.network.run(
-        _ => {},
-        (role, edit stage) => match role {
-          :ping => _ = stage.read(rig.back)
-          :pong => {
-            stage.write(rig.lines, 1)
-            expect stage.read(rig.there) fails :deadlocked
-            expect stage.write(rig.lines, 2) fails :deadlocked
-          }
-          :sensor => {}
-          :logger => {
-            expect stage.read(rig.lines) == 1
-            expect stage.read(rig.lines) fails :starved
-          }
-        },
-      )
-    )
-  }
+  var rig = Rig([:a], size: 1)
+  there = rig.connect("there", :a, :b)
+  back = rig.connect("back", :b, :a)
+  lines = rig.connect("lines", :b, :c)
+  outcome = rig.run((role, edit stage) => match role {
+    :a => _ = stage.read(back)
+    :b => {
+      stage.write(lines, 1)
+      expect stage.read(there) fails :deadlocked
+      expect stage.write(lines, 2) fails :deadlocked
+    }
+    :c => {
+      expect stage.read(lines) == 1
+      expect stage.read(lines) fails :starved
+    }
+    else => {}
+  })
 
-  expect outcome.result(:pong) fails :deadlocked
+  expect outcome.result(:b) fails :deadlocked
 }
 
 test "a run fails as its first stage did, even if a later one failed sooner" {
-  rig = Rig()
+  rig = Rig([:a], size: 1)
   expect rig.network.run(
     trouble => Reports.add(trouble),
     (role, _) => {
-      if role is :pong { _ = tasks.sleep(1s) }
-      if role is :pong | :logger { fail Broken { role } }
+      if role is :b { _ = tasks.sleep(1s) }
+      if role is :b | :c { fail Broken { role } }
     },
-  ) fails Broken { role: :pong }
+  ) fails Broken { role: :b }
 
-  expect Reports.all() == [Trouble.stage_failed("logger"), :stage_failed("pong")]
+  expect Reports.troubles() == [Trouble.stage_failed("c"), :stage_failed("b")]
 }
 
 test "failing on trouble ends a stage that would write forever, and the cause is passed on" {
-  rig = Rig()
-  with Buffers = rig.network.buffers<Int>() {
-    expect simulate(
-      () => rig.network.run(
-        trouble => fail trouble,
-        (role, edit stage) => match role {
-          :sensor => loop {
-            stage.write(rig.samples, 0)
-            _ = tasks.sleep(1ms)
-          }
-          :logger => fail Broken { role }
-          :ping | :pong => {}
-        },
-      )
-    ) fails Broken { role: :logger }
-  }
+  rig = Rig([:a], size: 1)
+  expect simulate(
+    () => rig.network.run(
+      trouble => fail trouble,
+      (role, edit stage) => match role {
+        :sensor => loop {
+          stage.write(rig.samples, 0)
+          _ = tasks.sleep(1ms)
+        }
+        :c => fail Broken { role }
+        else => {}
+      },
+    )
+  ) fails Broken { role: :c }
 }
 
 test "a source that returns because of a deadline doesn't look like the end of its stream" {
-  rig = Rig()
-  with Buffers = rig.network.buffers<Int>() {
-    expect simulate(
-      () => tasks.limit_waits(
-        1s,
-        () => rig.network.run(
-          _ => {},
-          (role, edit stage) => match role {
-            :sensor => _ = tasks.sleep(1h)
-            :ping => expect stage.read(rig.samples) fails Stopped(_)
-            :pong | :logger => {}
-          },
-        ),
-      )
-    ) fails Canceled {}
-  }
+  rig = Rig([:a], size: 1)
+  expect simulate(
+    () => tasks.limit_waits(
+      1s,
+      () => rig.network.run(
+        _ => {},
+        (role, edit stage) => match role {
+          :sensor => _ = tasks.sleep(1h)
+          :a => expect stage.read(rig.samples) fails Stopped(_)
+          else => {}
+        },
+      ),
+    )
+  ) fails Canceled {}
 }
 
 test "a stage can't use a time limit to see whether a channel is empty" {
-  rig = Rig()
-  with Buffers = rig.network.buffers<Int>() {
-    expect rig.network.run(
-      _ => {},
-      (role, edit stage) => match role {
-        :sensor => _ = tasks.sleep(1h)
-        :ping => {
-          expect tasks.limit_waits(1ms, () => stage.read(rig.samples)) fails :canceled
-          expect stage.write(rig.there, 0) fails :canceled
-        }
-        :pong | :logger => {}
-      },
-    ) fails Canceled {}
-  }
+  var rig = Rig([:a], size: 1)
+  there = rig.connect("there", :a, :b)
+  expect rig.network.run(
+    _ => {},
+    (role, edit stage) => match role {
+      :sensor => _ = tasks.sleep(1h)
+      :a => {
+        expect tasks.limit_waits(1ms, () => stage.read(rig.samples)) fails :canceled
+        expect stage.write(there, 0) fails :canceled
+      }
+      else => {}
+    },
+  ) fails Canceled {}
 }
 
 test "a stream that a time limit cut short doesn't look ended to a reader that isn't canceled yet" {
-  rig = Rig()
-  with Buffers = rig.network.buffers<Int>() {
-    expect rig.network.run(
-      _ => {},
-      (role, edit stage) => match role {
-        :sensor => _ = tasks.sleep(1h)
-        :ping => {
-          stage.write(rig.there, 1)
-          expect tasks.limit_waits(1ms, () => stage.read(rig.samples)) fails :canceled
-          _ = tasks.sleep(1s)
-        }
-        :pong => {
-          expect stage.read(rig.there) == 1
-          expect stage.read(rig.there) fails :starved
-        }
-        :logger => {}
-      },
-    ) fails Canceled {}
-  }
+  var rig = Rig([:a], size: 1)
+  there = rig.connect("there", :a, :b)
+  expect rig.network.run(
+    _ => {},
+    (role, edit stage) => match role {
+      :sensor => _ = tasks.sleep(1h)
+      :a => {
+        stage.write(there, 1)
+        expect tasks.limit_waits(1ms, () => stage.read(rig.samples)) fails :canceled
+        _ = tasks.sleep(1s)
+      }
+      :b => {
+        expect stage.read(there) == 1
+        expect stage.read(there) fails :starved
+      }
+      else => {}
+    },
+  ) fails Canceled {}
 }
 
 test "a run fails as its first stage did, even if a later one failed after it" {
-  rig = Rig()
+  rig = Rig([:a], size: 1)
   expect rig.network.run(
     _ => {},
     (role, _) => {
-      if role is :logger { _ = tasks.sleep(1s) }
-      if role is :pong | :logger { fail Broken { role } }
+      if role is :c { _ = tasks.sleep(1s) }
+      if role is :b | :c { fail Broken { role } }
     },
-  ) fails Broken { role: :pong }
+  ) fails Broken { role: :b }
 }
 
 test "a failure that follows the cancel doesn't hide the one that caused it" {
-  rig = Rig()
+  rig = Rig([:a], size: 1)
   expect rig.network.run(
     trouble => fail trouble,
     (role, _) => {
-      if role is :ping { _ = tasks.sleep(1h) }
-      if role is :ping | :logger { fail Broken { role } }
+      if role is :a { _ = tasks.sleep(1h) }
+      if role is :a | :c { fail Broken { role } }
     },
-  ) fails Broken { role: :logger }
+  ) fails Broken { role: :c }
 }
 
 // The stages fail a second apart, while the first report is still being handled.
@@ -211,85 +171,78 @@ fn fail_in_turn(rig: Rig, should_give_up: Bool) {
     },
     (role, _) => {
       _ = tasks.sleep(1s * Int(role))
-      if role is not :logger { fail Broken { role } }
+      if role is not :c { fail Broken { role } }
     },
   )
 }
 
 test "a slow handler gets every report, in order, though the stages have all ended" {
-  expect fail_in_turn(Rig(), should_give_up: false) fails Broken { role: :ping }
-  expect Reports.all()
-    == [Trouble.stage_failed("ping"), :stage_failed("pong"), :stage_failed("sensor")]
+  rig = Rig([:a], size: 1)
+  expect fail_in_turn(rig, should_give_up: false) fails Broken { role: :sensor }
+  expect Reports.troubles()
+    == [Trouble.stage_failed("sensor"), :stage_failed("a"), :stage_failed("b")]
 }
 
 test "a run doesn't get the reports that an earlier one left" {
-  rig = Rig()
-  expect fail_in_turn(rig, should_give_up: true) fails Broken { role: :ping }
+  rig = Rig([:a], size: 1)
+  expect fail_in_turn(rig, should_give_up: true) fails Broken { role: :sensor }
   _ = rig.network.run(trouble => Reports.add(trouble), (_, _) => {})
-  expect Reports.all() == [Trouble.stage_failed("ping")]
+  expect Reports.troubles() == [Trouble.stage_failed("sensor")]
 }
 
 test "a stage that fails while it cleans up after a deadlock fails the run" {
-  rig = Rig()
-  with Buffers = rig.network.buffers<Int>() {
-    expect rig.network.run(
-      _ => {},
-      (role, edit stage) => match role {
-        :ping => _ = stage.read(rig.back)
-        :pong => {
-          expect stage.read(rig.there) fails :deadlocked
-          fail Broken { role }
-        }
-        :sensor | :logger => {}
-      },
-    ) fails Broken { role: :pong }
-  }
+  var rig = Rig([:a], size: 1)
+  there = rig.connect("there", :a, :b)
+  back = rig.connect("back", :b, :a)
+  expect rig.network.run(
+    _ => {},
+    (role, edit stage) => match role {
+      :a => _ = stage.read(back)
+      :b => {
+        expect stage.read(there) fails :deadlocked
+        fail Broken { role }
+      }
+      else => {}
+    },
+  ) fails Broken { role: :b }
 }
 
 test "a run fails as a stage's helper task did, though that interrupted the stage's read" {
-  rig = Rig()
-  with Buffers = rig.network.buffers<Int>() {
-    expect rig.network.run(
-      _ => {},
-      (role, edit stage) => match role {
-        :ping => _ = tasks.all(
-          () => stage.read(rig.samples),
-          () => if tasks.sleep(1s) is :woke { fail Broken { role } },
-        )
-        :sensor => _ = tasks.sleep(1h)
-        :pong | :logger => {}
-      },
-    ) fails Broken { role: :ping }
-  }
+  rig = Rig([:a], size: 1)
+  expect rig.network.run(
+    _ => {},
+    (role, edit stage) => match role {
+      :a => _ = tasks.all(
+        () => stage.read(rig.samples),
+        () => if tasks.sleep(1s) is :woke { fail Broken { role } },
+      )
+      :sensor => _ = tasks.sleep(1h)
+      else => {}
+    },
+  ) fails Broken { role: :a }
 }
 
 test "a stop that isn't the stage's own, as from an earlier run's result, is a failure" {
-  expect Rig().network.run(
+  rig = Rig([:a], size: 1)
+  expect rig.network.run(
     trouble => Reports.add(trouble),
-    (role, _) => if role is :pong { fail Stopped.starved },
+    (role, _) => if role is :b { fail Stopped.starved },
   ) fails Stopped.starved
 
-  expect Reports.all() == [Trouble.stage_failed("pong")]
+  expect Reports.troubles() == [Trouble.stage_failed("b")]
 }
 
 test "a starved reader gets each whole block, but not a part of one" {
-  rig = Rig()
-  with Buffers = rig.network.buffers<Int>() {
-    expect simulate(
-      () => rig.network.run(
-        _ => {},
-        (role, edit stage) => match role {
-          :sensor => {
-            stage.write_all(rig.samples, [1, 2, 3])
-            fail Broken { role }
-          }
-          :ping => {
-            expect stage.read_many(rig.samples, 2) == [1, 2]
-            expect stage.read_many(rig.samples, 2) fails :starved
-          }
-          :pong | :logger => {}
-        },
-      )
-    ) fails Broken { role: :sensor }
-  }
+  rig = Rig([:a], size: 1)
+  expect rig.run((role, edit stage) => match role {
+    :sensor => {
+      stage.write_all(rig.samples, [1, 2, 3])
+      fail Broken { role }
+    }
+    :a => {
+      expect stage.read_many(rig.samples, 2) == [1, 2]
+      expect stage.read_many(rig.samples, 2) fails :starved
+    }
+    else => {}
+  }) fails Broken { role: :sensor }
 }
