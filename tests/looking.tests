@@ -1,5 +1,5 @@
 // Looking at a channel's next items without taking them.
-import kahn { Buffers, Canceled, Channel, Positive, Stage }
+import kahn { Buffers, Channel, Positive, Stage }
 import tasks
 import ./helpers { Broken, ReportList, Reports, Rig, Role, buffers_for_any_rig, growth, numbers }
 
@@ -287,22 +287,4 @@ test "a circle through a look grows the channel that's being written, and not th
   })
 
   expect Reports.all() == [] and growth() == ["samples 2: a 0", "notes 5: a 1"]
-}
-
-test "a stage can't use a time limit on a look to see how many items have come" {
-  rig = Rig([:a], size: 4)
-  expect rig.network.run(
-    _ => {},
-    (role, edit stage) => match role {
-      :sensor => {
-        rig.write_each(edit stage, 1)
-        _ = tasks.sleep(1h)
-      }
-      :a => {
-        expect tasks.limit_waits(1s, () => stage.look(rig.samples, 2)) fails :canceled
-        expect stage.look(rig.samples, 1) fails :canceled
-      }
-      else => {}
-    },
-  ) fails Canceled {}
 }

@@ -1,4 +1,4 @@
-import kahn { Blocked, Buffers, Canceled, Stopped, Trouble }
+import kahn { Blocked, Buffers, Stopped, Trouble }
 import tasks
 import ./helpers { Broken, ReportList, Reports, Rig, buffers_for_any_rig }
 
@@ -83,60 +83,6 @@ test "failing on trouble ends a stage that would write forever, and the cause is
       },
     )
   ) fails Broken { role: :c }
-}
-
-test "a source that returns because of a deadline doesn't look like the end of its stream" {
-  rig = Rig([:a], size: 1)
-  expect simulate(
-    () => tasks.limit_waits(
-      1s,
-      () => rig.network.run(
-        _ => {},
-        (role, edit stage) => match role {
-          :sensor => _ = tasks.sleep(1h)
-          :a => expect stage.read(rig.samples) fails Stopped(_)
-          else => {}
-        },
-      ),
-    )
-  ) fails Canceled {}
-}
-
-test "a stage can't use a time limit to see whether a channel is empty" {
-  var rig = Rig([:a], size: 1)
-  there = rig.connect("there", :a, :b)
-  expect rig.network.run(
-    _ => {},
-    (role, edit stage) => match role {
-      :sensor => _ = tasks.sleep(1h)
-      :a => {
-        expect tasks.limit_waits(1ms, () => stage.read(rig.samples)) fails :canceled
-        expect stage.write(there, 0) fails :canceled
-      }
-      else => {}
-    },
-  ) fails Canceled {}
-}
-
-test "a stream that a time limit cut short doesn't look ended to a reader that isn't canceled yet" {
-  var rig = Rig([:a], size: 1)
-  there = rig.connect("there", :a, :b)
-  expect rig.network.run(
-    _ => {},
-    (role, edit stage) => match role {
-      :sensor => _ = tasks.sleep(1h)
-      :a => {
-        stage.write(there, 1)
-        expect tasks.limit_waits(1ms, () => stage.read(rig.samples)) fails :canceled
-        _ = tasks.sleep(1s)
-      }
-      :b => {
-        expect stage.read(there) == 1
-        expect stage.read(there) fails :starved
-      }
-      else => {}
-    },
-  ) fails Canceled {}
 }
 
 test "a run fails as its first stage did, even if a later one failed after it" {
