@@ -1,12 +1,111 @@
-// Which failure a run gives, for any mix of what befalls its stages and how their work then ends.
+// Which failure a run gives.
 import kahn { Buffers, Canceled, Channel, Network, Stage, Stopped, Trouble }
 import tasks
+import ./helpers { Broken, ReportList, Reports, Rig, buffers_for_any_rig }
+
+with Reports = ReportList {}, Buffers = buffers_for_any_rig()
+
+test "a run fails as its first stage did, even if a later one failed sooner" {
+  rig = Rig([:a], size: 1)
+  expect rig.network.run(
+    trouble => Reports.add(trouble),
+    (role, _) => {
+      if role is :b { _ = tasks.sleep(1s) }
+      if role is :b | :c { fail Broken { role } }
+    },
+  ) fails Broken { role: :b }
+
+  expect Reports.troubles() == [Trouble.stage_failed("c"), :stage_failed("b")]
+}
+
+test "a run fails as its first stage did, even if a later one failed after it" {
+  rig = Rig([:a], size: 1)
+  expect rig.network.run(
+    _ => {},
+    (role, _) => {
+      if role is :c { _ = tasks.sleep(1s) }
+      if role is :b | :c { fail Broken { role } }
+    },
+  ) fails Broken { role: :b }
+}
+
+test "failing on trouble ends a stage that would write forever, and the cause is passed on" {
+  rig = Rig([:a], size: 1)
+  expect simulate(
+    () => rig.network.run(
+      trouble => fail trouble,
+      (role, edit stage) => match role {
+        :sensor => loop {
+          stage.write(rig.samples, 0)
+          _ = tasks.sleep(1ms)
+        }
+        :c => fail Broken { role }
+        else => {}
+      },
+    )
+  ) fails Broken { role: :c }
+}
+
+test "a failure that follows the cancel doesn't hide the one that caused it" {
+  rig = Rig([:a], size: 1)
+  expect rig.network.run(
+    trouble => fail trouble,
+    (role, _) => {
+      if role is :a { _ = tasks.sleep(1h) }
+      if role is :a | :c { fail Broken { role } }
+    },
+  ) fails Broken { role: :c }
+}
+
+test "a stage that fails while it cleans up after a deadlock fails the run" {
+  var rig = Rig([:a], size: 1)
+  there = rig.connect("there", :a, :b)
+  back = rig.connect("back", :b, :a)
+  expect rig.network.run(
+    _ => {},
+    (role, edit stage) => match role {
+      :a => _ = stage.read(back)
+      :b => {
+        expect stage.read(there) fails :deadlocked
+        fail Broken { role }
+      }
+      else => {}
+    },
+  ) fails Broken { role: :b }
+}
+
+test "a run fails as a stage's helper task did, though that interrupted the stage's read" {
+  rig = Rig([:a], size: 1)
+  expect rig.network.run(
+    _ => {},
+    (role, edit stage) => match role {
+      :a => _ = tasks.all(
+        () => stage.read(rig.samples),
+        () => if tasks.sleep(1s) is :woke { fail Broken { role } },
+      )
+      :sensor => _ = tasks.sleep(1h)
+      else => {}
+    },
+  ) fails Broken { role: :a }
+}
+
+test "a stop that isn't the stage's own, as from an earlier run's result, is a failure" {
+  rig = Rig([:a], size: 1)
+  expect rig.network.run(
+    trouble => Reports.add(trouble),
+    (role, _) => if role is :b { fail Stopped.starved },
+  ) fails Stopped.starved
+
+  expect Reports.troubles() == [Trouble.stage_failed("b")]
+}
+
+// The rest of this file tries any mix of what befalls the stages and how their work then ends.
 
 type Fate = runs | deadlocks | overfills | starves | times_out
 type Reaction = returns | passes_stop_on | fails_itself
 data Part { fate: Fate, reaction: Reaction }
 
-data Broken { stage: Int }
+data BrokenPart { stage: Int }
 
 // Three stages play a part each, and are sent nothing by these two.
 const quitter = 3
@@ -45,7 +144,7 @@ fn play(parts: [Part; 3], should_give_up: Bool) {
           if reaction is :passes_stop_on { fail why }
         }
 
-        if reaction is :fails_itself { fail Broken { stage: number } }
+        if reaction is :fails_itself { fail BrokenPart { stage: number } }
       },
     )
   }
@@ -56,7 +155,7 @@ type Verdict = succeeded | broken(Int) | gave_up | canceled
 fn verdict_of(parts: [Part; 3], should_give_up: Bool) -> Verdict {
   simulate(() => play(parts, should_give_up)) catch failure {
     return match failure {
-      Broken(broken) => :broken(broken.stage)
+      BrokenPart(broken) => :broken(broken.stage)
       Trouble(_) => :gave_up
       Canceled(_) => :canceled
       else => fail failure

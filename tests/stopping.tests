@@ -1,4 +1,5 @@
-import kahn { Blocked, Buffers, Stopped, Trouble }
+// What becomes of the stages after trouble, and the reports that the caller gets.
+import kahn { Blocked, Buffers, Trouble }
 import tasks
 import ./helpers { Broken, ReportList, Reports, Rig, buffers_for_any_rig }
 
@@ -55,58 +56,6 @@ test "a stage that catches its stop can't write more, or pass for finished" {
   expect outcome.result(:b) fails :deadlocked
 }
 
-test "a run fails as its first stage did, even if a later one failed sooner" {
-  rig = Rig([:a], size: 1)
-  expect rig.network.run(
-    trouble => Reports.add(trouble),
-    (role, _) => {
-      if role is :b { _ = tasks.sleep(1s) }
-      if role is :b | :c { fail Broken { role } }
-    },
-  ) fails Broken { role: :b }
-
-  expect Reports.troubles() == [Trouble.stage_failed("c"), :stage_failed("b")]
-}
-
-test "failing on trouble ends a stage that would write forever, and the cause is passed on" {
-  rig = Rig([:a], size: 1)
-  expect simulate(
-    () => rig.network.run(
-      trouble => fail trouble,
-      (role, edit stage) => match role {
-        :sensor => loop {
-          stage.write(rig.samples, 0)
-          _ = tasks.sleep(1ms)
-        }
-        :c => fail Broken { role }
-        else => {}
-      },
-    )
-  ) fails Broken { role: :c }
-}
-
-test "a run fails as its first stage did, even if a later one failed after it" {
-  rig = Rig([:a], size: 1)
-  expect rig.network.run(
-    _ => {},
-    (role, _) => {
-      if role is :c { _ = tasks.sleep(1s) }
-      if role is :b | :c { fail Broken { role } }
-    },
-  ) fails Broken { role: :b }
-}
-
-test "a failure that follows the cancel doesn't hide the one that caused it" {
-  rig = Rig([:a], size: 1)
-  expect rig.network.run(
-    trouble => fail trouble,
-    (role, _) => {
-      if role is :a { _ = tasks.sleep(1h) }
-      if role is :a | :c { fail Broken { role } }
-    },
-  ) fails Broken { role: :c }
-}
-
 // The stages fail a second apart, while the first report is still being handled.
 fn fail_in_turn(rig: Rig, should_give_up: Bool) {
   _ = rig.network.run(
@@ -134,48 +83,6 @@ test "a run doesn't get the reports that an earlier one left" {
   expect fail_in_turn(rig, should_give_up: true) fails Broken { role: :sensor }
   _ = rig.network.run(trouble => Reports.add(trouble), (_, _) => {})
   expect Reports.troubles() == [Trouble.stage_failed("sensor")]
-}
-
-test "a stage that fails while it cleans up after a deadlock fails the run" {
-  var rig = Rig([:a], size: 1)
-  there = rig.connect("there", :a, :b)
-  back = rig.connect("back", :b, :a)
-  expect rig.network.run(
-    _ => {},
-    (role, edit stage) => match role {
-      :a => _ = stage.read(back)
-      :b => {
-        expect stage.read(there) fails :deadlocked
-        fail Broken { role }
-      }
-      else => {}
-    },
-  ) fails Broken { role: :b }
-}
-
-test "a run fails as a stage's helper task did, though that interrupted the stage's read" {
-  rig = Rig([:a], size: 1)
-  expect rig.network.run(
-    _ => {},
-    (role, edit stage) => match role {
-      :a => _ = tasks.all(
-        () => stage.read(rig.samples),
-        () => if tasks.sleep(1s) is :woke { fail Broken { role } },
-      )
-      :sensor => _ = tasks.sleep(1h)
-      else => {}
-    },
-  ) fails Broken { role: :a }
-}
-
-test "a stop that isn't the stage's own, as from an earlier run's result, is a failure" {
-  rig = Rig([:a], size: 1)
-  expect rig.network.run(
-    trouble => Reports.add(trouble),
-    (role, _) => if role is :b { fail Stopped.starved },
-  ) fails Stopped.starved
-
-  expect Reports.troubles() == [Trouble.stage_failed("b")]
 }
 
 test "a starved reader gets each whole block, but not a part of one" {
