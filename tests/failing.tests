@@ -1,7 +1,7 @@
 // Which failure a run gives.
 import kahn { Buffers, Canceled, Channel, Network, Stage, Stopped, Trouble }
 import tasks
-import ./helpers { Broken, ReportList, Reports, Rig, buffers_for_any_rig }
+import ./helpers { Broken, ReportList, Reports, Rig, Role, buffers_for_any_rig }
 
 with Reports = ReportList {}, Buffers = buffers_for_any_rig()
 
@@ -55,6 +55,31 @@ test "a failure that follows the cancel doesn't hide the one that caused it" {
       if role is :a | :c { fail Broken { role } }
     },
   ) fails Broken { role: :c }
+}
+
+test "which of two failures a run gives depends on the sizes only if the caller gives up" {
+  (should_give_up, size, expected) = each(
+    (true, 4, Role.a),
+    (true, 10, Role.sensor),
+    (false, 4, Role.sensor),
+    (false, 10, Role.sensor),
+  )
+  rig = Rig([:a], size, memory_cap: 800)
+  expect rig.network.run(
+    trouble => if should_give_up { fail trouble },
+    (role, edit stage) => match role {
+      :sensor => {
+        stage.write_all(rig.samples, List.filled(10, 0))
+        _ = tasks.sleep(100ms)
+        fail Broken { role }
+      }
+      :a => {
+        _ = tasks.sleep(300ms)
+        fail Broken { role }
+      }
+      else => {}
+    },
+  ) fails Broken { role: blamed } and blamed == expected
 }
 
 test "a stage that fails while it cleans up after a deadlock fails the run" {

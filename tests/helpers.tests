@@ -56,6 +56,12 @@ pub fn Rig.run<E: Copy>(
   simulate(() => @network.run(trouble => Reports.add(trouble), work))
 }
 
+// Checks that the stream of samples is the numbers from 1 to `count`.
+pub fn Rig.read_to_end(self, edit stage: Stage, count: Size) {
+  expect stage.read_many(@samples, count) == numbers(1, count)
+  expect stage.read(@samples) is none
+}
+
 pub fn numbers(first: Int, last: Int) -> List<Int> {
   List.filled_by(last - first + 1, n => first + n)
 }

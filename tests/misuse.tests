@@ -3,6 +3,7 @@ import kahn { Buffers, Channel, Network, Stage }
 import runtime
 import sim
 import tasks
+import ./helpers
 
 type Role = source | sink | bystander
 
@@ -161,4 +162,11 @@ test "a channel whose stages have separate buffers panics, and doesn't hang" {
   })
 
   expect message == "a channel was given two buffers, so provide Buffers outside the run"
+}
+
+test "only a stage of the network has a result" {
+  network = helpers.unconnected_network(memory_cap: 800)
+  outcome = network.run(trouble => fail trouble, (_, _) => 7)
+  expect outcome.result(:a) == 7
+  expect panic_of(() => { _ = outcome.result(:stranger) }) == "the network has no such stage"
 }

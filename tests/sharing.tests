@@ -14,11 +14,6 @@ fn Rig.read_each(self, edit stage: Stage, first: Int, last: Int) {
   }
 }
 
-fn Rig.read_to_end(self, edit stage: Stage, count: Size) {
-  expect stage.read_many(@samples, count) == numbers(1, count)
-  expect stage.read(@samples) is none
-}
-
 fn send_revolution(rig: Rig, counts: [Channel<Int>], length: Size) -> Outcome<Role, ()> {
   rig.run((role, edit stage) => if role is :sensor {
     stage.write_all(rig.samples, numbers(1, length))
@@ -246,18 +241,31 @@ test "a circle is broken at once, though an earlier reader made room without the
   })
 }
 
-test "buffers serve every reader of a run, whoever left or waited in the one before" {
-  with Buffers = Rig([:a], size: 1).network.buffers<Int>() {
-    for count in [3, 1, 2, 3] {
-      rig = Rig([Role.c, :b, :a].last_items(count), size: 1)
-      _ = rig.network.run(
+test "what a reader does to its copy of an item changes nobody else's" {
+  var network = helpers.unconnected_network(memory_cap: 800)
+  samples = network.connect_many<List<Int>>("samples", :sensor, [:a, :b], 8, size: 4)
+  done = network.connect<Int>("done", :a, :b, 8, size: 4)
+  _ = with Buffers = network.buffers<List<Int>>() {
+    simulate(
+      () => network.run(
         trouble => fail trouble,
         (role, edit stage) => match role {
-          :sensor => stage.write_all(rig.samples, numbers(1, 5))
-          :a => rig.read_to_end(edit stage, 5)
+          :sensor => stage.write(samples, [1, 2])
+          :a => {
+            var window = stage.look(samples, 1)
+            window[0][0] = 9
+            var item = stage.read(samples) else panic("the sensor sends an item")
+            expect item == [1, 2]
+            item[0] = 8
+            expect window[0] == [9, 2] and item == [8, 2]
+          }
+          :b => {
+            expect stage.read(done) is none
+            expect stage.read(samples) is some([1, 2])
+          }
           else => {}
         },
       )
-    }
+    )
   }
 }

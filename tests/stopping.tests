@@ -1,7 +1,7 @@
 // What becomes of the stages after trouble, and the reports that the caller gets.
-import kahn { Blocked, Buffers, Trouble }
+import kahn { Blocked, Buffers, Outcome, Trouble }
 import tasks
-import ./helpers { Broken, ReportList, Reports, Rig, buffers_for_any_rig }
+import ./helpers { Broken, ReportList, Reports, Rig, Role, buffers_for_any_rig }
 
 with Reports = ReportList {}, Buffers = buffers_for_any_rig()
 
@@ -98,4 +98,29 @@ test "a starved reader gets each whole block, but not a part of one" {
     }
     else => {}
   }) fails Broken { role: :sensor }
+}
+
+fn why_no_result(outcome: Outcome<Role, ()>, role: Role) -> Text? {
+  outcome.result(role) catch why { return "{why}" }
+  none
+}
+
+test "a stage that has no result says why" {
+  (memory_cap, size, reason) = each(
+    (800, 5, "the stage was in a circle of readers"),
+    (39, 4, "the stage was in a circle that needed more than the memory cap"),
+  )
+  rig = Rig([:sensor, :a], size: 4, memory_cap)
+  outcome = rig.run((role, edit stage) => match role {
+    :sensor => {
+      stage.write_all(rig.samples, List.filled(5, 0))
+      _ = stage.look(rig.samples, 6)
+    }
+    :a => while stage.read(rig.samples) is not none {}
+    else => {}
+  })
+
+  expect outcome.sizes["samples"] == size
+  expect why_no_result(outcome, :sensor) == reason
+  expect why_no_result(outcome, :a) == "the stage needed an item from a stage that had stopped"
 }
