@@ -2,8 +2,9 @@
 // don't hold up a report.
 import kahn { Buffers, Channel, Network, Positive, Trouble }
 import random
-import ../tests/growth { modeled_growth }
-import ../tests/plans { modeled_histories, random_plan }
+import ../tests/growth_model { modeled_growth }
+import ../tests/output_model { modeled_histories }
+import ../tests/plans { random_plan }
 import ../tests/trials { run_trial }
 
 data Mismatch { what: Text }

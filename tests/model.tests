@@ -1,8 +1,9 @@
 // Random networks, in many orders of their threads.
 import kahn { Positive, Trouble }
 import random
-import ./growth { modeled_growth }
-import ./plans { Pipe, Plan, modeled_histories, random_plan, random_ring }
+import ./growth_model { modeled_growth }
+import ./output_model { modeled_histories }
+import ./plans { Pipe, Plan, random_plan, random_ring }
 import ./trials { run_trial }
 
 fn plan_and_sizes(seed: u32, max_readers: Size, has_looks: Bool) -> (Plan, List<Positive>) {

@@ -1,5 +1,5 @@
-// Random networks, and a plain model of what they should do. The model uses none of the
-// package's code: it has one thread, and a channel without limits for each reader.
+// Random networks. trials.stet runs one through the package, and output_model.stet and
+// growth_model.stet say what it should do.
 import kahn { Positive }
 import random
 
@@ -111,61 +111,4 @@ pub fn History.items_to_send(self, step: Size, count: Size) -> List<u32> {
   }
 
   List.filled_by(count, i => hash *% 1009 +% u32(i))
-}
-
-pub fn modeled_histories(plan: Plan) -> List<History> {
-  var histories = List.filled(plan.programs.size, History {}), next = List.filled(histories.size, 0)
-  var queues = List.filled(plan.pipes.size, List.filled(histories.size, List<u32>()))
-  var has_moved = true
-  while replace(edit has_moved, false) {
-    for stage, program in plan.programs {
-      if histories[stage].ending != "" { continue }
-
-      match program.get(next[stage]) {
-        none => histories[stage].ending = "ended"
-        some(:crash) => histories[stage].ending = "failed"
-        some(:send(channel, count)) => for reader in plan.pipes[channel].readers {
-          queues[channel][reader].extend(histories[stage].items_to_send(next[stage], count))
-        }
-        some(:receive(channel, count) | :look(channel, count)) => {
-          items = copy queues[channel][stage].first_items(count)
-          if items.size < count and histories[plan.pipes[channel].writer].ending != "ended" {
-            continue
-          }
-
-          if program[next[stage]] is :receive(_, _) {
-            queues[channel][stage].remove_range(0, items.size)
-          }
-
-          histories[stage].reads.push(items)
-        }
-      }
-
-      if histories[stage].ending == "" { next[stage] += 1 }
-      has_moved = true
-    }
-  }
-
-  for stage in 0..histories.size {
-    if histories[stage].ending != "" { continue }
-    histories[stage].ending = if waits_for_itself(plan, next, stage) {
-      "deadlocked"
-    } else {
-      "starved"
-    }
-  }
-
-  histories
-}
-
-fn waits_for_itself(plan: Plan, next: [Int], start: Size) -> Bool {
-  var stage = start
-  for _ in plan.programs {
-    some(:receive(channel, _) | :look(channel, _)) =
-      plan.programs[stage].get(next[stage]) else return false
-    stage = plan.pipes[channel].writer
-    if stage == start { return true }
-  }
-
-  false
 }
