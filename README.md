@@ -236,3 +236,9 @@ Every read, look and write panics if:
 The compiler refuses a program that starts a run from inside a stage.
 
 The package isn't proved free of other panics. Some indexes and sums keep their guards.
+
+## Working on the package
+`stet prove --thorough` checks the proofs, and `stet test --thorough --scripts` runs all the tests. Those are in three places:
+- A .tests file beside a module tests that module's insides.
+- tests/ uses the package as a program would, with simulated threads and time. It has a file for each subject, and helpers.tests has what they share. Its .stet files make, run and model the random networks.
+- test/ has scripts, which are whole programs that run on real threads. They check what a simulation can't, such as real time and memory. Stet looks for them in a folder of that name, and runs them only with `--scripts`.

@@ -1,12 +1,11 @@
 // Checks that no kind of read, look or write slows down in step with its own stage's channels.
 import kahn { Buffers, Channel, Network, Positive }
+import ./timing { check_slowdown }
 
 const rounds = 10_000
 
 // Whether the writes always have room, often block, or make the channel grow.
 type Flow = free | blocking | growing
-
-data TooSlow { flow: Flow, reader_count: Positive, few: Duration, many: Duration }
 
 // Stage 0 writes every channel, and the others read them. They use each once, and are then timed on
 // the middle one. Returns the sum of their times.
@@ -53,22 +52,18 @@ fn time_calls(flow: Flow, reader_count: Positive, channel_count: Positive) -> Du
   total
 }
 
-// A call that went through the channels would be tens or hundreds of times slower. So the bound can
-// be loose, and one good try will do, since other scripts run beside this one.
-fn check_calls(flow: Flow, reader_count: Positive) {
-  for attempt in 1..=5 {
-    few = time_calls(flow, reader_count, 2)
-    many = time_calls(flow, reader_count, 40_000)
-    Console.print(
-      "{flow} to {reader_count}: {few.ms()} ms with 2 channels, {many.ms()} ms with 40,000"
-    )
-    if many <= few * 10 { return }
-    if attempt == 5 { fail TooSlow { flow, reader_count, few, many } }
-  }
-}
-
 fn main() {
   for flow in Flow.all {
-    for reader_count in 1..=2 { check_calls(flow, reader_count) }
+    for reader_count in 1..=2 {
+      // A call that went through the channels would be tens or hundreds of times slower, so the
+      // bound can be loose.
+      check_slowdown(
+        "{flow} to {reader_count}",
+        few: 2,
+        many: 40_000,
+        max_ratio: 10,
+        channel_count => time_calls(flow, reader_count, channel_count),
+      )
+    }
   }
 }

@@ -1,5 +1,6 @@
 // Checks that the same items take about as long over 4,096 channels between two stages as over 16.
 import kahn { Buffers, Channel, Network, Positive }
+import ./timing { check_slowdown }
 
 const item_count = 2_048_000
 
@@ -7,7 +8,6 @@ const item_count = 2_048_000
 // it takes one frame at a time.
 type Job = gather_and_grow | gather | stream
 
-data TooSlow { job: Job, few: Duration, many: Duration }
 data Mismatch { job: Job, what: Text }
 
 fn time_job(job: Job, bin_count: Positive) -> Duration {
@@ -52,17 +52,8 @@ fn time_job(job: Job, bin_count: Positive) -> Duration {
   time
 }
 
-// Other scripts run beside this one and can slow either run, so one good try out of five will do.
-fn check_job(job: Job) {
-  for attempt in 1..=5 {
-    few = time_job(job, 16)
-    many = time_job(job, 4096)
-    Console.print("{job}: {few.ms()} ms over 16 channels, and {many.ms()} ms over 4,096")
-    if many <= few * 3 { return }
-    if attempt == 5 { fail TooSlow { job, few, many } }
-  }
-}
-
 fn main() {
-  for job in Job.all { check_job(job) }
+  for job in Job.all {
+    check_slowdown("{job}", few: 16, many: 4096, max_ratio: 3, count => time_job(job, count))
+  }
 }
