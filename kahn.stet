@@ -28,4 +28,4 @@ pub type Positive = links.Positive
 pub type Stopped = ledger.Stopped
 pub type Trouble = trouble.Trouble
 pub type Blocked = trouble.Blocked
-pub type Action = trouble.Action
+pub type Action = links.Action

@@ -3,7 +3,7 @@
 // Items never pass through the ledger. A stage only tells it how many it has written and taken
 // when it's about to block or end. So a running stage's counts may be behind, but a blocked
 // stage's are exact, and those are the only ones that a circular wait depends on.
-part rules
+part ledger_rules
 
 import ./circles { circle_from, is_stuck }
 import ./links { Link, Positive, bytes_left, total_bytes }

@@ -2,6 +2,9 @@
 
 pub type Positive = Int where it >= 1
 
+// What a stage does with a channel.
+pub type Action = reading | writing
+
 // A reader's position in `readers` is called its seat.
 pub data Link {
   name: Text,

@@ -16,7 +16,7 @@ fn Run.wake(self, stages: [Size]) {
   for stage in stages { @wakes[stage].wake_all() }
 }
 
-// A cancel or a deadline interrupted the run, or one of its stages' reads or writes.
+// A cancel or a deadline interrupted the run, or one of its stages' reads, looks or writes.
 pub data Canceled {}
 
 pub Canceled is Shown {

@@ -1,5 +1,5 @@
 // A stage's counts of the items that it has moved, and which of them the monitor has yet to hear.
-import ./trouble { Action }
+import ./links { Action }
 
 // How many items a stage has written to one of its outputs in all, or taken from one of its inputs.
 // Only a reader has a `seat`.

@@ -1,6 +1,6 @@
 // What a run reports to its caller, with stages and channels by name.
 import ./ledger { Wait }
-import ./links { Link }
+import ./links { Action, Link }
 
 // In a `circle`, each stage waits for the next, and the last waits for the first. It begins at
 // whichever of them was declared first.
@@ -9,7 +9,6 @@ pub type Trouble =
   | out_of_memory(circle: List<Blocked>, channel: Text)
   | stage_failed(stage: Text)
 
-pub type Action = reading | writing
 pub data Blocked { stage: Text, action: Action, channel: Text }
 
 pub fn name_circle(waits: [Wait], stage_names: [Text], links: [Link]) -> List<Blocked> {
