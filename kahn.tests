@@ -9,11 +9,11 @@ test "a buffer takes only what fits, and asks once to wake a peer that came up s
   var items = List<Int>()
   expect Buffers<Int>.take_one(0, run, 1, 0).0 is none
   expect Buffers<Int>.put(0, run, 1, [1], 2)
-    == Put { count: 1, wakes_readers: true, has_taken_memory: true }
+    == Put { count: 1, wakes_readers: true, has_allocated: true }
   expect Buffers<Int>.put(0, run, 1, [2, 3], 2)
-    == Put { count: 1, awaited_seat: 0, has_taken_memory: true }
+    == Put { count: 1, awaited_seat: 0, has_allocated: true }
   expect Buffers<Int>.take_many(0, run, 1, 0, edit items, 5)
-    == Taken { count: 2, wakes_writer: true }
+    == Given { count: 2, wakes_writer: true }
   expect items == [1, 2]
 }
 
@@ -22,10 +22,10 @@ test "a buffer has its writer wait for one reader at a time, and wakes just thos
   run = RunId { key: Notify.new() }
   expect Buffers<Int>.take_one(0, run, 3, seat: 1).0 is none
   expect Buffers<Int>.put(0, run, 3, [7, 8], 1)
-    == Put { count: 1, wakes_readers: true, awaited_seat: 0, has_taken_memory: true }
+    == Put { count: 1, wakes_readers: true, awaited_seat: 0, has_allocated: true }
   expect Buffers<Int>.take_waiting(0) == [1]
-  expect Buffers<Int>.take_one(0, run, 3, seat: 1) == (7, Taken { count: 1, wakes_writer: false })
-  expect Buffers<Int>.take_one(0, run, 3, seat: 0) == (7, Taken { count: 1, wakes_writer: true })
+  expect Buffers<Int>.take_one(0, run, 3, seat: 1) == (7, Given { count: 1, wakes_writer: false })
+  expect Buffers<Int>.take_one(0, run, 3, seat: 0) == (7, Given { count: 1, wakes_writer: true })
   expect Buffers<Int>.put(0, run, 3, [8], 1) == Put { count: 0, awaited_seat: 2 }
 
   Buffers<Int>.vacate(0, seat: 2)

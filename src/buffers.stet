@@ -16,9 +16,9 @@ pub port Buffers<T: Copy> {
     seat: Size,
     edit into: List<T>,
     wanted: Size,
-  ) -> Taken
+  ) -> Given
 
-  internal take_one(channel: Int, run: RunId, seats: Size, seat: Size) -> (T?, Taken)
+  internal take_one(channel: Int, run: RunId, seats: Size, seat: Size) -> (T?, Given)
 
   // Copies a reader's next `wanted` items, and takes none. Fewer will do if the stream has ended.
   internal look(
@@ -50,13 +50,13 @@ internal type Put {
   wakes_readers: Bool = false,
   // If some items didn't fit, this has the first reader that keeps the buffer full.
   awaited_seat: Size? = none,
-  has_taken_memory: Bool = false,
+  has_allocated: Bool = false,
   // Nothing had used this buffer before in the run.
   is_first_use: Bool = false,
 }
 
 // How many items a reader took, and whether the writer was waiting for that.
-internal type Taken { count: Size, wakes_writer: Bool, is_first_use: Bool = false }
+internal type Given { count: Size, wakes_writer: Bool, is_first_use: Bool = false }
 
 // A look that has to wait gets no `items`, or it would copy the same ones again after each write.
 internal type Seen<T> { items: List<T>?, is_first_use: Bool }
@@ -113,8 +113,8 @@ pub Buffer<T> is Buffers<T> {
     (count, awaited_seat) = @items.offer(items, size)
     @awaited_seat = awaited_seat
     wakes_readers = count > 0 and replace(edit @is_reader_waiting, false)
-    has_taken_memory = @items.capacity() > capacity
-    Put { count, wakes_readers, awaited_seat, has_taken_memory, is_first_use }
+    has_allocated = @items.capacity() > capacity
+    Put { count, wakes_readers, awaited_seat, has_allocated, is_first_use }
   }
 
   fn take_many(
@@ -125,7 +125,7 @@ pub Buffer<T> is Buffers<T> {
     seat: Size,
     edit into: List<T>,
     wanted: Size,
-  ) -> Taken {
+  ) -> Given {
     claim @has_given(old self, run, seats, seat, wanted, result)
     claim identical(into, old into + (old self).unread(run, seat).first_items(wanted))
 
@@ -134,7 +134,7 @@ pub Buffer<T> is Buffers<T> {
     @finish_take(seat, count, wanted, is_first_use)
   }
 
-  fn take_one(edit self, channel: Int, run: RunId, seats: Size, seat: Size) -> (T?, Taken) {
+  fn take_one(edit self, channel: Int, run: RunId, seats: Size, seat: Size) -> (T?, Given) {
     spec waiting = (old self).unread(run, seat)
     claim @has_given(old self, run, seats, seat, 1, result.1)
     claim match result.0 {
@@ -233,12 +233,12 @@ fn Buffer.finish_take(
   count: Size,
   wanted: Size,
   is_first_use: Bool,
-) -> Taken {
+) -> Given {
   if count < wanted { @note_waiting(seat) }
 
   wakes_writer = count > 0 and @awaited_seat == seat
   if wakes_writer { @awaited_seat = none }
-  Taken { count, wakes_writer, is_first_use }
+  Given { count, wakes_writer, is_first_use }
 }
 
 fn Buffer.note_waiting(edit self, seat: Size) {
@@ -274,18 +274,18 @@ spec fn Buffer.has_given(
   seats: Size,
   seat: Size,
   wanted: Int,
-  taken: Taken,
+  given: Given,
 ) -> Bool {
-  taken.count == min(wanted, before.unread(run, seat).size)
-    and identical(@unread(run, seat), before.unread(run, seat)[taken.count..])
+  given.count == min(wanted, before.unread(run, seat).size)
+    and identical(@unread(run, seat), before.unread(run, seat)[given.count..])
     and @serves_as(before, run, seats)
     and (every other in 0..seats {
       other == seat or identical(@unread(run, other), before.unread(run, other))
     })
-    and (taken.count == wanted or (@is_reader_waiting and @waiting_seats.has(seat)))
+    and (given.count == wanted or (@is_reader_waiting and @waiting_seats.has(seat)))
     and @remembers_readers(before, run)
-    and if before.awaited_seat == seat and taken.count > 0 {
-      taken.wakes_writer
+    and if before.awaited_seat == seat and given.count > 0 {
+      given.wakes_writer
     } else {
       @awaited_seat == before.awaited_seat
     }

@@ -1,5 +1,5 @@
 // Shares the ledger between threads. A stage calls on it only to start a channel, to block, to
-// leave, or when a buffer has taken more memory. So its lock is out of the way while items flow.
+// leave, or when a buffer has allocated memory. So its lock is out of the way while items flow.
 part of kahn
 
 // Watches over one run at a time. A program has no need of more, since only `main`'s own task can

@@ -53,13 +53,13 @@ pub fn Stage.read<T: Copy + Owned>(edit self, channel: Channel<T>) -> T? fails S
       and (old self).has_seat(number, reader)
   }
 
-  claim if succeeds and result is none { (old self).has_heard_end(channel.number, 1) }
+  claim if succeeds and result is none { (old self).has_heard_stream_end(channel.number, 1) }
 
-  end = @open(channel, :reading)
-  seat = @tallies.all[end].seat
+  tally_at = @open(channel, :reading)
+  seat = @tallies.all[tally_at].seat
   loop {
-    (item, taken) = Buffers<T>.take_one(channel.number, @run.id, channel.seats, seat)
-    @record_take<T>(end, taken)
+    (item, given) = Buffers<T>.take_one(channel.number, @run.id, channel.seats, seat)
+    @record_take<T>(tally_at, given)
     if item is not none { return item }
     if not @wait(:for_items(channel.number, seat, 1)) { return none }
   }
@@ -76,15 +76,15 @@ pub fn Stage.read_many<T: Copy + Owned>(edit self, channel: Channel<T>, count: S
       and (old self).has_seat(number, reader)
   }
 
-  claim if succeeds and result.size != count { (old self).has_heard_end(channel.number, 1) }
+  claim if succeeds and result.size != count { (old self).has_heard_stream_end(channel.number, 1) }
 
-  end = @open(channel, :reading)
-  seat = @tallies.all[end].seat
+  tally_at = @open(channel, :reading)
+  seat = @tallies.all[tally_at].seat
   var items = List<T>()
   loop {
     wanted = count - items.size
-    taken = Buffers<T>.take_many(channel.number, @run.id, channel.seats, seat, edit items, wanted)
-    @record_take<T>(end, taken)
+    given = Buffers<T>.take_many(channel.number, @run.id, channel.seats, seat, edit items, wanted)
+    @record_take<T>(tally_at, given)
     if items.size == count or not @wait(:for_items(channel.number, seat, 1)) { return items }
   }
 }
@@ -110,7 +110,7 @@ pub fn Stage.look<T: Copy + Owned>(edit self, channel: Channel<T>, count: Size) 
   }
 
   claim before Buffers<T>.look(_, _, _, _, _, may_be_short) {
-    if may_be_short { (old self).has_heard_end(channel.number, count) }
+    if may_be_short { (old self).has_heard_stream_end(channel.number, count) }
   }
 
   // The monitor hears just what it asked for, which limits how far the channel grows.
@@ -126,12 +126,12 @@ pub fn Stage.look<T: Copy + Owned>(edit self, channel: Channel<T>, count: Size) 
   claim Buffers<T>.put never called and Buffers<T>.vacate never called
   claim @tallies.all == old @tallies.all
 
-  end = @open(channel, :reading)
-  seat = @tallies.all[end].seat
+  tally_at = @open(channel, :reading)
+  seat = @tallies.all[tally_at].seat
   var has_ended = false
   loop {
     seen = Buffers<T>.look(channel.number, @run.id, channel.seats, seat, count, has_ended)
-    @record<T>(end, 0, seen.is_first_use)
+    @record<T>(tally_at, 0, seen.is_first_use)
     if take seen.items is some(items) { return items }
     has_ended = not @wait(:for_items(channel.number, seat, count))
   }
@@ -189,7 +189,7 @@ pub fn Stage.write_all<T: Copy + Owned>(edit self, channel: Channel<T>, items: [
       and gone.has(vacated)
   }
 
-  end = @open(channel, :writing)
+  tally_at = @open(channel, :writing)
   var sent = 0
   loop {
     invariant sent == count_put<T>()
@@ -201,7 +201,7 @@ pub fn Stage.write_all<T: Copy + Owned>(edit self, channel: Channel<T>, items: [
       items[sent..],
       @sizes[channel.number],
     )
-    @record_put(end, channel, put)
+    @record_put(tally_at, channel, put)
     sent += put.count
     if sent == items.size { return }
 
@@ -240,22 +240,22 @@ fn Stage.open<T>(edit self, channel: Channel<T>, action: Action) -> Size fails S
     else panic("a stage used an end of a channel that isn't its own")
 }
 
-fn Stage.record<T: Copy + Owned>(edit self, end: Size, count: Size, is_first_use: Bool) {
+fn Stage.record<T: Copy + Owned>(edit self, tally_at: Size, count: Size, is_first_use: Bool) {
   claim @tallies.all.size == old @tallies.all.size and every at, was in old @tallies.all {
-    @tallies.all[at].total == was.total + if at == end { count } else { 0 }
+    @tallies.all[at].total == was.total + if at == tally_at { count } else { 0 }
   }
 
-  if is_first_use and not Monitor.add_buffer(@tallies.all[end].channel) {
+  if is_first_use and not Monitor.add_buffer(@tallies.all[tally_at].channel) {
     panic("a channel was given two buffers, so provide Buffers outside the run")
   }
 
   if is_first_use { sweep_buffers<T>(@run.id) }
 
-  @tallies.add(end, count)
+  @tallies.add(tally_at, count)
 }
 
-fn Stage.record_put<T: Copy + Owned>(edit self, end: Size, channel: Channel<T>, put: Put) {
-  @record<T>(end, put.count, put.is_first_use)
+fn Stage.record_put<T: Copy + Owned>(edit self, tally_at: Size, channel: Channel<T>, put: Put) {
+  @record<T>(tally_at, put.count, put.is_first_use)
   if channel.seats == 1 {
     if put.wakes_readers { @run.wake(@run.links[channel.number].readers) }
     return
@@ -267,13 +267,13 @@ fn Stage.record_put<T: Copy + Owned>(edit self, end: Size, channel: Channel<T>, 
   }
 
   // Otherwise items would pile up for a reader that has left, until the channel was full.
-  if put.has_taken_memory { vacate_departed<T>(channel.number) }
+  if put.has_allocated { vacate_departed<T>(channel.number) }
 }
 
-fn Stage.record_take<T: Copy + Owned>(edit self, end: Size, taken: Taken) {
-  @record<T>(end, taken.count, taken.is_first_use)
-  if taken.wakes_writer {
-    @run.wakes[@run.links[@tallies.all[end].channel].writer].wake_all()
+fn Stage.record_take<T: Copy + Owned>(edit self, tally_at: Size, given: Given) {
+  @record<T>(tally_at, given.count, given.is_first_use)
+  if given.wakes_writer {
+    @run.wakes[@run.links[@tallies.all[tally_at].channel].writer].wake_all()
   }
 }
 
@@ -342,7 +342,7 @@ spec fn Stage.may_use<T>(self, channel: Channel<T>, action: Action) -> Bool {
 
 // The monitor's latest answer was that this channel's stream has ended, with fewer than `count`
 // items left for this stage.
-spec fn Stage.has_heard_end(self, channel: Size, count: Int) -> Bool {
+spec fn Stage.has_heard_stream_end(self, channel: Size, count: Int) -> Bool {
   last Monitor.ask(asked, _) returned reply
     and asked is :for_items(input, seat, needed)
     and input == channel
