@@ -159,13 +159,13 @@ pub fn Ledger.answer(self, wait: Wait) -> Answer {
   require wait.is_on(@links)
 
   // A stream ends only if its writer finished, and fewer items are left than the reader needs.
-  claim if wait is :for_items(input, reader, count) and result == :peer_has_left {
-    @stages[@links[input].writer] == :ended and @written[input] - @taken[input][reader] < count
+  claim if wait is :for_items(input, seat, count) and result == :peer_has_left {
+    @stages[@links[input].writer] == :ended and @written[input] - @taken[input][seat] < count
   }
 
   // A writer gives up on a reader only if that one has really left.
-  claim if wait is :for_room(output, reader, _) and result == :peer_has_left {
-    @stages[@links[output].readers[reader]] is :ended | :stopped(_)
+  claim if wait is :for_room(output, seat, _) and result == :peer_has_left {
+    @stages[@links[output].readers[seat]] is :ended | :stopped(_)
   }
 
   // Along with the first claim, this allows just one answer.
@@ -239,12 +239,12 @@ pub fn Ledger.block(edit self, wait: Wait) -> Resolution {
 
   // A channel that grows for a reader's look at it never grows past what that look asked for.
   claim every number, link in old @links {
-    every at, reader in link.readers {
-      if @room_added[number][at] != (old @room_added)[number][at]
+    every seat, reader in link.readers {
+      if @room_added[number][seat] != (old @room_added)[number][seat]
           and (old self).status_after(wait, :no_circle, reader)
             is :blocked(:for_items(input, from, count))
           and input == number
-          and from == at {
+          and from == seat {
         @links[number].size <= count
       }
     }
@@ -259,8 +259,8 @@ pub fn Ledger.block(edit self, wait: Wait) -> Resolution {
 
   // No room is added for a reader that's merely slow or has left, and none goes uncounted.
   claim every number, link in old @links {
-    every at, reader in link.readers {
-      @room_added[number][at] == (old @room_added)[number][at]
+    every seat, reader in link.readers {
+      @room_added[number][seat] == (old @room_added)[number][seat]
         or reader == wait.waiter(old @links)
         or (old @stages).get(reader) is some(:blocked(_))
     }
@@ -327,8 +327,8 @@ fn smallest_full(
 ) -> (Size, Size, Positive)? {
   proved require every each in waits { each.channel() < links.size }
   claim match result {
-    some((found, reader, left)) => is_smallest_full(found, waits, links, max_item_bytes)
-      and waits.has(:for_room(found, reader, left))
+    some((found, seat, left)) => is_smallest_full(found, waits, links, max_item_bytes)
+      and waits.has(:for_room(found, seat, left))
     none => none_can_grow(waits, links, max_item_bytes)
   }
 
@@ -375,7 +375,7 @@ pub fn Wait.waiter(self, links: [Link]) -> Size {
   claim never panics
 
   // The ledger's claims call this and `peer`, so they wouldn't notice a slip in either.
-  claim if self is :for_items(input, reader, _) { result == links[input].readers[reader] }
+  claim if self is :for_items(input, seat, _) { result == links[input].readers[seat] }
   claim if self is :for_room(output, _, _) { result == links[output].writer }
 
   match self {
@@ -389,7 +389,7 @@ pub fn Wait.peer(self, links: [Link]) -> Size {
   require @is_on(links)
   claim never panics
   claim if self is :for_items(input, _, _) { result == links[input].writer }
-  claim if self is :for_room(output, reader, _) { result == links[output].readers[reader] }
+  claim if self is :for_room(output, seat, _) { result == links[output].readers[seat] }
 
   match self {
     :for_items(channel, _, _) => links[channel].writer

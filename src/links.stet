@@ -5,7 +5,7 @@ pub type Positive = Int where it >= 1
 // What a stage does with a channel.
 pub type Action = reading | writing
 
-// A reader's position in `readers` is called its seat.
+// A writer or a reader is always a stage's number. A reader's position in `readers` is its seat.
 pub data Link {
   name: Text,
   writer: Size,

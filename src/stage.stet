@@ -46,11 +46,11 @@ fn Stage.new(number: Size, run: Run) -> Stage {
 // Waits for the next item. Returns none once the writer has ended and this stage has read all.
 pub fn Stage.read<T: Copy + Owned>(edit self, channel: Channel<T>) -> T? fails Stopped
     uses tasks, Buffers, Monitor {
-  claim before Buffers<T>.take_one(number, _, seats, reader) {
+  claim before Buffers<T>.take_one(number, _, seats, seat) {
     number == channel.number
       and seats == channel.seats
       and (old self).may_use(channel, :reading)
-      and (old self).has_seat(number, reader)
+      and (old self).has_seat(number, seat)
   }
 
   claim if succeeds and result is none { (old self).has_heard_stream_end(channel.number, 1) }
@@ -69,11 +69,11 @@ pub fn Stage.read<T: Copy + Owned>(edit self, channel: Channel<T>) -> T? fails S
 // if the writer has ended.
 pub fn Stage.read_many<T: Copy + Owned>(edit self, channel: Channel<T>, count: Size) -> List<T>
     fails Stopped uses tasks, Buffers, Monitor {
-  claim before Buffers<T>.take_many(number, _, seats, reader, _, _) {
+  claim before Buffers<T>.take_many(number, _, seats, seat, _, _) {
     number == channel.number
       and seats == channel.seats
       and (old self).may_use(channel, :reading)
-      and (old self).has_seat(number, reader)
+      and (old self).has_seat(number, seat)
   }
 
   claim if succeeds and result.size != count { (old self).has_heard_stream_end(channel.number, 1) }
@@ -93,13 +93,13 @@ pub fn Stage.read_many<T: Copy + Owned>(edit self, channel: Channel<T>, count: S
 // channel at once, and it grows if they don't fit.
 pub fn Stage.look<T: Copy + Owned>(edit self, channel: Channel<T>, count: Size) -> List<T>
     fails Stopped uses tasks, Buffers, Monitor {
-  claim before Buffers<T>.look(number, id, seats, reader, wanted, _) {
+  claim before Buffers<T>.look(number, id, seats, seat, wanted, _) {
     number == channel.number
       and id == (old @run).id
       and seats == channel.seats
       and wanted == count
       and (old self).may_use(channel, :reading)
-      and (old self).has_seat(number, reader)
+      and (old self).has_seat(number, seat)
   }
 
   // It returns what the buffer showed, and settles for fewer items only at the end of the stream.
@@ -115,10 +115,10 @@ pub fn Stage.look<T: Copy + Owned>(edit self, channel: Channel<T>, count: Size) 
 
   // The monitor hears just what it asked for, which limits how far the channel grows.
   claim before Monitor.ask(asked, _) {
-    asked is :for_items(input, reader, needed)
+    asked is :for_items(input, seat, needed)
       and input == channel.number
       and needed == count
-      and (old self).has_seat(input, reader)
+      and (old self).has_seat(input, seat)
   }
 
   // It takes nothing, and counts nothing as taken.
@@ -177,9 +177,9 @@ pub fn Stage.write_all<T: Copy + Owned>(edit self, channel: Channel<T>, items: [
   // It waits for the reader that the buffer named, and gives up on one only if that has left.
   claim before Monitor.ask(asked, _) {
     last Buffers<T>.put returned refusal
-      and asked is :for_room(output, reader, _)
+      and asked is :for_room(output, seat, _)
       and output == channel.number
-      and refusal.awaited_seat == reader
+      and refusal.awaited_seat == seat
   }
 
   claim before Buffers<T>.vacate(number, vacated) {
