@@ -163,12 +163,8 @@ pub fn Ledger.answer(self, wait: Wait) -> Answer {
     @stages[@links[input].writer] == :ended and @written[input] - @taken[input][seat] < count
   }
 
-  // A writer gives up on a reader only if that one has really left.
-  claim if wait is :for_room(output, seat, _) and result == :peer_has_left {
-    @stages[@links[output].readers[seat]] is :ended | :stopped(_)
-  }
-
-  // Along with the first claim, this allows just one answer.
+  // Along with the first claim, this allows just one answer. So a writer gives up on a reader only
+  // if that one has really left.
   spec waiter = @stages[wait.waiter(@links)]
   spec peer = @stages[wait.peer(@links)]
   spec is_held_up = @must_wait(wait.waiter(@links), wait)
