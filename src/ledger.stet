@@ -42,6 +42,9 @@ pub type Resolution =
   | deadlock(circle: List<Wait>)
   | out_of_memory(circle: List<Wait>, channel: Size)
 
+// A write that's waiting for the reader in `seat` to make room, with `pending` items left.
+type BlockedWrite { channel: Size, seat: Size, pending: Positive }
+
 pub type Ledger {
   pub readonly memory_cap: Size,
   free_bytes: Size,
@@ -64,9 +67,11 @@ pub type Ledger {
   // No stages are ever left waiting for one another.
   claim every group: List<Size> { not @is_stuck(group) }
 
-  // The cap never moves, only `block` changes a channel, and a stage that's stopped stays stopped.
+  // The cap never moves, only growth changes a channel, and a stage that's stopped stays stopped.
   claim every method { @memory_cap == old @memory_cap }
-  claim every method except [block] { @links == old @links and @room_added == old @room_added }
+  claim every method except [block, grow] {
+    @links == old @links and @room_added == old @room_added
+  }
   claim every method {
     @stages.size == old @stages.size and every stage, status in old @stages {
       if status is :stopped(_) { @stages[stage] == status }
@@ -202,49 +207,18 @@ pub fn Ledger.answer(self, wait: Wait) -> Answer {
 pub fn Ledger.block(edit self, wait: Wait) -> Resolution {
   require @answer(wait) == :sleep
   claim terminates
-
-  // Of a circle's full channels whose next item fits under the cap, only the smallest ever grows.
-  // The circle is out of memory only if there are none.
-  spec spare_bytes = (old @memory_cap) - total_bytes(old @links)
-  claim @links.size == old @links.size
-  claim every other, link in @links { result == :grew(other) or link == (old @links)[other] }
-  claim match result {
-    :no_circle => true
-    :grew(grown) => grown < @links.size
-      and @links[grown].size > (old @links)[grown].size
-      and any found: List<Wait> {
-        (old self).closes_circle(wait, found)
-          and is_smallest_full(grown, found, old @links, max_item_bytes: spare_bytes)
-      }
-    :deadlock(found) => (old self).closes_circle(wait, found)
-      and every each in found { each is :for_items(_, _, _) }
-    :out_of_memory(found, full) => (old self).closes_circle(wait, found)
-      and is_smallest_full(full, found, @links, max_item_bytes: Int.max_value())
-      and none_can_grow(found, @links, spare_bytes)
-  }
+  claim (old self).calls_for(wait, result)
+  claim @written == old @written and @taken == old @taken
 
   // The wait goes on record, and no stage is released or stopped except to break its circle.
   claim @stages.size == old @stages.size
-  claim every member, status in @stages { status == (old self).status_after(wait, result, member) }
+  claim every stage, status in @stages { status == (old self).status_after(wait, result, stage) }
 
-  // A channel that grows at most doubles, and nothing else about it changes.
-  claim if result is :grew(grown) {
-    @links[grown] == Link { ..(old @links)[grown], size: @links[grown].size }
-      and @links[grown].size <= 2 * (old @links)[grown].size
-  }
-
-  // A channel that grows for a reader's look at it never grows past what that look asked for.
-  claim every number, link in old @links {
-    every seat, reader in link.readers {
-      if @room_added[number][seat] != (old @room_added)[number][seat]
-          and (old self).status_after(wait, :no_circle, reader)
-            is :blocked(:for_items(input, from, count))
-          and input == number
-          and from == seat {
-        @links[number].size <= count
-      }
-    }
-  }
+  // Only the channel that it names changes, and only in size.
+  claim @links.size == old @links.size
+  claim every channel, link in @links { result == :grew(channel) or link == (old @links)[channel] }
+  claim if result is :grew(grown) { is_up_to_double(@links[grown], (old @links)[grown]) }
+  claim @stays_within_looks(old self, wait)
 
   // All the new room counts for the reader that the writer was waiting for, and none for any other.
   claim if result is :grew(grown) {
@@ -253,53 +227,82 @@ pub fn Ledger.block(edit self, wait: Wait) -> Resolution {
     @room_added == old @room_added
   }
 
-  // No room is added for a reader that's merely slow or has left, and none goes uncounted.
-  claim every number, link in old @links {
-    every seat, reader in link.readers {
-      @room_added[number][seat] == (old @room_added)[number][seat]
-        or reader == wait.waiter(old @links)
-        or (old @stages).get(reader) is some(:blocked(_))
+  claim @adds_room_only_for_blocked(old self, wait)
+  claim @adds_room_equal_to_growth(old self)
+
+  circle = @circle_closed_by(wait) else {
+    @stages[wait.waiter(@links)] = :blocked(wait)
+    return :no_circle
+  }
+
+  smallest = smallest_full(circle, @links) else {
+    @stop_circle(circle, :deadlocked)
+    return :deadlock(circle)
+  }
+
+  growable = smallest_full(circle, @links, max_item_bytes: @free_bytes) else {
+    @stop_circle(circle, :out_of_memory)
+    return :out_of_memory(circle, smallest.channel)
+  }
+
+  @grow(wait, growable)
+  :grew(growable.channel)
+}
+
+// Returns the waits of the circle that `newest` would close if it went on record, starting with it.
+fn Ledger.circle_closed_by(self, newest: Wait) -> List<Wait>? {
+  proved require newest.is_on(@links) and @must_wait(newest.waiter(@links), newest)
+  claim if result is some(circle) {
+    @closes_circle(newest, circle) and every wait in circle {
+      @status_during(newest, wait.waiter(@links)) == :blocked(wait)
     }
   }
 
-  claim every number, link in old @links {
-    @room_added[number].sum() - (old @room_added)[number].sum() == @links[number].size - link.size
+  // No circle is missed, and releasing any one of its stages would leave none stuck.
+  claim every group: List<Size> {
+    if @would_be_stuck(newest, group) {
+      result is some(circle) and every wait in circle { group.has(wait.waiter(@links)) }
+    }
   }
 
-  claim @written == old @written and @taken == old @taken
-
-  stage = wait.waiter(@links)
-  @stages[stage] = :blocked(wait)
-  awaited = @stages.map(status => status.awaited(@links))
+  waiter = newest.waiter(@links)
+  var awaited = @stages.map(status => status.awaited(@links))
+  awaited[waiter] = newest.peer(@links)
   prove every group: List<Size> {
-    if @is_stuck(group) { is_stuck(awaited, group) and group.has(stage) }
+    if is_stuck(awaited, group) and not group.has(waiter) { @is_stuck(group) }
   }
 
-  circle = circle_from(awaited, stage) else return :no_circle
-  waits = circle.map(member => @stages[member].wait() else panic("a circle's stages are blocked"))
-  prove every at, member in circle {
-    waits[at].is_on(@links) and waits[at].waiter(@links) == member
-  }
-
-  prove every member in 0..@stages.size { circle.has(member) == holds_up(waits, member, @links) }
-  prove (old self).closes_circle(wait, waits)
-  (smallest, _, _) = smallest_full(waits, @links) else {
-    for member in circle { @stages[member] = :stopped(:deadlocked) }
-    return :deadlock(waits)
-  }
-
-  (channel, seat, pending) = smallest_full(waits, @links, max_item_bytes: @free_bytes) else {
-    for member in circle { @stages[member] = :stopped(:out_of_memory) }
-    return :out_of_memory(waits, smallest)
-  }
-
-  prove @stages[@links[channel].writer] == :blocked(:for_room(channel, seat, pending))
-  prove circle.has(@links[channel].writer)
   prove every group: List<Size> {
-    if @is_stuck(group) { group.has(@links[channel].writer) }
+    if @would_be_stuck(newest, group) { is_stuck(awaited, group) and group.has(waiter) }
   }
 
-  spec stuck = self
+  members = try circle_from(awaited, waiter)
+  members.map(member => if member == waiter {
+    newest
+  } else {
+    @stages[member].wait() else panic("a circle's stages are blocked")
+  })
+}
+
+fn Ledger.stop_circle(edit self, circle: [Wait], why: Stopped) {
+  proved require every wait in circle {
+    wait.is_on(@links) and @stages.get(wait.waiter(@links)) is not some(:stopped(_))
+  }
+
+  claim @stages.size == old @stages.size and every stage, status in old @stages {
+    @stages[stage] == if holds_up(circle, stage, @links) { Status.stopped(why) } else { status }
+  }
+
+  for wait in circle { @stages[wait.waiter(@links)] = :stopped(why) }
+}
+
+// Records the wait `newest`, and breaks its circle by making room for one of its writes. That's one
+// step, since no method may leave stages on record as waiting for one another.
+fn Ledger.grow(edit self, newest: Wait, write: BlockedWrite) {
+  proved require @can_break_circle(newest, write)
+
+  BlockedWrite { channel, seat, pending } = write
+  @stages[newest.waiter(@links)] = :blocked(newest)
   needed = @stages[@links[channel].readers[seat]].items_needed(channel, seat)
   step = growth_step(@links[channel], pending, needed, @free_bytes)
   @links[channel].size += step
@@ -307,37 +310,35 @@ pub fn Ledger.block(edit self, wait: Wait) -> Resolution {
   @free_bytes -= step * @links[channel].item_bytes
   @stages[@links[channel].writer] = :running
   prove every group: List<Size> {
-    if @is_stuck(group) { stuck.is_stuck(group) }
+    if @is_stuck(group) { (old self).would_be_stuck(newest, group) }
   }
-
-  :grew(channel)
 }
 
-// Returns the channel with the fewest bytes that one of these waits for room in, with that wait's
-// seat and pending items. A tie goes by the channels' numbers, since the waits' order depends on
-// timing. It passes over any channel whose items are larger than `max_item_bytes`.
+// Of the writes among these waits, returns the one whose channel has the fewest bytes. A tie goes
+// by the channels' numbers, since the waits' order depends on timing. It passes over any channel
+// whose items are larger than `max_item_bytes`.
 fn smallest_full(
   waits: [Wait],
   links: [Link],
   max_item_bytes: Int = Int.max_value(),
-) -> (Size, Size, Positive)? {
+) -> BlockedWrite? {
   proved require every each in waits { each.channel() < links.size }
   claim match result {
-    some((found, seat, left)) => is_smallest_full(found, waits, links, max_item_bytes)
-      and waits.has(:for_room(found, seat, left))
+    some(write) => is_smallest_full(write.channel, waits, links, max_item_bytes)
+      and waits.has(:for_room(write.channel, write.seat, write.pending))
     none => none_can_grow(waits, links, max_item_bytes)
   }
 
-  var smallest: (Size, Size, Positive)? = none
+  var smallest: BlockedWrite? = none
   for wait in waits {
     :for_room(channel, seat, pending) = wait else continue
     if links[channel].item_bytes > max_item_bytes { continue }
-    if smallest is some((best, _, _))
-        and (links[best].bytes(), best) < (links[channel].bytes(), channel) {
+    if smallest is some(best)
+        and (links[best.channel].bytes(), best.channel) < (links[channel].bytes(), channel) {
       continue
     }
 
-    smallest = (channel, seat, pending)
+    smallest = BlockedWrite { channel, seat, pending }
   }
 
   smallest

@@ -28,13 +28,56 @@ spec fn Ledger.closes_circle(self, newest: Wait, circle: [Wait]) -> Bool {
     and circle[circle.size - 1].peer(@links) == newest.waiter(@links)
 }
 
+// This is a right way to resolve the wait `newest`. Of a circle's full channels whose next item
+// fits under the cap, only the smallest ever grows. It's out of memory only if there are none.
+spec fn Ledger.calls_for(self, newest: Wait, resolution: Resolution) -> Bool {
+  spare_bytes = @memory_cap - total_bytes(@links)
+  match resolution {
+    // The ledger's own claim, that no group is stuck, rules out a circle that was missed.
+    :no_circle => true
+    :grew(channel) => channel < @links.size and any circle: List<Wait> {
+      @closes_circle(newest, circle)
+        and is_smallest_full(channel, circle, @links, max_item_bytes: spare_bytes)
+    }
+    :deadlock(circle) => @closes_circle(newest, circle)
+      and every wait in circle { wait is :for_items(_, _, _) }
+    :out_of_memory(circle, channel) => @closes_circle(newest, circle)
+      and is_smallest_full(channel, circle, @links, max_item_bytes: Int.max_value())
+      and none_can_grow(circle, @links, spare_bytes)
+  }
+}
+
+// A stage's status once the wait `newest` has begun, but before any circle is broken.
+spec fn Ledger.status_during(self, newest: Wait, stage: Int) -> Status {
+  if newest.waiter(@links) == stage { :blocked(newest) } else { @stages[stage] }
+}
+
 // What a stage's status has to be, once the wait `newest` has begun and been resolved.
 spec fn Ledger.status_after(self, newest: Wait, resolution: Resolution, stage: Int) -> Status {
   match resolution {
     :grew(channel) if @links[channel].writer == stage => :running
     :deadlock(circle) if holds_up(circle, stage, @links) => :stopped(:deadlocked)
     :out_of_memory(circle, _) if holds_up(circle, stage, @links) => :stopped(:out_of_memory)
-    else => if newest.waiter(@links) == stage { :blocked(newest) } else { @stages[stage] }
+    else => @status_during(newest, stage)
+  }
+}
+
+// The channel has grown, to at most twice its size, and nothing else about it has changed.
+spec fn is_up_to_double(after: Link, before: Link) -> Bool {
+  after == Link { ..before, size: after.size } and before.size < after.size <= 2 * before.size
+}
+
+// A channel that has grown for a reader's look at it hasn't grown past what that look asked for.
+spec fn Ledger.stays_within_looks(self, before: Ledger, newest: Wait) -> Bool {
+  every channel, link in before.links {
+    every seat, reader in link.readers {
+      if @room_added[channel][seat] != before.room_added[channel][seat]
+          and before.status_during(newest, reader) is :blocked(:for_items(input, from, count))
+          and input == channel
+          and from == seat {
+        @links[channel].size <= count
+      }
+    }
   }
 }
 
@@ -47,10 +90,29 @@ spec fn Ledger.counts_room(
   after: [List<Int>],
 ) -> Bool {
   link = @links[channel]
-  @status_after(newest, :no_circle, link.writer) is :blocked(:for_room(output, seat, _))
+  @status_during(newest, link.writer) is :blocked(:for_room(output, seat, _))
     and output == channel
     and @room_added[channel].get(seat) is some(so_far)
     and has_one_seat_changed(@room_added, after, channel, seat, so_far + size - link.size)
+}
+
+// No room has been added for a reader that's merely slow or has left.
+spec fn Ledger.adds_room_only_for_blocked(self, before: Ledger, newest: Wait) -> Bool {
+  every channel, link in before.links {
+    every seat, reader in link.readers {
+      @room_added[channel][seat] == before.room_added[channel][seat]
+        or reader == newest.waiter(before.links)
+        or before.stages.get(reader) is some(:blocked(_))
+    }
+  }
+}
+
+// The room that has been added for each channel's readers adds up to its growth.
+spec fn Ledger.adds_room_equal_to_growth(self, before: Ledger) -> Bool {
+  every channel, link in before.links {
+    @room_added[channel].sum() - before.room_added[channel].sum()
+      == @links[channel].size - link.size
+  }
 }
 
 spec fn holds_up(waits: [Wait], stage: Int, links: [Link]) -> Bool {
@@ -95,6 +157,32 @@ spec fn Ledger.is_stuck(self, group: [Size]) -> Bool {
         :for_room(channel, seat, _) => group.has(@links[channel].readers[seat])
       }
   }
+}
+
+// These stages would be stuck, if the wait `newest` went on record and nothing else changed.
+spec fn Ledger.would_be_stuck(self, newest: Wait, group: [Size]) -> Bool {
+  group.size > 0 and every stage in group {
+    stage < @stages.size
+      and @status_during(newest, stage) is :blocked(wait)
+      and wait.is_on(@links)
+      and group.has(wait.peer(@links))
+  }
+}
+
+// Once the wait `newest` has begun, this write is blocked, its channel can grow, and releasing its
+// writer would leave no stages stuck.
+spec fn Ledger.can_break_circle(self, newest: Wait, write: BlockedWrite) -> Bool {
+  wait = Wait.for_room(write.channel, write.seat, write.pending)
+  newest.is_on(@links)
+    and @must_wait(newest.waiter(@links), newest)
+    and @links.get(write.channel) is some(link)
+    and link.writer < @stages.size
+    and @status_during(newest, link.writer) == :blocked(wait)
+    and @stages.get(newest.waiter(@links)) is not some(:stopped(_))
+    and link.item_bytes <= @free_bytes
+    and every group: List<Size> {
+      if @would_be_stuck(newest, group) { group.has(link.writer) }
+    }
 }
 
 // `after` has `total` for this channel, and what `before` did for the others.
