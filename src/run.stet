@@ -16,6 +16,18 @@ fn Run.wake(self, stages: [Size]) {
   for stage in stages { @wakes[stage].wake_all() }
 }
 
+fn Run.wake_writer(self, channel: Size) { @wakes[@links[channel].writer].wake_all() }
+
+// Wakes those of a channel's readers that are waiting for its items.
+fn Run.wake_readers<T: Copy + Owned>(self, channel: Channel<T>) {
+  readers = @links[channel.number].readers
+
+  // With a sole reader, it's faster not to take the buffer's lock again to ask who's waiting.
+  if channel.seats == 1 { return @wake(readers) }
+
+  for seat in Buffers<T>.take_waiting(channel.number) { @wakes[readers[seat]].wake_all() }
+}
+
 // A cancel or a deadline interrupted the run, or one of its stages' reads, looks or writes.
 pub data Canceled {}
 

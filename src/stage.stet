@@ -59,7 +59,9 @@ pub fn Stage.read<T: Copy + Owned>(edit self, channel: Channel<T>) -> T? fails S
   seat = @tallies.all[tally_at].seat
   loop {
     (item, given) = Buffers<T>.take_one(channel.number, @run.id, channel.seats, seat)
-    @record_take<T>(tally_at, given)
+    if given.is_first_use { adopt_buffer<T>(channel.number, @run.id) }
+    @tallies.add(tally_at, given.count)
+    if given.wakes_writer { @run.wake_writer(channel.number) }
     if item is not none { return item }
     if not @wait(:for_items(channel.number, seat, 1)) { return none }
   }
@@ -84,7 +86,9 @@ pub fn Stage.read_many<T: Copy + Owned>(edit self, channel: Channel<T>, count: S
   loop {
     wanted = count - items.size
     given = Buffers<T>.take_many(channel.number, @run.id, channel.seats, seat, edit items, wanted)
-    @record_take<T>(tally_at, given)
+    if given.is_first_use { adopt_buffer<T>(channel.number, @run.id) }
+    @tallies.add(tally_at, given.count)
+    if given.wakes_writer { @run.wake_writer(channel.number) }
     if items.size == count or not @wait(:for_items(channel.number, seat, 1)) { return items }
   }
 }
@@ -131,7 +135,7 @@ pub fn Stage.look<T: Copy + Owned>(edit self, channel: Channel<T>, count: Size) 
   var has_ended = false
   loop {
     seen = Buffers<T>.look(channel.number, @run.id, channel.seats, seat, count, has_ended)
-    @record<T>(tally_at, 0, seen.is_first_use)
+    if seen.is_first_use { adopt_buffer<T>(channel.number, @run.id) }
     if take seen.items is some(items) { return items }
     has_ended = not @wait(:for_items(channel.number, seat, count))
   }
@@ -201,7 +205,14 @@ pub fn Stage.write_all<T: Copy + Owned>(edit self, channel: Channel<T>, items: [
       items[sent..],
       @sizes[channel.number],
     )
-    @record_put(tally_at, channel, put)
+    if put.is_first_use { adopt_buffer<T>(channel.number, @run.id) }
+    @tallies.add(tally_at, put.count)
+    if put.wakes_readers { @run.wake_readers(channel) }
+
+    // Otherwise items that the other readers have taken would pile up for one that has left, until
+    // the channel was full. A sole reader that has left holds no more than a slow one would.
+    if put.has_allocated and channel.seats > 1 { vacate_departed<T>(channel.number) }
+
     sent += put.count
     if sent == items.size { return }
 
@@ -211,6 +222,15 @@ pub fn Stage.write_all<T: Copy + Owned>(edit self, channel: Channel<T>, items: [
       vacate_departed<T>(channel.number)
     }
   }
+}
+
+// Makes a buffer the channel's only one in this run, and frees what earlier runs left.
+fn adopt_buffer<T: Copy + Owned>(channel: Size, run: RunId) {
+  if not Monitor.add_buffer(channel) {
+    panic("a channel was given two buffers, so provide Buffers outside the run")
+  }
+
+  sweep_buffers<T>(run)
 }
 
 // The writer does this, since a stage that's leaving doesn't know its inputs' types of item.
@@ -238,43 +258,6 @@ fn Stage.open<T>(edit self, channel: Channel<T>, action: Action) -> Size fails S
 
   @tallies.find(channel.number, action)
     else panic("a stage used an end of a channel that isn't its own")
-}
-
-fn Stage.record<T: Copy + Owned>(edit self, tally_at: Size, count: Size, is_first_use: Bool) {
-  claim @tallies.all.size == old @tallies.all.size and every at, was in old @tallies.all {
-    @tallies.all[at].total == was.total + if at == tally_at { count } else { 0 }
-  }
-
-  if is_first_use and not Monitor.add_buffer(@tallies.all[tally_at].channel) {
-    panic("a channel was given two buffers, so provide Buffers outside the run")
-  }
-
-  if is_first_use { sweep_buffers<T>(@run.id) }
-
-  @tallies.add(tally_at, count)
-}
-
-fn Stage.record_put<T: Copy + Owned>(edit self, tally_at: Size, channel: Channel<T>, put: Put) {
-  @record<T>(tally_at, put.count, put.is_first_use)
-  if channel.seats == 1 {
-    if put.wakes_readers { @run.wake(@run.links[channel.number].readers) }
-    return
-  }
-
-  if put.wakes_readers {
-    readers = @run.links[channel.number].readers
-    for seat in Buffers<T>.take_waiting(channel.number) { @run.wakes[readers[seat]].wake_all() }
-  }
-
-  // Otherwise items would pile up for a reader that has left, until the channel was full.
-  if put.has_allocated { vacate_departed<T>(channel.number) }
-}
-
-fn Stage.record_take<T: Copy + Owned>(edit self, tally_at: Size, given: Given) {
-  @record<T>(tally_at, given.count, given.is_first_use)
-  if given.wakes_writer {
-    @run.wakes[@run.links[@tallies.all[tally_at].channel].writer].wake_all()
-  }
 }
 
 // Waits until it's worth trying a channel again, or returns false if the awaited stage has left.

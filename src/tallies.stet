@@ -38,6 +38,10 @@ pub fn Tallies.find(self, channel: Size, action: Action) -> Size? {
 }
 
 pub fn Tallies.add(edit self, at: Size, count: Size) {
+  claim @all.size == old @all.size and every other, was in old @all {
+    @all[other].total == was.total + if other == at { count } else { 0 }
+  }
+
   if count > 0 and @all[at].total == @reported[at] { @changed.push(at) }
   @all[at].total += count
 }
