@@ -54,6 +54,16 @@ test "a look doesn't show what an earlier run left in a buffer" with Buffers = o
   expect seen.items is some([]) and seen.is_first_use
 }
 
+test "a run wakes nobody for the waits that an earlier one left" with Buffers = one_buffer() {
+  earlier = RunId { key: Notify.new() }
+  expect Buffers<Int>.put(0, earlier, 1, [1, 2], 1).awaited_seat == 0
+  expect Buffers<Int>.look(0, earlier, 1, 0, wanted: 2, has_ended: false).items is none
+
+  run = RunId { key: Notify.new() }
+  expect not Buffers<Int>.put(0, run, 1, [3], 1).wakes_readers
+  expect Buffers<Int>.take_one(0, run, 1, 0) == (3, Given { count: 1, wakes_writer: false })
+}
+
 fn begin_ping_pong() {
   channels = [
     Link { name: "there", writer: 0, readers: [1], item_bytes: 8, size: 1 },

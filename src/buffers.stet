@@ -66,12 +66,13 @@ internal type Seen<T> { items: List<T>?, is_first_use: Bool }
 //
 // The fields that every transfer changes come first, which measured about a fifth faster.
 pub locked type Buffer<T: Copy + Owned> {
-  is_reader_waiting: Bool = false,
+  // The readers that came up short, and have yet to be woken.
+  waiting_seats: List<Size> = [],
+  // The reader that the writer is waiting for.
   awaited_seat: Size? = none,
   items: Backlog<T>,
   channel: Size,
   run: RunId? = none,
-  waiting_seats: List<Size> = [],
   swept_in: RunId? = none,
 }
 
@@ -96,23 +97,24 @@ pub Buffer<T> is Buffers<T> {
     }
 
     // It accepts them all unless a reader keeps it full, and then the writer waits for the first.
-    claim @awaited_seat == result.awaited_seat and match result.awaited_seat {
+    claim @awaited(run) == result.awaited_seat and match result.awaited_seat {
       none => result.count == items.size
       some(full) => @unread(run, full).size == size
         and every earlier in 0..full { @unread(run, earlier).size < size }
     }
 
-    // A reader that came up short is remembered until there's an item to wake it for.
-    claim if old @run == run { @waiting_seats == old @waiting_seats }
-    claim if old @is_reader_waiting {
-      if result.count > 0 { result.wakes_readers } else { @is_reader_waiting }
-    }
+    // A reader that came up short is woken once there's an item. It's remembered for
+    // `take_waiting`, unless it's the only one that there could be.
+    claim result.wakes_readers == (result.count > 0 and (old self).waiting(run).size > 0)
+    claim @waiting(run)
+      == if result.wakes_readers and seats == 1 { [] } else { (old self).waiting(run) }
 
     is_first_use = @enter(channel, run, seats)
     capacity = @items.capacity()
     (count, awaited_seat) = @items.offer(items, size)
     @awaited_seat = awaited_seat
-    wakes_readers = count > 0 and replace(edit @is_reader_waiting, false)
+    wakes_readers = count > 0 and not @waiting_seats.is_empty()
+    if wakes_readers and seats == 1 { @waiting_seats.clear() }
     has_allocated = @items.capacity() > capacity
     Put { count, wakes_readers, awaited_seat, has_allocated, is_first_use }
   }
@@ -135,11 +137,11 @@ pub Buffer<T> is Buffers<T> {
   }
 
   fn take_one(edit self, channel: Int, run: RunId, seats: Size, seat: Size) -> (T?, Given) {
-    spec waiting = (old self).unread(run, seat)
+    spec available = (old self).unread(run, seat)
     claim @has_given(old self, run, seats, seat, 1, result.1)
     claim match result.0 {
-      some(oldest) => waiting.size > 0 and identical(oldest, waiting[0])
-      none => waiting.size == 0
+      some(oldest) => available.size > 0 and identical(oldest, available[0])
+      none => available.size == 0
     }
 
     is_first_use = @enter(channel, run, seats)
@@ -158,21 +160,21 @@ pub Buffer<T> is Buffers<T> {
     has_ended: Bool,
   ) -> Seen<T> {
     // It shows just what `take_many` would give, or else has the reader woken by the next write.
-    spec waiting = (old self).unread(run, seat)
-    claim (result.items is not none) == (waiting.size >= wanted or has_ended)
+    spec available = (old self).unread(run, seat)
+    claim (result.items is not none) == (available.size >= wanted or has_ended)
     claim match result.items {
-      some(shown) => identical(shown, waiting.first_items(wanted))
-      none => @is_reader_waiting and @waiting_seats.has(seat)
+      some(shown) => identical(shown, available.first_items(wanted))
+      none => @waiting(run).has(seat)
     }
 
     // No reader loses or gains an item, and no stage's wait is forgotten.
     claim @serves_as(old self, run, seats)
     claim every each: Size { identical(@unread(run, each), (old self).unread(run, each)) }
-    claim @remembers_readers(old self, run) and @awaited_seat == old @awaited_seat
+    claim @remembers_readers(old self, run) and @awaited(run) == (old self).awaited(run)
 
     is_first_use = @enter(channel, run, seats)
     if @items.count_unread(seat) < wanted and not has_ended {
-      @note_waiting(seat)
+      @waiting_seats.push_unique(seat)
       return Seen { items: none, is_first_use }
     }
 
@@ -196,8 +198,7 @@ pub Buffer<T> is Buffers<T> {
   fn sweep(edit self, _channel: Int, run: RunId) -> Bool {
     // It loses none of this run's items or waits.
     claim @run == old @run and if @run == run { identical(@items, old @items) }
-    claim @is_reader_waiting == old @is_reader_waiting and @waiting_seats == old @waiting_seats
-    claim @awaited_seat == old @awaited_seat
+    claim @waiting_seats == old @waiting_seats and @awaited_seat == old @awaited_seat
 
     if @run != run { @items = Backlog.new(0) }
     replace(edit @swept_in, run) != run
@@ -212,7 +213,8 @@ fn sweep_buffers<T: Copy + Owned>(run: RunId) {
   while Buffers<T>.sweep(channel, run) { channel += 1 }
 }
 
-// Returns whether this is the buffer's first use in the run.
+// Returns whether this is the buffer's first use in the run, and if so drops the items and the
+// waits that an earlier run left.
 fn Buffer.enter(edit self, channel: Int, run: RunId, seats: Size) -> Bool {
   // A port's key wraps around its list of providers, which would mix up two channels' items.
   if channel != @channel {
@@ -224,6 +226,7 @@ fn Buffer.enter(edit self, channel: Int, run: RunId, seats: Size) -> Bool {
   @run = run
   @items = Backlog.new(seats)
   @waiting_seats = []
+  @awaited_seat = none
   true
 }
 
@@ -234,16 +237,11 @@ fn Buffer.finish_take(
   wanted: Size,
   is_first_use: Bool,
 ) -> Given {
-  if count < wanted { @note_waiting(seat) }
+  if count < wanted { @waiting_seats.push_unique(seat) }
 
   wakes_writer = count > 0 and @awaited_seat == seat
   if wakes_writer { @awaited_seat = none }
   Given { count, wakes_writer, is_first_use }
-}
-
-fn Buffer.note_waiting(edit self, seat: Size) {
-  @is_reader_waiting = true
-  @waiting_seats.push_unique(seat)
 }
 
 // This seat hasn't been vacated in this run.
@@ -258,10 +256,19 @@ spec fn Buffer.unread(self, run: RunId, seat: Int) -> [T] {
   if @run == run { @items.unread(seat) } else { [] }
 }
 
+// The seats of the readers that are waiting in this run.
+spec fn Buffer.waiting(self, run: RunId) -> [Size] {
+  if @run == run { @waiting_seats } else { [] }
+}
+
+// The seat of the reader that the writer is waiting for in this run.
+spec fn Buffer.awaited(self, run: RunId) -> Size? {
+  if @run == run { @awaited_seat } else { none }
+}
+
 // Each reader that was to be woken still is.
 spec fn Buffer.remembers_readers(self, before: Buffer<T>, run: RunId) -> Bool {
-  (@is_reader_waiting or not before.is_reader_waiting)
-    and (before.run != run or every other in before.waiting_seats { @waiting_seats.has(other) })
+  every seat in before.waiting(run) { @waiting(run).has(seat) }
 }
 
 // The buffer has given one reader its `wanted` oldest items, or else all of them, and the others
@@ -282,11 +289,11 @@ spec fn Buffer.has_given(
     and (every other in 0..seats {
       other == seat or identical(@unread(run, other), before.unread(run, other))
     })
-    and (given.count == wanted or (@is_reader_waiting and @waiting_seats.has(seat)))
+    and (given.count == wanted or @waiting(run).has(seat))
     and @remembers_readers(before, run)
-    and if before.awaited_seat == seat and given.count > 0 {
+    and if before.awaited(run) == seat and given.count > 0 {
       given.wakes_writer
     } else {
-      @awaited_seat == before.awaited_seat
+      @awaited(run) == before.awaited(run)
     }
 }
