@@ -103,15 +103,7 @@ test "a stage that leaves wakes those that wait for it" {
 // On real threads, a cancel can reach a writer before it reaches the reader.
 test "a stage that returns because it was canceled starves its reader" {
   begin_ping_pong()
-  run = Run {
-    id: RunId { key: Notify.new() },
-    links: [],
-    channel_ids: [],
-    channels_by_stage: [[], []],
-    wakes: [Notify.new(), Notify.new()],
-    news: Notify.new(),
-  }
-
+  run = Run.new(2, [], [])
   with Endings = EndingList<Int, Stopped> { endings: [none, none] } {
     expect tasks.limit_waits(1s, () => run_stage<Int, Stopped>(run, 0, _ => {
       _ = tasks.sleep(1h)

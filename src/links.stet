@@ -30,17 +30,4 @@ pub fn bytes_left(links: [Link], memory_cap: Size) -> Size? {
   left
 }
 
-// Lists the channels that each stage writes or reads, so that it needn't go through them all.
-pub fn channels_by_stage(links: [Link], stage_count: Size) -> List<List<Size>> {
-  var channels = List.filled(stage_count, List<Size>())
-  for channel, link in links {
-    channels[link.writer].push(channel)
-    for reader in link.readers {
-      if reader != link.writer { channels[reader].push(channel) }
-    }
-  }
-
-  channels
-}
-
 pub spec fn total_bytes(links: [Link]) -> Int { links.sum(link => link.size * link.item_bytes) }

@@ -5,6 +5,3 @@ fn link(item_bytes: Positive, size: Positive) -> Link {
 expect bytes_left([link(8, 2), link(3, 1)], 19) == 0
 expect bytes_left([link(8, 2), link(3, 1)], 18) is none
 expect bytes_left([link(Int.max_value(), Int.max_value())], Size.largest()) is none
-
-expect channels_by_stage([link(8, 1), Link { ..link(8, 1), readers: [2, 0] }], 3)
-  == [[0, 1], [], [1]]

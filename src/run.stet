@@ -7,9 +7,23 @@ type Run {
   id: RunId,
   links: List<Link>,
   channel_ids: List<ChannelId>,
-  channels_by_stage: List<List<Size>>,
+  tallies_by_stage: List<List<Tally>>,
   wakes: List<Notify>,
   news: Notify,
+}
+  claim every stage, own in @tallies_by_stage {
+    every tally in own { tally.is_fresh_for(stage, @links) }
+  }
+
+fn Run.new(stage_count: Size, take links: List<Link>, take channel_ids: List<ChannelId>) -> Run {
+  Run {
+    id: RunId { key: Notify.new() },
+    tallies_by_stage: tallies_by_stage(links, stage_count),
+    links,
+    channel_ids,
+    wakes: List.filled_by(stage_count, _ => Notify.new()),
+    news: Notify.new(),
+  }
 }
 
 fn Run.wake(self, stages: [Size]) {
@@ -48,15 +62,7 @@ pub fn Network.run<Role: Equal + Shown + Copy + Owned, R: Copy + Owned, E: Copy>
   on_trouble: concurrent fn(Trouble) fails E,
   work: concurrent fn(Role, edit Stage) -> R fails E | Stopped,
 ) -> Outcome<Role, R> fails E | Stopped | Canceled uses tasks, Monitor {
-  run = Run {
-    id: RunId { key: Notify.new() },
-    links: @links,
-    channel_ids: @channel_ids,
-    channels_by_stage: channels_by_stage(@links, @roles.size),
-    wakes: @roles.map(_ => Notify.new()),
-    news: Notify.new(),
-  }
-
+  run = Run.new(@roles.size, @links, @channel_ids)
   Monitor.begin(Ledger.new(@roles.size, @links, @memory_cap), @roles.map(role => "{role}"))
   endings = run_threads(run, on_trouble, (number, edit stage) => {
     some(work(@roles[number], edit stage)) catch Stopped(why) {

@@ -31,16 +31,12 @@ pub unique type Stage {
 fn Stage.new(number: Size, run: Run) -> Stage {
   claim result.sizes == run.links.map(link => link.size)
 
-  var ends = List<Tally>()
-  for channel in run.channels_by_stage[number] {
-    link = run.links[channel]
-    if link.writer == number { ends.push(Tally { channel, action: :writing }) }
-    if link.readers.find(number) is some(seat) {
-      ends.push(Tally { channel, action: :reading, seat })
-    }
+  Stage {
+    number,
+    run,
+    tallies: Tallies.new(run.tallies_by_stage[number]),
+    sizes: run.links.map(link => link.size),
   }
-
-  Stage { number, run, tallies: Tallies.new(ends), sizes: run.links.map(link => link.size) }
 }
 
 // Waits for the next item. Returns none once the writer has ended and this stage has read all.
