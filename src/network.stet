@@ -92,31 +92,14 @@ pub fn Network.connect<Role: Equal + Shown + Copy + Owned, T>(
   item_bytes: Positive,
   size: Positive = 64,
 ) -> Channel<T> fails LayoutError uses tasks {
-  claim succeeds
-    == (@roles.has(writer)
-      and @roles.has(reader)
-      and (old @links).all(link => link.name != name)
-      and total_bytes(old @links) + size * item_bytes <= @memory_cap)
+  claim succeeds == (old self).accepts(name, writer, [reader], size * item_bytes)
   claim @memory_cap == old @memory_cap and identical(@roles, old @roles)
   claim if fails { identical(self, old self) } else { @has_added(old self, result) }
-  claim if succeeds and @links.last() is some(link) {
-    @roles.get(link.writer) == writer
-      and link.readers.size == 1
-      and @roles.get(link.readers[0]) == reader
-      and link.name == name
-      and link.item_bytes == item_bytes
-      and link.size == size
+  claim if succeeds { @is_last_link(name, writer, [reader], item_bytes, size) }
+
+  @connect_many<T>(name, writer, [reader], item_bytes, size) catch NoReaders(_) {
+    panic("the list has a reader")
   }
-
-  if @channel_names.has(name) { fail :duplicate_channel(name) }
-
-  @add_link<T>(Link {
-    name,
-    writer: @number_of(writer),
-    readers: [@number_of(reader)],
-    item_bytes,
-    size,
-  })
 }
 
 // Like `connect`, but each of the `readers` gets every item, and the channel holds it only once.
@@ -130,27 +113,16 @@ pub fn Network.connect_many<Role: Equal + Shown + Copy + Owned, T>(
   item_bytes: Positive,
   size: Positive = 64,
 ) -> Channel<T> fails LayoutError | NoReaders uses tasks {
-  claim succeeds
-    == (@roles.has(writer)
-      and readers.size > 0
-      and (every at, role in readers { @roles.has(role) and not readers[..at].has(role) })
-      and (old @links).all(link => link.name != name)
-      and total_bytes(old @links) + size * item_bytes <= @memory_cap)
+  claim succeeds == (old self).accepts(name, writer, readers, size * item_bytes)
   claim @memory_cap == old @memory_cap and identical(@roles, old @roles)
   claim if fails { identical(self, old self) } else { @has_added(old self, result) }
-  claim if succeeds and @links.last() is some(link) {
-    @roles.get(link.writer) == writer
-      and link.readers.size == readers.size
-      and (every at, role in readers { @roles.get(link.readers[at]) == role })
-      and link.name == name
-      and link.item_bytes == item_bytes
-      and link.size == size
-  }
+  claim if succeeds { @is_last_link(name, writer, readers, item_bytes, size) }
 
   if @channel_names.has(name) { fail LayoutError.duplicate_channel(name) }
   if readers.is_empty() { fail NoReaders { channel: name } }
 
   var added = Link { name, writer: @number_of(writer), readers: [], item_bytes, size }
+  added.readers.reserve_exact(readers.size)
   for seat, reader in readers {
     if readers[..seat].has(reader) { fail LayoutError.duplicate_stage("{reader}") }
     added.readers.push(@number_of(reader))
@@ -176,6 +148,33 @@ fn Network.add_link<Role: Equal + Shown + Copy + Owned, T>(
 
 fn Network.number_of(self, role: Role) -> Size fails LayoutError {
   @roles.find(role) else fail :unknown_stage("{role}")
+}
+
+// A channel that's declared like this, and starts with this many bytes, has to be accepted.
+spec fn Network.accepts(self, name: Str, writer: Role, readers: [Role], bytes: Int) -> Bool {
+  @roles.has(writer)
+    and readers.size > 0
+    and (every seat, reader in readers { @roles.has(reader) and not readers[..seat].has(reader) })
+    and @links.all(link => link.name != name)
+    and total_bytes(@links) + bytes <= @memory_cap
+}
+
+// The newest channel is on record just as it was declared.
+spec fn Network.is_last_link(
+  self,
+  name: Str,
+  writer: Role,
+  readers: [Role],
+  item_bytes: Int,
+  size: Int,
+) -> Bool {
+  @links.last() is some(link)
+    and @roles.get(link.writer) == writer
+    and link.readers.size == readers.size
+    and (every seat, reader in readers { @roles.get(link.readers[seat]) == reader })
+    and link.name == name
+    and link.item_bytes == item_bytes
+    and link.size == size
 }
 
 // This network has the channels that `before` had, and then this one.
