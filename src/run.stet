@@ -5,8 +5,8 @@ part of kahn
 // reports trouble sleeps on `news`.
 type Run {
   id: RunId,
-  links: List<Link>,
-  channel_ids: List<ChannelId>,
+  links: [Link],
+  channel_ids: [ChannelId],
   tallies_by_stage: List<List<Tally>>,
   wakes: List<Notify>,
   news: Notify,
@@ -15,7 +15,7 @@ type Run {
     every tally in own { tally.is_fresh_for(stage, @links) }
   }
 
-fn Run.new(stage_count: Size, take links: List<Link>, take channel_ids: List<ChannelId>) -> Run {
+fn Run.new(stage_count: Size, links: [Link], channel_ids: [ChannelId]) -> Run {
   Run {
     id: RunId { key: Notify.new() },
     tallies_by_stage: tallies_by_stage(links, stage_count),
