@@ -8,7 +8,7 @@ pub type Backlog<T: Copy + Owned> {
   offsets: List<Size?>,
 }
   claim every each in @offsets {
-    if each is some(count) { count <= @ring.size }
+    if each is some(offset) { offset <= @ring.size }
   }
 
   // It holds no more than its slowest reader has left to take.
@@ -31,18 +31,18 @@ pub fn Backlog.offer(edit self, items: [T], size: Int) -> (Size, Size?) {
 }
 
 pub fn Backlog.take_one(edit self, seat: Size) -> T? {
-  older = @offset_of(seat)
-  item = try @ring.get(older)
-  @set_offset(seat, older + 1)
+  offset = @offset_of(seat)
+  item = try @ring.get(offset)
+  @set_offset(seat, offset + 1)
   item
 }
 
 // Adds up to `wanted` items to the end of `into`, and returns how many.
 pub fn Backlog.take_many(edit self, seat: Size, edit into: List<T>, wanted: Size) -> Size {
-  older = @offset_of(seat)
-  count = min(wanted, @ring.size - older)
-  @ring.copy_into(edit into, older, count)
-  @set_offset(seat, older + count)
+  offset = @offset_of(seat)
+  count = min(wanted, @ring.size - offset)
+  @ring.copy_into(edit into, offset, count)
+  @set_offset(seat, offset + count)
   count
 }
 
@@ -93,7 +93,7 @@ pub spec fn Backlog.serves(self, seat: Int) -> Bool { @offsets.get(seat) is some
 
 // The items that a reader has yet to take, oldest first.
 pub spec fn Backlog.unread(self, seat: Int) -> [T] {
-  if @offsets.get(seat) is some(some(count)) { @ring.in_order()[count..] } else { [] }
+  if @offsets.get(seat) is some(some(offset)) { @ring.in_order()[offset..] } else { [] }
 }
 
 // Every reader but the one in `seat` is just where it was.

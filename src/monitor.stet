@@ -103,10 +103,10 @@ MonitorState is Monitor {
   }
 
   fn departed(self, channel: Size) -> List<Size> {
-    claim every each: Size {
-      result.has(each)
-        == (@ledger.links[channel].readers.get(each) is some(stage)
-          and @ledger.stages.get(stage) is some(:ended | :stopped(_)))
+    claim every seat: Size {
+      result.has(seat)
+        == (@ledger.links[channel].readers.get(seat) is some(reader)
+          and @ledger.stages.get(reader) is some(:ended | :stopped(_)))
     }
 
     var seats = List<Size>()
