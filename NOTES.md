@@ -16,8 +16,8 @@
 ## Other rules
 - A circle's full channels are those that its stages are waiting to write. Room in one that's only being looked at wouldn't help.
 - If trouble has stopped a stage, and it then fails with anything but that stop, `on_trouble` isn't told again. The run fails in that way only if it would otherwise succeed, so an effect never hides its cause.
-- If several stages fail, the run fails as the one that was declared first did, of those that failed before any cancel.
 - A stage that has been stopped stays stopped, even if it catches that: its reads, looks and writes fail, and it has no result.
 - If the failure of a task that a stage started interrupts its read, look or write, the whole run is canceled, as it is by the stage's own time limit. The stage could otherwise learn something about timing. Either cancel comes once that stage's work is over, and if it has a failure of its own, the run gives that.
+- A channel with several faults is refused for the first of these: its name is taken, it has no readers, its writer is unknown, a reader is repeated or unknown (going down the list), or it exceeds the cap.
 - A saved size whose channel no longer exists is ignored, and a channel with no saved size keeps its declared one.
 - A copy of a network shares the channels that were connected before it was made, and no later ones.

@@ -1,10 +1,35 @@
 # kahn
-Channels that grow when stuck: a Stet package for Kahn process networks.
+This Stet package runs a stream of data through stages that work at the same time, when you can't tell in advance how much room they need between them. It was written for analyzing a tidal turbine's vibration, where one stage may gather a whole blade revolution, however long that turns out to be.
 
-Each stage runs on its own thread, and blocks when it reads an empty channel or writes a full one. Whenever one blocks, a monitor follows the chain of who waits for whom. If that's a circle with full channels in it, the smallest of them that can grow does. If it's a circle of readers, no amount of room would help, so it's reported at once, even while other stages keep running. You can start every channel small, and needn't know in advance how much a stage will gather.
+Your stages form a *Kahn process network*. Each runs on its own thread, and they talk only through *channels*, which are first-in, first-out queues. A stage that reads an empty channel waits, and it can't ask whether one is empty. So what it computes doesn't depend on how fast the others run.
+
+Real channels have limited room, so a stage also waits when it writes to a full one. That can leave a *circle* of stages, each waiting for the next. The package's *monitor* finds such circles. If one has full channels, the smallest of them grows, within a memory cap that you set. If all its stages are reading, no amount of room would help, so it's reported as a deadlock. You can start every channel small, and save the final sizes for the next run.
+
+## What's proved, and what's only tested
+No promise is proved of a whole run. Each proof is about one call of one part, and that the parts work together across threads is only tested. The monitor's proofs go by its records, which hold what the stages have told it and can be behind.
+
+| Promise | Proved | Only tested |
+|-|-|-|
+| The output is identical whatever the timing or the starting sizes, on the conditions below. | This promise isn't proved. One part is: a channel's buffer gives each reader its items in order, each once. | Random networks give the same output as a model with unlimited channels. |
+| A channel grows only when it's full and part of a circle, and then only the smallest that can. | This holds of every decision, by the monitor's records. | A circle in those records is a real one. |
+| A circle made entirely of readers is reported, even while other stages keep running. | The monitor never leaves a circle in its records, whatever the other stages are doing. If one has only readers, it stops them and queues one report of a deadlock. | The report reaches your code, and names the right stages and channels. |
+| The channels stay within the memory cap. | Their sizes in bytes never add up to more than the cap that the monitor was given. | A run gives the monitor your cap, and the buffers' real memory stays under twice that. |
+| From a run's saved sizes, the same input makes nothing grow. | This promise isn't proved. One part is: a network takes on the saved sizes, unless they exceed the cap. | Nothing grows when a random network runs again from its final sizes. |
+
+The output is identical as long as the cap suffices, the stages talk only through their channels, and none runs forever or waits forever while it leaves an input unread. [Limits](#limits) explains those conditions, and [The checks in detail](#the-checks-in-detail) has the smaller promises.
 
 ## Using it
-Add it with `stet add DIR tidal/kahn`, where DIR is this folder. Then write `trusted` at the end of its line in your package.stet, since only a trusted package may start threads. It reads and writes no files, and uses no network or other programs.
+Make a program and add the package to it. These commands suppose that this folder is called kahn, and that you start beside it.
+
+```sh
+stet new turbine tool empty
+cd turbine
+stet add ../kahn tidal/kahn
+```
+
+The last command says that the package isn't ready, since only a trusted package may start threads. So write `trusted` at the end of its line in package.stet. It reads and writes no files, and uses no network or other programs.
+
+Put this in src/main.stet. A sensor sends a revolution's samples and then their count. The other stage needs the count first, so the channel of samples has to grow.
 
 ```stet
 import json
@@ -36,29 +61,34 @@ fn main() {
     )
   }
 
-  Console.print("{outcome.result(:average)}")  // 2.5
-  Console.print(json.encode(outcome.sizes))  // {"samples":100,"counts":1}
+  Console.print("{outcome.result(:average)}")
+  Console.print(json.encode(outcome.sizes))
 }
 ```
 
-demo/main.stet analyzes a turbine's vibration, and keeps its sizes in a file. Build it with `stet build demo/main.stet -o tmp/demo`, and run `tmp/demo tmp/sizes.json`.
+`stet run` prints the average, and then the final sizes. `samples` has grown from 4 items to 100, and `counts` hasn't grown.
+
+```text
+2.5
+{"samples":100,"counts":1}
+```
+
+demo/main.stet analyzes a turbine's vibration, and keeps its sizes in a file. In this folder, build it with `stet build demo/main.stet -o tmp/demo`, and run `tmp/demo tmp/sizes.json`.
 
 | Call | What it does |
 |-|-|
 | `Network.new(roles, memory_cap)` | Plans a stage for each role, up to 255. The cap is in bytes. |
 | `network.connect<T>(name, writer, reader, item_bytes, size)` | Adds a channel, which starts with room for `size` items, or 64. |
-| `network.connect_many<T>(name, writer, readers, item_bytes, size)` | The same, with a list of readers. |
+| `network.connect_many<T>(name, writer, readers, item_bytes, size)` | Does the same, with a list of readers. |
 | `network.run(on_trouble, work)` | Runs the stages until all have ended. Call it from `main`'s own task. |
 | `stage.read(channel)` | Returns the next item, or none at the end of the stream. |
 | `stage.read_many(channel, count)` | Returns `count` items, or fewer at the end of the stream. |
 | `stage.look(channel, count)` | Returns what `read_many` would, but leaves the items unread. |
 | `stage.write(channel, item)`, `stage.write_all(channel, items)` | Add items. If every reader has left, they're dropped. |
-| `outcome.result(role)` | Returns what a stage returned, or fails with why it was stopped. |
-| `outcome.sizes`, `kahn.current_sizes()` | The sizes to save. The second also works during a run, or after one that failed. |
-| `outcome.room_added`, `kahn.current_room_added()` | Who needed the room, whenever you can get the sizes. |
-| `network.start_with(sizes)` | Has the next run start with saved sizes. |
-
-The output doesn't depend on timing or on the starting sizes, as long as the cap suffices, the stages talk only through their channels, and none runs forever or waits forever while it leaves an input unread. So it isn't promised if a stage waits for an alarm that never comes, with its samples unread (see Limits).
+| `outcome.result(role)` | Returns what a stage returned, or fails with why it was stopped. It panics if the network has no such stage. |
+| `outcome.sizes`, `kahn.current_sizes()` | Give the sizes to save. The second also works during a run, or after one that failed. |
+| `outcome.room_added`, `kahn.current_room_added()` | Say who needed the room, whenever you can get the sizes. |
+| `network.start_with(sizes)` | Has later runs start with saved sizes. Growth doesn't carry over without it. |
 
 ## Several readers
 A channel can have a list of readers. Each gets every item, in order and at its own pace, and the channel holds it only once. Here three analyses share a revolution of 1.6 MB, under a cap of 2 MB.
@@ -105,11 +135,11 @@ fn main() {
 
 - The list has one or more different stages, and the writer may be among them. An empty list fails with `NoReaders`, and a repeated or unknown stage with a `LayoutError`.
 - The channel is full when a reader has as many unread items as its size. One that has ended, failed or been stopped holds nothing back.
-- A blocked writer waits for one reader at a time: the first in the list, of those that keep the channel full. A reader that has read everything waits for the writer, so a report may name one channel twice.
+- A blocked writer waits for one reader at a time: the first in the list, of those that keep the channel full. A reader that has read everything, or looks at more than has been written, waits for the writer wherever the other readers are. So a report may name one channel twice.
 - `room_added` lists each channel's readers in order, with the items of room that were added in this run while the writer was waiting for that one. They add up to the channel's growth, and aren't saved. Above, `power` uses the room too, but `mean` comes first in the list.
 
 ## Looking ahead
-A look takes nothing, so the stage's next look or read begins at the same item. This stage takes windows of 1,024 samples, and moves on by 256 each time:
+A look takes nothing, so the stage's next look or read begins at the same item. Inside a stage's work, this loop takes windows of 1,024 samples, and moves on by 256 each time:
 
 ```stet
 loop {
@@ -127,12 +157,14 @@ loop {
 ## Limits
 - The cap suffices if it holds the sizes that the run would end with, from the same starting sizes, if it had no cap. Channels never shrink, so large starting or saved sizes can use up a cap that small ones would have fitted in.
 - A run may still finish under a cap that doesn't suffice. But if two circles compete for the last of it, which one gets it depends on timing.
+- Growing a long line of stages by single writes is slow, since each circle then adds room for just one item. Gathering 200,000 samples through 16 stages takes 10 s or more, but under half a second from sizes that are large enough. Starting from saved sizes avoids it.
+- If several stages fail, the run fails as the one that was declared first did, of those that failed before any cancel. So if `on_trouble` fails, which of two failures a run gives can depend on timing and on the starting sizes. Say that a sensor writes 10 items and fails 100 ms later, while its reader reads none and fails after 300 ms. The run gives the reader's failure from a size of 4, and the sensor's from a size of 10. If `on_trouble` returns, it gives the sensor's from both, as long as the sensor was declared first.
 - A stage isn't stopped just because nobody reads what it writes. So a source that writes forever keeps running after its readers have left, until the run is canceled.
 - No channel grows outside a circle. So if a stage runs forever or waits forever, and meanwhile leaves an input unread, how far that input's writer and its other readers get depends on the channel's size. Nothing is reported. Say that one reader of 1,000 samples first waits for an alarm, from a watcher that runs forever and never raises it. The other reader gets 64 of them from a size of 64, and all of them from a size of 1,000.
 - A run needs two open files for each stage and two more, on top of your program's own. With just the three standard streams, that's 259 for 127 stages and 515 for 255. Leave about 15 to spare, since Stet's runtime briefly opens others. With too few, the whole program ends with exit code 102 and "stopped: Memory: the event loop's file descriptor couldn't be created", which you can't catch. The limit that counts is the hard one, which `ulimit -Hn` shows. These figures were measured on Linux.
 - A stage's own time limit, such as `tasks.within`, cancels the whole run if it passes before or during a read, look or write under it, even one that needn't wait.
 
-So to record for a set time, set no limit, and have the source compare the clock itself. When it returns, its readers get every sample and then the end of the stream.
+To record for a set time, set no limit, and have the source compare the clock itself. When it returns, its readers get every sample and then the end of the stream.
 
 ```stet
 start = Clock.monotonic()
@@ -170,61 +202,51 @@ A read, look or write costs about the same however many channels its stage has. 
 
 A look copies its items. Windows of 1,024 that move on by 256 get through about 140 million samples a second, written in blocks of 500 to a channel of 2,048.
 
-## What's proved
-Each proof is about one call of one part. That the parts work together across threads is only tested, and so is the promise of identical output. Code that takes any type of item or role is proved for one or two types of number, and not for your own types.
+## The checks in detail
+As above, each proof is about one call of one part, and the monitor's go by its records. Code that takes any type of item or role is proved for one or two types of number, and not for your own types.
 
-**The ledger** (src/ledger.stet) decides who sleeps, what grows and who is stopped. It goes by the counts and waits that the stages have reported, which can be behind. A reader needs one item for a read, and all that it asked for in a look.
-- A channel grows only if it's full and part of a circular wait. Of that circle's full channels that can grow, it has the fewest bytes, and a tie goes to the one that was declared first. It at most doubles. If it grows for a reader that's waiting in a look at it, it doesn't pass that look's count.
-- All the room that's added counts for the reader that the writer was waiting for, which is never one that's running or has left.
-- Each wait goes on record, and no group of stages is ever left on record as waiting for one another, whatever the others are doing. The search for a circle ends.
-- When a stage blocks, no stage is stopped unless it's in the circle that this closes. A circle is called a deadlock only if it's made entirely of readers with fewer unread items than they need.
-- The channels' bytes never exceed the cap that the ledger was given. It calls a circle out of memory only if it has full channels, and none of them has room under the cap for one more item. The channel that it blames is the smallest of those.
-- A reader is told that a stream has ended only if the writer finished and fewer items are left than that reader needs. A writer is told to give up on a reader only if that one has ended or been stopped.
-- A reader is told to sleep exactly when it has too few items, and a writer exactly when the reader that it waits for keeps the channel full. Neither sleeps if it has been stopped, or if the other has left.
+The random networks have one or several readers to a channel, with or without looks, and their stages all end. They run both in simulated orders and on real threads.
 
-**The monitor** (src/monitor.stet) shares the ledger between threads. Its proofs go as far as a list of stages to wake and a queue of reports.
-- A stage that it sends to sleep is on record as waiting, unless the stages reported more items than the channel could hold. Another stage's call ends that wait only by reporting the items or the room, or by listing the sleeper to be woken.
-- It lists these to be woken: the writer of a channel that grew, each stage of a circle that it stopped, and each stage that's waiting for one that has left.
-- It queues one report, of the right kind, when it stops a circle or hears that a stage failed, and none otherwise.
-- It says that a channel's reader has left exactly when that one has ended or been stopped.
-- A stage counts as ended only if it said so, and had never been stopped.
+**Each reader gets every item, once and in order.**
+- It's proved that a write hands the buffer each of its items once, in order, unless it fails. The buffer gives them to each reader in that order, and gives none from an earlier run. No reader loses an item when another reads or leaves, and a writer gives up on a reader only if that one has ended or been stopped.
+- It's only tested that a read returns the items that the buffer gave it.
 
-**A channel's buffer** (src/buffers.stet, src/backlog.stet, src/ring.stet) is where the items wait.
-- It gives each reader its items in order, each once, and none from an earlier run. No reader loses an item when another reads or leaves.
-- For a look, it shows just the items that it would give that reader next, and takes none from any reader. It shows them exactly when they're all there, or it's told that the stream has ended.
-- It accepts as many items as fit in the size that it's told, and no more. If some don't fit, it names the first reader that keeps it full.
-- Only the items that its slowest reader has yet to read count toward that size. Its real memory isn't proved, and reading doesn't free it: a text or a list that has been read may stay in the buffer until another item replaces it.
-- When it accepts items, it asks to wake the readers whose read or look came up short. When the reader that kept it full takes some, it asks to wake the writer.
+**A look shows what the next reads will give, and takes nothing.**
+- It's proved that a look asks the buffer for its count, from its own place, and returns what it's shown. The buffer shows that reader's next items exactly when they're all there, or it's told that the stream has ended. A look never adds or takes an item, or counts one as taken.
+- It's only tested that looks and reads agree over a whole run.
 
-**A stage's reads, looks and writes** (src/stage.stet) are proved as far as what they ask of the buffer and the monitor. That they fail only when they should, and with the right reason, is only tested.
-- They reach a buffer only if the stage hasn't already stopped, and has passed the run-time checks below for a wrong end or another network's channel. A reader never takes another's items, or looks from another's place.
-- When a stage asks the monitor about a wait, or leaves, it passes on each of its counts that has changed since it last did so, and no other (src/tallies.stet). How long a call takes is only tested.
-- A read comes up short only if the monitor has just said that the stream ended for that reader. That it returns the items that the buffer gave it is only tested.
-- A look asks the buffer for its `count`, and returns what it's shown. If it has to wait, it tells the monitor that same count. It settles for fewer only if the monitor has just said that the stream ended short of that. It never puts or takes an item, or counts one as taken.
-- `write_all` hands the buffer each of its items once, in order, unless it fails. It tells the buffer the channel's size as the stage last heard it, waits for the reader that the buffer names, and gives up on a reader only if the monitor says that it has left. `write` calls it once, with its item.
+**Channels stay small.**
+- It's proved that the channel that grows has the fewest bytes of its circle's full channels that can grow, and that a tie goes to the one that was declared first. It at most doubles. If it grows for a reader that's waiting in a look at it, it doesn't pass that look's count. All the new room counts for the reader that the writer was waiting for, which is never one that's running or has left.
+- It's only tested that a channel grows by just what its blocked write has left, where those limits and the cap allow that. So is the promise that the final sizes, and who needed the room, don't depend on timing if the cap suffices and the stages all end. The random networks compare them with a model whose counts are never behind. They do that under a smaller cap too, unless two circles compete for it.
 
-**A network** (src/network.stet, src/sizes.stet) is the plan of stages and channels.
-- It accepts any 255 or fewer different roles, and records the ends and sizes that it's given.
-- It refuses a channel exactly when the name is taken, a stage is unknown, the list of readers is empty or repeats one, or the cap would be exceeded. It refuses saved sizes exactly when the cap would be exceeded.
-- A refusal changes nothing. Which error it gives is only tested.
+**Stages are never left waiting for one another.**
+- It's proved that the search for a circle ends, and that a stage's blocking stops no stage outside the circle that it closes. The monitor calls a circle a deadlock only if every stage in it is a reader with fewer unread items than it needs.
+- It's proved that a stage is told to sleep exactly when it has too few items, or the reader that it waits for keeps its channel full, unless it has been stopped or the other stage has left. It's then on record as waiting, unless the stages reported more items than the channel could hold. Another stage ends that wait only by reporting the items or the room, or by having the sleeper listed to be woken.
+- It's proved that the monitor lists these to be woken: the writer of a channel that grew, each stage of a circle that it stopped, and each stage that's waiting for one that has left. A buffer asks to wake its waiting readers when it accepts items, and its writer when the reader that kept it full takes some.
+- It's proved that a stage that waits or leaves passes on just those of its counts that have changed. It's only tested that those counts are right, and that sleeping stages really wake.
 
-## What's only tested
-Random networks whose stages all end, with one or several readers to a channel and with or without looks, run both in simulated orders and on real threads, to test:
-- That the output is the same for any timing and starting sizes, if the cap suffices and the stages all end. It's compared with a model that has an unlimited channel for each reader.
-- That the ledger's circles are real ones, and that the final sizes and who needed the room don't depend on timing if the cap suffices. They're compared with a model whose counts are never behind. So are the sizes under a smaller cap, unless two circles compete for it.
-- That nothing grows in a rerun from those sizes, and that sleeping stages really wake.
+**The memory cap is kept, and is used to its last item.**
+- It's proved that a circle is out of memory only if it has full channels, and none of them has room under the cap for one more item. The monitor blames the smallest of those. A buffer accepts as many items as fit in the size that it's told, and no more. Only those that its slowest reader has yet to read count toward that size.
+- The buffers' real memory is only tested, also with several readers or one that has left. Reading doesn't free it: a text or a list that has been read may stay in the buffer until another item replaces it.
 
-Other tests cover:
-- That `run` passes on the network's cap, channels and stages, and that a stage passes on the right counts.
-- That two networks' channels are never taken for the same one.
-- That reports reach `on_trouble`, once and in order, and name the right stages and channels.
-- That `sizes` and `room_added` give the ledger's numbers under the right names, and that `outcome.result` gives a stage's own result or why it was stopped.
-- What follows a failure or a cancel, including that such a stage never says that it ended, and which failure a run gives.
-- That a write after its stage's own time limit cancels the run, and that a source that compares the clock ends its stream.
-- That a channel grows by just what its blocked write has left, if doubling, the cap and the count of any look that it grows for allow that.
-- What large starting sizes, and stages that run or wait forever, do to a run.
-- The memory that the buffers really take, also with several readers or one that has left.
-- That neither a stage's own channels nor other stages' slow its calls, even those that block or make a channel grow.
+**A stream that was cut short never looks like one that ended.**
+- It's proved that a read or a look comes up short only if the monitor has just said that the stream ended. The monitor says that only if the writer ended, and fewer items are left than that reader needs. A stage counts as ended only if it said so, and had never been stopped.
+- It's only tested that a stage that failed or was canceled never says that it ended.
+
+**Trouble and failures reach your code.**
+- It's proved that the monitor queues one report, of the right kind, when it stops a circle or hears that a stage failed, and none otherwise.
+- The rest is only tested: that reports reach `on_trouble` once and in order, that reads, looks and writes fail only when they should and with the right reason, and which failure a run gives. So is what time limits, large starting sizes, and stages that run or wait forever do to a run.
+
+**A stage uses only its own ends of its own network's channels.**
+- It's proved that a read, look or write reaches a buffer only if the stage hasn't already stopped, and has passed the run-time checks below for a wrong end or another network's channel. A reader never takes another's items.
+- It's only tested that two networks' channels are never taken for the same one.
+
+**A network is just what you declared.**
+- It's proved that it accepts any 255 or fewer different roles, and records the ends and sizes that it's given. It refuses a channel exactly when the name is taken, a stage is unknown, the list of readers is empty or repeats one, or the cap would be exceeded. It refuses saved sizes exactly when the cap would be exceeded. A refusal changes nothing.
+- It's only tested which error a refusal gives, that a run uses the declared stages and channels, and that the sizes, the room that was added and the results come back under the right names.
+
+**A call isn't slowed by the number of channels.**
+- This is only tested, both for a stage's own channels and for other stages', and even for calls that block or make a channel grow.
 
 ## What's checked at run time
 Every read, look and write panics if:
