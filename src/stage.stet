@@ -235,7 +235,8 @@ fn vacate_departed<T: Copy + Owned>(channel: Size) {
 }
 
 // Checks that this stage may read or write a channel now, and returns the position of its tally.
-fn Stage.open<T>(edit self, channel: Channel<T>, action: Action) -> Size fails Stopped {
+// Every read, look and write calls it, and the compiler doesn't always inline it by itself.
+inline fn Stage.open<T>(edit self, channel: Channel<T>, action: Action) -> Size fails Stopped {
   claim if succeeds { (old self).may_use(channel, action) } else { @stopped is not none }
   claim if succeeds {
     @tallies.all.get(result) is some(tally)
